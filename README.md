@@ -1,0 +1,2 @@
+# radar
+Paints radar spokes into a square picture without holes, keeping tiny echoes and fading trails.

@@ -1,0 +1,3 @@
+// Paints radar spokes into a square picture without holes, keeping tiny echoes and fading trails.
+
+pub module
