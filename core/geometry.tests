@@ -1,0 +1,80 @@
+import ./plain { Small }
+
+fn pixels_of(links: [Link], bin: Int) -> List<(Int, Int)> {
+  links
+    .filter(link => link.first_bin <= bin <= link.last_bin)
+    .map(link => (Int(link.x), Int(link.y)))
+}
+
+test "bearings start at the top and go clockwise" {
+  links = links_by_bearing(Format { bearings: 360, bins: 10 }, View { size: 21, radius: 10 })
+  expect pixels_of(links[0], 9).sorted() == [(10, 0), (10, 1)]
+  expect pixels_of(links[90], 9).sorted() == [(19, 10), (20, 10)]
+  expect pixels_of(links[180], 9).sorted() == [(10, 19), (10, 20)]
+  expect pixels_of(links[270], 9).sorted() == [(0, 10), (1, 10)]
+}
+
+test "an offset moves the antenna right and down" {
+  view = View { size: 21, radius: 10, offset_x: 4, offset_y: -7 }
+  links = links_by_bearing(Format { bearings: 360, bins: 100 }, view)
+  expect links.all(spoke => pixels_of(spoke, 0) == [(14, 3)])
+}
+
+test "the links are those that trying every pixel finds" (small: Small) {
+  for bearing, links in links_by_bearing(small.format(), small.view()) {
+    expect links.sorted_by(link => (link.y, link.x))
+      == plain.links(small.format(), small.view(), bearing)
+  }
+}
+
+test "every pixel within range has a reading" (small: Small) {
+  links = links_by_bearing(small.format(), small.view())
+  linked = Set.of(links.flat_map(spoke => spoke.map(link => (Int(link.x), Int(link.y)))))
+  for y in 0..small.size {
+    for x in 0..small.size {
+      if plain.is_within_range(small.view(), x, y) { expect linked.has((x, y)) }
+    }
+  }
+}
+
+// This allows for rounding, where a reading lies on the edge between two pixels.
+const hair = 0.000_001
+
+test "every reading in the picture belongs to the pixel under it" (small: Small) {
+  for bearing, links in links_by_bearing(small.format(), small.view()) {
+    for bin in 0..small.bins {
+      (x, y) = plain.position(small.format(), small.view(), bearing, bin)
+      if min(x, y) < hair or max(x, y) > F64(small.size) - hair { continue }
+      expect pixels_of(links, bin).any(((left, top)) => {
+        max((F64(left) + 0.5 - x).abs(), (F64(top) + 0.5 - y).abs()) <= 0.5 + hair
+      })
+    }
+  }
+}
+
+test "no reading belongs to a pixel that its patch of sea doesn't touch" (small: Small) {
+  half_diagonal = 0.5.sqrt() + hair
+  bin_length = F64(small.radius) / F64(small.bins)
+  for bearing, links in links_by_bearing(small.format(), small.view()) {
+    angle = tau * F64(bearing) / F64(small.bearings)
+    for link in links {
+      (east, north) = plain.center(small.view(), link.x, link.y)
+      distance = (east * east + north * north).sqrt()
+      expect F64(link.first_bin + 1) * bin_length >= distance - half_diagonal
+      expect F64(link.last_bin) * bin_length <= distance + half_diagonal
+
+      ahead = east * angle.sin() + north * angle.cos()
+      aside = east * angle.cos() - north * angle.sin()
+      is_on_line = aside.abs() <= half_diagonal and ahead >= -half_diagonal
+      expect is_on_line or aside.atan2(ahead).abs() <= tau / F64(2 * small.bearings) + hair
+    }
+  }
+}
+
+test "the farthest view still has no holes" {
+  far = 1 << 30
+  view = View { size: 8, radius: far, offset_x: each(0, 100 - far), offset_y: each(0, 100) }
+  format = Format { bearings: 12, bins: 50 }
+  links = links_by_bearing(format, view)
+  expect Set.of(links.flat_map(spoke => spoke.map(link => (link.x, link.y)))).size == 64
+}
