@@ -1,0 +1,64 @@
+// Says which part of the picture has to be redrawn.
+//
+// One box around a diagonal spoke would cover an eighth of the picture. So an area is a chain of
+// small boxes, one for each band of distance from the antenna.
+
+pub const band_count = 16
+
+pub type Band = Int where 0 <= it < band_count
+
+// The pixels in the columns left..right and the rows top..bottom. The right and bottom edges
+// aren't included.
+pub data Rect { left: u16, top: u16, right: u16, bottom: u16 }
+
+// It's inside out, so that a union with any other box gives that box.
+const nowhere = Rect { left: 0xffff, top: 0xffff, right: 0, bottom: 0 }
+
+pub fn Rect.has(self, x: Int, y: Int) -> Bool { @left <= x < @right and @top <= y < @bottom }
+
+pub fn Rect.is_empty(self) -> Bool { @left >= @right or @top >= @bottom }
+
+fn Rect.union(self, other: Rect) -> Rect {
+  Rect {
+    left: min(@left, other.left),
+    top: min(@top, other.top),
+    right: max(@right, other.right),
+    bottom: max(@bottom, other.bottom),
+  }
+}
+
+pub type Area { bands: [Rect; band_count] }
+
+pub fn Area.empty() -> Area { Area { bands: [nowhere; band_count] } }
+
+// Grows a band's box to take in the rectangle.
+internal fn Area.include(edit self, band: Band, rect: Rect) {
+  @bands[band] = @bands[band].union(rect)
+}
+
+// Grows to cover another area too, as when several spokes arrive between two frames.
+pub fn Area.add(edit self, other: Area) {
+  claim every x: Int, y: Int {
+    if (old self).has(x, y) or other.has(x, y) { @has(x, y) }
+  }
+
+  for band in 0..band_count { @bands[band] = @bands[band].union(other.bands[band]) }
+}
+
+pub fn Area.has(self, x: Int, y: Int) -> Bool { @bands.any(rect => rect.has(x, y)) }
+
+pub fn Area.is_empty(self) -> Bool { @bands.all(rect => rect.is_empty()) }
+
+// The boxes to redraw. They may overlap, and none is empty.
+pub fn Area.rects(self) -> List<Rect> { @bands.filter(rect => not rect.is_empty()) }
+
+// One box around the whole area, or none if the area is empty.
+pub fn Area.bounds(self) -> Rect? {
+  claim every x: Int, y: Int {
+    if @has(x, y) { result is some(rect) and rect.has(x, y) }
+  }
+
+  var all = nowhere
+  for rect in @bands { all = all.union(rect) }
+  if all.is_empty() { none } else { all }
+}
