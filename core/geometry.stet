@@ -55,9 +55,6 @@ pub fn links_by_bearing(format: Format, view: View) -> List<List<Link>> {
   links
 }
 
-// Whether a bearing is nearer to left or right than to up or down.
-pub fn Format.is_sideways(self, bearing: Int) -> Bool { (8 * bearing / @bearings + 1) % 4 >= 2 }
-
 pub fn Format.angle(self, bearing: Int) -> F64 { tau * F64(bearing) / F64(@bearings) }
 
 pub fn Format.nearest_bearing(self, east: F64, north: F64) -> Int {

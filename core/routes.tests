@@ -1,0 +1,52 @@
+import ./plain { Small }
+
+// Walks every route, and expects each pixel to get exactly its plain bins and be closed just once,
+// by the last step that gives it any.
+fn expect_plain_routes(format: Format, view: View) {
+  routes = Routes(format, view)
+  var is_closed = Map<(Int, Int), Bool>()
+  for bearing in 0..format.bearings {
+    var walked = List<(Int, Int, Int)>(), expected = List<(Int, Int, Int)>()
+    routes.walk(bearing, (pixel, bin, run, closes) => {
+      (x, y) = (pixel % routes.stride, pixel / routes.stride)
+      expect 0 <= x < view.size and 0 <= y < view.size and 0 <= bin < format.bins
+      expect run <= routes.longest_run and (run > 0 or not closes)
+      if run == 0 { return }
+      expect routes.area(bearing).has(x, y)
+      expect is_closed.get((x, y)) != true
+      is_closed[(x, y)] = closes
+      for each in bin..bin + run { walked.push((y, x, each)) }
+    })
+
+    for link in plain.links(format, view, bearing) {
+      for bin in Int(link.first_bin)..=Int(link.last_bin) { expected.push((link.y, link.x, bin)) }
+    }
+
+    expect walked.sorted() == expected
+  }
+
+  expect is_closed.all((_, closed) => closed)
+}
+
+test "the routes give each pixel its bins" (small: Small) {
+  expect_plain_routes(small.format(), small.view())
+}
+
+test "wide sectors and long runs of bins take extra steps" {
+  format = Format { bearings: each(1, 3, 8), bins: each(1, 700) }
+  expect_plain_routes(format, View { size: 40, radius: each(3, 30), offset_x: each(0, -19) })
+}
+
+test "a usual radar takes fewer steps than it has readings" {
+  routes = Routes(Format { bearings: 512, bins: 256 }, View { size: 256, radius: 128 })
+  expect routes.step_count() < 512 * 256 * 3 / 4
+}
+
+test "a spoke's area is a small part of the picture, even on a diagonal" {
+  routes = Routes(Format { bearings: 512, bins: 256 }, View { size: 256, radius: 128 })
+  for bearing in 0..512 {
+    rects = routes.area(bearing).rects()
+    pixels = rects.sum(rect => Int(rect.right - rect.left) * Int(rect.bottom - rect.top))
+    expect pixels < 256 * 256 / 75
+  }
+}
