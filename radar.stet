@@ -1,3 +1,130 @@
 // Paints radar spokes into a square picture without holes, keeping tiny echoes and fading trails.
 
 pub module
+
+import ./core/area
+import ./core/canvas { Canvas }
+import ./core/geometry
+import ./core/shades
+
+pub type Format = geometry.Format
+pub type View = geometry.View
+pub type Style = shades.Style
+pub type Pixel = shades.Pixel
+pub type Area = area.Area
+pub type Rect = area.Rect
+
+// The ranges of a Format's and a View's numbers. Test one from outside with `of`, as in Side.of(n).
+pub type BearingCount = geometry.BearingCount
+pub type BinCount = geometry.BinCount
+pub type Side = geometry.Side
+pub type Radius = geometry.Radius
+pub type Offset = geometry.Offset
+
+// Where the antenna points. turn goes up by one each time that it comes back to bearing 0.
+pub data Sweep { turn: u32, bearing: Int }
+
+pub type Refusal =
+  | no_such_bearing(Int)
+  | wrong_bin_count(Int)  // How many readings the spoke had.
+  | too_late              // The antenna has passed this spoke.
+
+Refusal is Shown {
+  fn text(self) -> Text {
+    match self {
+      :no_such_bearing(bearing) => "the radar has no bearing {bearing}"
+      :wrong_bin_count(count) => "a spoke needs one reading for each bin, and this has {count}"
+      :too_late => "the antenna has passed this spoke"
+    }
+  }
+}
+
+pub type Painter {
+  pub readonly format: Format,
+  pub readonly view: View,
+  pub readonly style: Style,
+  canvas: Canvas,
+  // Scratch space for one spoke's shades.
+  spoke: List<u16>,
+  // For each bearing, whether its latest spoke is missing.
+  is_missing: List<Bool>,
+  // How many spokes have been swept, whether they arrived or not, counting from the start of
+  // turn 0.
+  swept: Int,
+}
+
+// Builds the tables. Everything within range is stale until its spokes arrive.
+pub fn Painter.new(format: Format, view: View, style: Style = Style {}) -> Painter {
+  var canvas = Canvas(format, view)
+  for bearing in 0..format.bearings { canvas.set_missing(bearing, true) }
+  Painter {
+    format,
+    view,
+    style,
+    canvas,
+    spoke: List.filled(format.bins, shades.clear),
+    is_missing: List.filled(format.bearings, true),
+    swept: 0,
+  }
+}
+
+// Paints a spoke, which has a strength for each bin, and returns the area to redraw. Any spokes
+// that it skips are marked missing. A spoke that's refused changes nothing.
+pub fn Painter.paint(edit self, at: Sweep, readings: [u8]) -> Area fails Refusal {
+  number = @number_of(at)
+  if readings.size != @format.bins { fail :wrong_bin_count(readings.size) }
+  if number < @swept { fail :too_late }
+
+  var changed = @canvas.area(at.bearing)
+  if number > @swept { changed.add(@skip_to(number)) }
+  for bin, reading in readings { @spoke[bin] = @style.shade_of(reading) }
+  @canvas.sweep(at.bearing, @spoke)
+  @set_missing(at.bearing, false)
+  @swept += 1
+  changed
+}
+
+// Says that the antenna should have got this far, and marks the spokes that haven't arrived as
+// missing, up to and including this one. Call it from a timer, or a radar that stops sending will
+// leave its last picture looking fresh.
+pub fn Painter.advance(edit self, to: Sweep) -> Area fails Refusal { @skip_to(@number_of(to) + 1) }
+
+// x counts from the left, and y from the top.
+pub fn Painter.pixel(self, x: Int, y: Int) -> Pixel {
+  require 0 <= x < @view.size, 0 <= y < @view.size
+
+  shades.pixel(@canvas.shade(x, y), @canvas.is_stale(x, y))
+}
+
+// How many spokes come before this one.
+fn Painter.number_of(self, at: Sweep) -> Int fails Refusal {
+  if not (0 <= at.bearing < @format.bearings) { fail :no_such_bearing(at.bearing) }
+  Int(at.turn) * @format.bearings + at.bearing
+}
+
+// Sweeps the spokes before this number as missing.
+fn Painter.skip_to(edit self, number: Int) -> Area {
+  was_blank = @swept == 0
+
+  // The picture only depends on the last two turns, so any before those needn't be swept.
+  unswept_turns = (number - @swept) / @format.bearings - 2
+  if unswept_turns > 0 { @swept += unswept_turns * @format.bearings }
+
+  var changed = Area.empty()
+  @spoke.fill(shades.clear)
+  for skipped in @swept..number {
+    bearing = skipped % @format.bearings
+    @canvas.sweep(bearing, @spoke)
+    @set_missing(bearing, true)
+    changed.add(@canvas.area(bearing))
+  }
+
+  @swept = max(@swept, number)
+  if was_blank { Area.empty() } else { changed }
+}
+
+fn Painter.set_missing(edit self, bearing: Int, is_missing: Bool) {
+  if @is_missing[bearing] == is_missing { return }
+  @is_missing[bearing] = is_missing
+  @canvas.set_missing(bearing, is_missing)
+}

@@ -1,0 +1,74 @@
+// The picture itself, and the loops that paint a spoke's shades into it.
+import ./area { Area }
+import ./geometry { Format, View }
+import ./routes { Routes }
+import ./shades
+
+// gathered is the greatest shade that the pixel has been given in this turn. What's shown can only
+// rise until the turn's last spoke through the pixel, and then falls to what was gathered. So a
+// spoke never wipes out an echo that its neighbor has just painted, even across bearing 0.
+data Cell { shown: u16, gathered: u16 }
+
+pub type Canvas {
+  routes: Routes,
+  cells: List<Cell>,
+  // For each pixel, how many of the steps that paint it belong to missing spokes.
+  missing_steps: List<u32>,
+  // Scratch space for one spoke. At run * bins + bin is the greatest shade in bin..bin + run.
+  peaks: List<u16>,
+}
+
+// Starts with no spoke marked missing.
+pub fn Canvas.new(format: Format, view: View) -> Canvas {
+  routes = Routes(format, view)
+  cells =
+    List.filled(view.size * routes.stride, Cell { shown: shades.nothing, gathered: shades.nothing })
+  missing_steps = List.filled(cells.size, u32(0))
+  peaks = List.filled((routes.longest_run + 1) * format.bins, shades.nothing)
+  Canvas { routes, cells, missing_steps, peaks }
+}
+
+// Paints the next spoke. Every bearing has to be swept in its turn, even if its spoke is missing.
+pub fn Canvas.sweep(edit self, bearing: Int, spoke: [u16]) {
+  find_peaks(spoke, edit @peaks, @routes.longest_run)
+  sweep_cells(@routes, bearing, @peaks, spoke.size, edit @cells)
+}
+
+// Call this when a bearing's spoke goes missing, and again when it comes back.
+pub fn Canvas.set_missing(edit self, bearing: Int, is_missing: Bool) {
+  @routes.walk(bearing, (pixel, _, run, _) => {
+    if run == 0 { return }
+    if is_missing { @missing_steps[pixel] += 1 } else { @missing_steps[pixel] -= 1 }
+  })
+}
+
+pub fn Canvas.shade(self, x: Int, y: Int) -> u16 { @cells[y * @routes.stride + x].shown }
+
+pub fn Canvas.is_stale(self, x: Int, y: Int) -> Bool { @missing_steps[y * @routes.stride + x] > 0 }
+
+pub fn Canvas.area(self, bearing: Int) -> Area { @routes.area(bearing) }
+
+// With these worked out in vectors, a step takes one lookup however many bins it reads.
+simd fn find_peaks(spoke: [u16], edit peaks: [u16], longest_run: Int) {
+  bins = spoke.size
+  for run in 1..=longest_run {
+    row = run * bins
+    extend_runs(peaks[row - bins..row], spoke[run - 1..], edit peaks[row..row + bins])
+  }
+}
+
+inline fn extend_runs(shorter: [u16], next: [u16], edit longer: [u16]) {
+  require next.size <= shorter.size, next.size <= longer.size
+
+  for bin in 0..next.size { longer[bin] = max(shorter[bin], next[bin]) }
+}
+
+fn sweep_cells(routes: Routes, bearing: Int, peaks: [u16], bins: Int, edit cells: [Cell]) {
+  routes.walk(bearing, (pixel, bin, run, closes) => {
+    // Whether a step closes its pixel is too irregular for a branch.
+    kept = u16(closes) -% 1
+    cell = cells[pixel]
+    gathered = max(cell.gathered, peaks[run * bins + bin])
+    cells[pixel] = Cell { shown: max(cell.shown & kept, gathered), gathered: gathered & kept }
+  })
+}

@@ -1,0 +1,126 @@
+// Each test here is a thing that someone watching the screen would notice.
+import ./core/plain { Small }
+
+// Four bins share each pixel along a spoke, and at the rim the spokes are two pixels apart.
+const format = Format { bearings: 32, bins: 40 }
+const view = View { size: 21, radius: 10 }
+
+fn at(turn: Int, bearing: Int) -> Sweep { Sweep { turn: u32(turn), bearing } }
+
+fn quiet() -> List<u8> { List.filled(format.bins, u8(0)) }
+
+fn echo_at(bin: Int, strength: u8) -> List<u8> {
+  var readings = quiet()
+  readings[bin] = strength
+  readings
+}
+
+// Paints clear water on the bearings from..to.
+fn Painter.paint_quiet(edit self, turn: Int, from: Int = 0, to: Int = format.bearings) {
+  for bearing in from..to { _ = @paint(at(turn, bearing), quiet()) }
+}
+
+fn Painter.pixels(self) -> List<Pixel> {
+  List.filled_by(@view.size * @view.size, index => @pixel(index % @view.size, index / @view.size))
+}
+
+test "nothing is clear before the first spoke" {
+  painter = Painter(format, view)
+  expect painter.pixel(10, 10) == :stale and painter.pixel(0, 0) == :outside
+  expect painter.pixels().all(pixel => pixel is :stale | :outside)
+}
+
+test "a complete turn replaces every pixel within range" (small: Small) {
+  var painter = Painter(small.format(), small.view())
+  for turn, strength in [u8(200), 7] {
+    for bearing in 0..small.bearings {
+      _ = painter.paint(at(turn, bearing), List.filled(small.bins, strength))
+    }
+
+    for index, pixel in painter.pixels() {
+      is_within_range = plain.is_within_range(small.view(), index % small.size, index / small.size)
+      expect pixel == :echo(strength) or (pixel == :outside and not is_within_range)
+    }
+  }
+}
+
+test "the strongest reading in a pixel wins, whichever comes first" {
+  var painter = Painter(format, view)
+  strongest = each(0, 13, 31)
+  for bearing in 0..32 {
+    _ = painter.paint(
+      at(0, bearing),
+      echo_at(bearing % 2, if bearing == strongest { 255 } else { 9 }),
+    )
+  }
+
+  expect painter.pixel(10, 10) == :echo(255)
+}
+
+test "the faintest echo in any one reading shows for a whole turn, and then goes" {
+  (bearing, bin) = (each(0, 1, 12, 31), each(0, 3, 4, 21, 39))
+  (x, y) = plain.position(format, view, bearing, bin)
+  (column, row) = (x.to_int_clamped(0, 20), y.to_int_clamped(0, 20))
+  var painter = Painter(format, view)
+  painter.paint_quiet(0)
+  painter.paint_quiet(1, to: bearing)
+  _ = painter.paint(at(1, bearing), echo_at(bin, 1))
+  for next in 32 + bearing + 1..=64 + bearing {
+    expect painter.pixel(column, row) == :echo(1)
+    _ = painter.paint(at(next / 32, next % 32), quiet())
+  }
+
+  painter.paint_quiet(2, from: bearing + 1)
+  expect painter.pixel(column, row) == :clear
+}
+
+test "a reading at the noise floor is clear water, and one above it is an echo" {
+  var painter = Painter(format, view, Style { noise_floor: 30 })
+  _ = painter.paint(at(0, 0), echo_at(36, 30))
+  _ = painter.paint(at(0, 8), echo_at(36, 31))
+  expect painter.pixel(10, 1) == :clear and painter.pixel(19, 10) == :echo(31)
+}
+
+test "a skipped spoke leaves its sector stale until it's seen again" {
+  var painter = Painter(format, view)
+  painter.paint_quiet(0)
+  painter.paint_quiet(1, to: 8)
+  painter.paint_quiet(1, from: 9)
+  painter.paint_quiet(2, to: 8)
+  for x in 10..21 { expect painter.pixel(x, 10) == :stale }
+  expect painter.pixel(5, 10) == :clear and painter.pixel(19, 8) == :clear
+
+  painter.paint_quiet(2, from: 8, to: 9)
+  expect painter.pixels().all(pixel => pixel is :clear | :outside)
+}
+
+test "a stale pixel keeps the echo that another spoke saw" {
+  var painter = Painter(format, view)
+  _ = painter.paint(at(0, 0), echo_at(0, 77))
+  painter.paint_quiet(0, from: 2)
+  expect painter.pixel(10, 10) == :stale_echo(77)
+}
+
+test "a radar that falls silent goes stale, however long the silence" {
+  var painter = Painter(format, view)
+  painter.paint_quiet(0)
+  expect painter.advance(at(0, 31)).is_empty()
+  _ = painter.advance(at(each(1, 2, 5, 0xffff_ffff), 31))
+  expect painter.pixels() == Painter(format, view).pixels()
+}
+
+test "the first spoke changes only its own area, whatever its turn" {
+  var painter = Painter(format, view)
+  expect painter.paint(at(9000, 24), quiet()).bounds()
+    == Rect { left: 0, top: 10, right: 11, bottom: 11 }
+}
+
+test "a bad spoke is refused" {
+  var painter = Painter(format, view)
+  expect painter.paint(at(0, -1), quiet()) fails :no_such_bearing(-1)
+  expect painter.paint(at(0, 32), quiet()) fails :no_such_bearing(32)
+  expect painter.advance(at(0, 32)) fails :no_such_bearing(32)
+  expect painter.paint(at(0, 0), []) fails :wrong_bin_count(0)
+  expect painter.paint(at(0, 0), quiet() + [u8(0)]) fails :wrong_bin_count(41)
+  expect painter.pixels() == Painter(format, view).pixels()
+}
