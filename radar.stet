@@ -14,12 +14,13 @@ pub type Pixel = shades.Pixel
 pub type Area = area.Area
 pub type Rect = area.Rect
 
-// The ranges of a Format's and a View's numbers. Test one from outside with `of`, as in Side.of(n).
+// The ranges of the settings. Test a number from outside with `of`, as in Side.of(n).
 pub type BearingCount = geometry.BearingCount
 pub type BinCount = geometry.BinCount
 pub type Side = geometry.Side
 pub type Radius = geometry.Radius
 pub type Offset = geometry.Offset
+pub type TrailTurns = shades.TrailTurns
 
 // Where the antenna points. turn goes up by one each time that it comes back to bearing 0.
 pub data Sweep { turn: u32, bearing: Int }
@@ -44,8 +45,9 @@ pub type Painter {
   pub readonly view: View,
   pub readonly style: Style,
   canvas: Canvas,
-  // Scratch space for one spoke's shades.
-  spoke: List<u16>,
+  // For each bearing, its shade in each bin. Trails fade here, where a spoke's bins are side by
+  // side.
+  spokes: List<List<u16>>,
   // For each bearing, whether its latest spoke is missing.
   is_missing: List<Bool>,
   // How many spokes have been swept, whether they arrived or not, counting from the start of
@@ -62,7 +64,7 @@ pub fn Painter.new(format: Format, view: View, style: Style = Style {}) -> Paint
     view,
     style,
     canvas,
-    spoke: List.filled(format.bins, shades.clear),
+    spokes: List.filled_by(format.bearings, _ => List.filled(format.bins, shades.clear)),
     is_missing: List.filled(format.bearings, true),
     swept: 0,
   }
@@ -77,8 +79,8 @@ pub fn Painter.paint(edit self, at: Sweep, readings: [u8]) -> Area fails Refusal
 
   var changed = @canvas.area(at.bearing)
   if number > @swept { changed.add(@skip_to(number)) }
-  for bin, reading in readings { @spoke[bin] = @style.shade_of(reading) }
-  @canvas.sweep(at.bearing, @spoke)
+  @style.refresh(edit @spokes[at.bearing], readings)
+  @canvas.sweep(at.bearing, @spokes[at.bearing])
   @set_missing(at.bearing, false)
   @swept += 1
   changed
@@ -93,7 +95,7 @@ pub fn Painter.advance(edit self, to: Sweep) -> Area fails Refusal { @skip_to(@n
 pub fn Painter.pixel(self, x: Int, y: Int) -> Pixel {
   require 0 <= x < @view.size, 0 <= y < @view.size
 
-  shades.pixel(@canvas.shade(x, y), @canvas.is_stale(x, y))
+  @style.pixel(@canvas.shade(x, y), @canvas.is_stale(x, y))
 }
 
 // How many spokes come before this one.
@@ -106,15 +108,18 @@ fn Painter.number_of(self, at: Sweep) -> Int fails Refusal {
 fn Painter.skip_to(edit self, number: Int) -> Area {
   was_blank = @swept == 0
 
-  // The picture only depends on the last two turns, so any before those needn't be swept.
+  // The picture only depends on the last two turns, so any before those just fade the trails.
   unswept_turns = (number - @swept) / @format.bearings - 2
-  if unswept_turns > 0 { @swept += unswept_turns * @format.bearings }
+  if unswept_turns > 0 {
+    for edit spoke in @spokes { @style.fade(edit spoke, unswept_turns) }
+    @swept += unswept_turns * @format.bearings
+  }
 
   var changed = Area.empty()
-  @spoke.fill(shades.clear)
   for skipped in @swept..number {
     bearing = skipped % @format.bearings
-    @canvas.sweep(bearing, @spoke)
+    @style.fade(edit @spokes[bearing], 1)
+    @canvas.sweep(bearing, @spokes[bearing])
     @set_missing(bearing, true)
     changed.add(@canvas.area(bearing))
   }

@@ -115,6 +115,34 @@ test "the first spoke changes only its own area, whatever its turn" {
     == Rect { left: 0, top: 10, right: 11, bottom: 11 }
 }
 
+test "an echo leaves a trail that fades with each turn" {
+  var painter = Painter(format, view, Style { trail_turns: 3 }), seen = List<Pixel>()
+  for turn in 0..6 {
+    _ = painter.paint(at(turn, 0), if turn == 0 { echo_at(36, each(1, 255)) } else { quiet() })
+    painter.paint_quiet(turn, from: 1)
+    seen.push(painter.pixel(10, 1))
+  }
+
+  expect seen[1..] == [Pixel.trail(255), :trail(170), :trail(85), :clear, :clear]
+}
+
+test "the longest and brightest trail doesn't hide the faintest echo" {
+  var painter = Painter(format, view, Style { trail_turns: 65_000 })
+  _ = painter.paint(at(0, 0), echo_at(0, 255))
+  _ = painter.paint(at(1, 0), echo_at(1, 1))
+  painter.paint_quiet(1, from: 1)
+  expect painter.pixel(10, 10) == :echo(1)
+}
+
+test "a trail goes on fading while the radar is silent" {
+  (turn, expected) =
+    each((101, Pixel.trail(155)), (255, :trail(1)), (256, :clear), (65_540, :clear))
+  var painter = Painter(format, view, Style { trail_turns: 255 })
+  _ = painter.paint(at(0, 0), echo_at(36, 9))
+  painter.paint_quiet(turn)
+  expect painter.pixel(10, 1) == expected
+}
+
 test "a bad spoke is refused" {
   var painter = Painter(format, view)
   expect painter.paint(at(0, -1), quiet()) fails :no_such_bearing(-1)

@@ -2,30 +2,60 @@
 //
 //     0                    nothing: no reading belongs here
 //     1                    clear water
+//     clear + n            a trail with n turns left
 //     echo_base + n        an echo of strength n
 
 pub const nothing: u16 = 0
 pub const clear: u16 = 1
 const echo_base: u16 = 0xff00
 
+// Trails have to fit between clear water and the echoes.
+pub type TrailTurns = Int where 0 <= it <= 65_000
+
 // What a pixel shows.
 pub type Pixel =
   | outside         // It's beyond the radar's range.
   | clear           // Every spoke through it arrived, and none saw anything.
+  | trail(u8)       // An echo was here. This fades from 255 toward 1.
   | echo(u8)        // The strongest of its readings.
   | stale           // A spoke through it is missing, so anything could be there.
   | stale_echo(u8)  // A spoke through it is missing, but another saw this.
 
 pub data Style {
-  // A reading up to this strength counts as clear water.
+  // How many turns a trail lasts after its echo has gone.
+  trail_turns: TrailTurns = 0,
+  // A reading up to this strength counts as clear water, and leaves no trail.
   noise_floor: u8 = 0,
 }
 
-pub fn Style.shade_of(self, reading: u8) -> u16 {
+// Moves a bearing's shades on by a turn, in which these readings arrived.
+pub simd fn Style.refresh(self, edit spoke: [u16], readings: [u8]) {
+  require readings.size == spoke.size
+
+  for bin in 0..spoke.size {
+    spoke[bin] = max(@faded(spoke[bin], 1), @shade_of(readings[bin]))
+  }
+}
+
+// Moves shades on by some turns in which nothing arrived.
+pub simd fn Style.fade(self, edit shades: [u16], turns: Int) {
+  require turns >= 1
+
+  // No trail outlasts this many.
+  counted = u16(min(turns, 0xffff))
+  for edit shade in shades { shade = @faded(shade, counted) }
+}
+
+fn Style.shade_of(self, reading: u8) -> u16 {
   if reading > @noise_floor { echo_base + reading } else { clear }
 }
 
-pub fn pixel(shade: u16, is_stale: Bool) -> Pixel {
+// An echo of any strength leaves the same trail, so a small boat's is as plain as a ship's.
+fn Style.faded(self, shade: u16, turns: u16) -> u16 {
+  max(min(shade, u16(clear + @trail_turns + 1)).saturating_sub(turns), clear)
+}
+
+pub fn Style.pixel(self, shade: u16, is_stale: Bool) -> Pixel {
   claim is_stale == (result is :stale | :stale_echo(_))
 
   if shade > echo_base {
@@ -33,5 +63,8 @@ pub fn pixel(shade: u16, is_stale: Bool) -> Pixel {
     return if is_stale { :stale_echo(strength) } else { :echo(strength) }
   }
 
-  if is_stale { :stale } else if shade == nothing { :outside } else { :clear }
+  if is_stale { return :stale }
+  if shade == nothing { return :outside }
+  if shade == clear { return :clear }
+  :trail(u8((255 * Int(shade - clear)).ceil_div(@trail_turns)))
 }
