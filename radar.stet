@@ -28,14 +28,14 @@ pub data Sweep { turn: u32, bearing: Int }
 pub type Refusal =
   | no_such_bearing(Int)
   | wrong_bin_count(Int)  // How many readings the spoke had.
-  | too_late              // The antenna has passed this spoke.
+  | too_late              // The antenna has since passed this bearing again.
 
 Refusal is Shown {
   fn text(self) -> Text {
     match self {
       :no_such_bearing(bearing) => "the radar has no bearing {bearing}"
       :wrong_bin_count(count) => "a spoke needs one reading for each bin, and this has {count}"
-      :too_late => "the antenna has passed this spoke"
+      :too_late => "the spoke is at least a turn late"
     }
   }
 }
@@ -71,18 +71,25 @@ pub fn Painter.new(format: Format, view: View, style: Style = Style {}) -> Paint
 }
 
 // Paints a spoke, which has a strength for each bin, and returns the area to redraw. Any spokes
-// that it skips are marked missing. A spoke that's refused changes nothing.
+// that it skips are marked missing. A spoke may come late or twice, until the antenna passes its
+// bearing again. One that's refused changes nothing.
 pub fn Painter.paint(edit self, at: Sweep, readings: [u8]) -> Area fails Refusal {
   number = @number_of(at)
   if readings.size != @format.bins { fail :wrong_bin_count(readings.size) }
-  if number < @swept { fail :too_late }
+  if number < @swept - @format.bearings { fail :too_late }
 
   var changed = @canvas.area(at.bearing)
   if number > @swept { changed.add(@skip_to(number)) }
-  @style.refresh(edit @spokes[at.bearing], readings)
-  @canvas.sweep(at.bearing, @spokes[at.bearing])
+  if number == @swept {
+    @style.refresh(edit @spokes[at.bearing], readings)
+    @canvas.sweep(at.bearing, @spokes[at.bearing])
+    @swept += 1
+  } else {
+    @style.merge(edit @spokes[at.bearing], readings)
+    @canvas.touch_up(at.bearing, @spokes[at.bearing], at.turn == @swept / @format.bearings)
+  }
+
   @set_missing(at.bearing, false)
-  @swept += 1
   changed
 }
 

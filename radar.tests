@@ -101,6 +101,33 @@ test "a stale pixel keeps the echo that another spoke saw" {
   expect painter.pixel(10, 10) == :stale_echo(77)
 }
 
+test "a late spoke fills its own gap, even from across bearing 0" {
+  var painter = Painter(format, view)
+  painter.paint_quiet(0, to: 24)
+  painter.paint_quiet(0, from: 25)
+  painter.paint_quiet(1, to: 3)
+  expect painter.pixel(1, 10) == :stale
+  _ = painter.paint(at(0, 24), echo_at(36, 5))
+  expect painter.pixel(1, 10) == :echo(5) and painter.pixel(10, 10) == :clear
+}
+
+test "a repeated spoke neither wipes out an echo nor ages a trail" {
+  var painter = Painter(format, view, Style { trail_turns: 2 })
+  _ = painter.paint(at(0, 0), echo_at(36, 5))
+  _ = painter.paint(at(0, 0), quiet())
+  expect painter.pixel(10, 1) == :echo(5)
+  for _ in 0..3 { _ = painter.paint(at(1, 0), quiet()) }
+  expect painter.pixel(10, 1) == :trail(255)
+}
+
+test "a spoke from a turn ago can't make a missing sector look clear" {
+  var painter = Painter(format, view)
+  _ = painter.advance(at(1, 8))
+  expect painter.paint(at(0, 8), quiet()) fails :too_late
+  expect painter.pixel(19, 10) == :stale
+  expect painter.paint(at(0, 9), quiet()) succeeds
+}
+
 test "a radar that falls silent goes stale, however long the silence" {
   var painter = Painter(format, view)
   painter.paint_quiet(0)

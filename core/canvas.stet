@@ -34,6 +34,19 @@ pub fn Canvas.sweep(edit self, bearing: Int, spoke: [u16]) {
   sweep_cells(@routes, bearing, @peaks, spoke.size, edit @cells)
 }
 
+// Paints a bearing that has already been swept, after its shades have risen. It counts toward what
+// its pixels are gathering only if it's part of the turn that's under way.
+pub fn Canvas.touch_up(edit self, bearing: Int, spoke: [u16], is_this_turn: Bool) {
+  find_peaks(spoke, edit @peaks, @routes.longest_run)
+  @routes.walk(bearing, (pixel, bin, run, _) => {
+    peak = @peaks[run * spoke.size + bin]
+    edit cell = @cells[pixel]
+    cell.shown = max(cell.shown, peak)
+    is_closed = cell.gathered == shades.nothing
+    if is_this_turn and not is_closed { cell.gathered = max(cell.gathered, peak) }
+  })
+}
+
 // Call this when a bearing's spoke goes missing, and again when it comes back.
 pub fn Canvas.set_missing(edit self, bearing: Int, is_missing: Bool) {
   @routes.walk(bearing, (pixel, _, run, _) => {

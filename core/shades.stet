@@ -37,6 +37,13 @@ pub simd fn Style.refresh(self, edit spoke: [u16], readings: [u8]) {
   }
 }
 
+// Adds more readings to a bearing's latest turn.
+pub simd fn Style.merge(self, edit spoke: [u16], readings: [u8]) {
+  require readings.size == spoke.size
+
+  for bin in 0..spoke.size { spoke[bin] = max(spoke[bin], @shade_of(readings[bin])) }
+}
+
 // Moves shades on by some turns in which nothing arrived.
 pub simd fn Style.fade(self, edit shades: [u16], turns: Int) {
   require turns >= 1

@@ -14,8 +14,9 @@ type Model {
 }
 
 fn Model.paint(edit self, turn: Int, bearing: Int, readings: [u8]) fails Refusal {
-  if (turn, bearing) <= @latest { fail :too_late }
-  @arrived[(turn, bearing)] = copy readings
+  if turn < @last_pass(bearing) { fail :too_late }
+  edit kept = @arrived.get_or_insert((turn, bearing), copy readings)
+  for bin, reading in readings { kept[bin] = max(kept[bin], reading) }
   @advance(turn, bearing)
 }
 
