@@ -98,6 +98,26 @@ pub fn Painter.paint(edit self, at: Sweep, readings: [u8]) -> Area fails Refusal
 // leave its last picture looking fresh.
 pub fn Painter.advance(edit self, to: Sweep) -> Area fails Refusal { @skip_to(@number_of(to) + 1) }
 
+// Pans, zooms or resizes the picture, keeping its echoes, trails and stale sectors. It builds new
+// tables, so it costs as much as a new painter. Redraw the whole picture afterward.
+pub fn Painter.set_view(edit self, view: View) {
+  var canvas = Canvas(@format, view)
+  for bearing, spoke in @spokes {
+    canvas.sweep(bearing, spoke)
+    if @is_missing[bearing] { canvas.set_missing(bearing, true) }
+  }
+
+  // That was a whole turn. This has the pixels gather the turn that's under way.
+  for bearing in 0..@swept % @format.bearings { canvas.sweep(bearing, @spokes[bearing]) }
+  @canvas = canvas
+  @view = view
+}
+
+// Covers the whole picture, for drawing it the first time.
+pub fn Painter.whole_area(self) -> Area {
+  Area.of(Rect { left: 0, top: 0, right: u16(@view.size), bottom: u16(@view.size) })
+}
+
 // x counts from the left, and y from the top.
 pub fn Painter.pixel(self, x: Int, y: Int) -> Pixel {
   require 0 <= x < @view.size, 0 <= y < @view.size

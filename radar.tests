@@ -170,6 +170,19 @@ test "a trail goes on fading while the radar is silent" {
   expect painter.pixel(10, 1) == expected
 }
 
+test "moving the view keeps echoes, trails and stale sectors" {
+  var painter = Painter(format, view, Style { trail_turns: 4 })
+  _ = painter.paint(at(0, 8), echo_at(36, 50))
+  _ = painter.paint(at(1, 0), echo_at(36, 60))
+  painter.paint_quiet(1, from: 1, to: 24)
+  painter.paint_quiet(1, from: 25)
+  painter.set_view(View { size: 31, radius: 10, offset_x: 3, offset_y: -2 })
+  expect painter.pixel(18, 4) == :echo(60) and painter.pixel(27, 13) == :trail(255)
+  expect painter.pixel(9, 13) == :stale and painter.pixel(18, 20) == :clear
+  expect painter.pixel(2, 13) == :outside
+  expect painter.whole_area().rects() == [Rect { left: 0, top: 0, right: 31, bottom: 31 }]
+}
+
 test "a bad spoke is refused" {
   var painter = Painter(format, view)
   expect painter.paint(at(0, -1), quiet()) fails :no_such_bearing(-1)

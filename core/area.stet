@@ -31,6 +31,12 @@ pub type Area { bands: [Rect; band_count] }
 
 pub fn Area.empty() -> Area { Area { bands: [nowhere; band_count] } }
 
+pub fn Area.of(rect: Rect) -> Area {
+  var area = Area.empty()
+  area.include(0, rect)
+  area
+}
+
 // Grows a band's box to take in the rectangle.
 internal fn Area.include(edit self, band: Band, rect: Rect) {
   @bands[band] = @bands[band].union(rect)

@@ -11,6 +11,8 @@ type Model {
   arrived: Map<(Int, Int), List<u8>> = Map(),
   // The turn and bearing that the antenna has got to.
   latest: (Int, Int) = (-1, 0),
+  // Where it was when the view last changed.
+  view_changed: (Int, Int) = (-1, 0),
 }
 
 fn Model.paint(edit self, turn: Int, bearing: Int, readings: [u8]) fails Refusal {
@@ -53,6 +55,8 @@ fn Model.pixel(self, sources: Sources) -> Pixel {
   for (bearing, bins) in sources {
     if not @arrived.has((@last_pass(bearing), bearing)) { is_stale = true }
     for turn in whole_turn..=@last_pass(bearing) {
+      // A new view starts from just the latest spoke on each bearing.
+      if (turn + 1, bearing) <= @view_changed { continue }
       for bin in bins {
         strongest = max(strongest, @echo(turn, bearing, bin))
         for age in 1..=@style.trail_turns {
@@ -103,8 +107,17 @@ test "the painter agrees with the model, and reports each pixel that it changes"
   var model = Model { format, view: any_view(edit rng), style }
   var painter = Painter(format, model.view, style), latest = -1
   var before = pixels_of(painter)
-  sources = model.sources()
+  var sources = model.sources()
   for _ in 0..60 {
+    if rng.below(20) == 0 {
+      model.view = any_view(edit rng)
+      model.view_changed = model.latest
+      sources = model.sources()
+      painter.set_view(model.view)
+      before = pixels_of(painter)
+      expect before == sources.map(each => model.pixel(each))
+    }
+
     number = max(latest + any_jump(edit rng, format.bearings), 0)
     latest = max(latest, number)
     (turn, bearing) = (number / format.bearings, number % format.bearings)
