@@ -125,6 +125,16 @@ pub fn Painter.pixel(self, x: Int, y: Int) -> Pixel {
   @style.pixel(@canvas.shade(x, y), @canvas.is_stale(x, y))
 }
 
+// Calls visit(x, y, pixel) for each pixel of the picture that's in the area, and for a few of them
+// more than once.
+pub inline fn Painter.each_pixel(self, area: Area, visit: fn(Int, Int, Pixel)) {
+  for rect in area.rects() {
+    for y in Int(rect.top)..min(Int(rect.bottom), @view.size) {
+      for x in Int(rect.left)..min(Int(rect.right), @view.size) { visit(x, y, @pixel(x, y)) }
+    }
+  }
+}
+
 // How many spokes come before this one.
 fn Painter.number_of(self, at: Sweep) -> Int fails Refusal {
   if not (0 <= at.bearing < @format.bearings) { fail :no_such_bearing(at.bearing) }

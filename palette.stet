@@ -1,0 +1,39 @@
+// Colors a painter's picture like a radar screen. For other colors or another pixel format, use
+// Painter.each_pixel as draw does.
+
+pub module
+
+import ./radar { Area, Painter, Pixel }
+
+pub data Color { red: u8, green: u8, blue: u8 }
+
+pub const water: Color = Color { red: 6, green: 22, blue: 48 }
+
+// Echoes run from green to yellow, and trails from light blue toward the water. Stale sectors are
+// hatched in purple, so that they can be told from water without seeing color.
+pub fn color(pixel: Pixel, x: Int, y: Int) -> Color {
+  claim (result == water) == (pixel is :clear)
+
+  match pixel {
+    :outside => Color { red: 0, green: 0, blue: 0 }
+    :clear => water
+    :trail(level) => Color { red: 12 + level / 6, green: 40 + level / 2, blue: 80 + level / 2 }
+    :echo(strength) => Color { red: strength, green: 150 + strength / 3, blue: 40 }
+    :stale if (x +% y) & 7 < 2 => Color { red: 150, green: 90, blue: 160 }
+    :stale => Color { red: 72, green: 40, blue: 84 }
+    :stale_echo(strength) => Color { red: 255, green: 100 + strength / 4, blue: 150 }
+  }
+}
+
+// Redraws an area of a frame, which has the picture's rows from the top, and four bytes for each
+// pixel: red, green, blue and 255.
+pub fn draw(painter: Painter, area: Area, edit frame: [u8]) {
+  require frame.size == 4 * painter.view.size * painter.view.size
+
+  size = painter.view.size
+  painter.each_pixel(area, (x, y, pixel) => {
+    Color { red, green, blue } = color(pixel, x, y)
+    rgba = u32(red) | u32(green) << 8 | u32(blue) << 16 | 0xff00_0000
+    frame.store_le32(4 * (y * size + x), rgba)
+  })
+}

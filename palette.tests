@@ -1,0 +1,44 @@
+import ./radar { Format, Style, Sweep, View }
+
+test "no faint echo, old trail or stale pixel is close to the water's color" (level: u8, x: u8) {
+  pixel = each(Pixel.echo(level), :trail(level), :stale, :stale_echo(level))
+  Color { red, green, blue } = color(pixel, x, 0)
+  expect (Int(red) - water.red).abs()
+      + (Int(green) - water.green).abs()
+      + (Int(blue) - water.blue).abs()
+    >= 50
+}
+
+test "drawing each spoke's area gives the same frame as drawing everything" {
+  size = 23
+  view = View { size, radius: 14, offset_x: -5, offset_y: 3 }
+  var painter = Painter(Format { bearings: 16, bins: 9 }, view, Style { trail_turns: 2 })
+  var frame = List.filled(4 * size * size, u8(0))
+  draw(painter, painter.whole_area(), edit frame)
+  for number in 0..50 {
+    if number % 7 == 3 { continue }
+    var readings = List.filled(9, u8(0))
+    readings[number % 9] = u8(5 * number)
+    changed = painter.paint(Sweep { turn: u32(number / 16), bearing: number % 16 }, readings)
+    draw(painter, changed, edit frame)
+
+    var expected = List<u8>()
+    for y in 0..size {
+      for x in 0..size {
+        Color { red, green, blue } = color(painter.pixel(x, y), x, y)
+        expected.extend([red, green, blue, 255])
+      }
+    }
+
+    expect frame == expected
+  }
+}
+
+test "an area from before the picture shrank draws what's left of it" {
+  var painter = Painter(Format { bearings: 4, bins: 4 }, View { size: 9, radius: 4 })
+  area = painter.whole_area()
+  painter.set_view(View { size: 2, radius: 4 })
+  var frame = List.filled(16, u8(0))
+  draw(painter, area, edit frame)
+  expect not frame.has(0)
+}
