@@ -135,6 +135,9 @@ pub inline fn Painter.each_pixel(self, area: Area, visit: fn(Int, Int, Pixel)) {
   }
 }
 
+// About how much memory the tables take.
+pub fn Painter.table_bytes(self) -> Int { @canvas.table_bytes() }
+
 // How many spokes come before this one.
 fn Painter.number_of(self, at: Sweep) -> Int fails Refusal {
   if not (0 <= at.bearing < @format.bearings) { fail :no_such_bearing(at.bearing) }

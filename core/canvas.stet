@@ -61,6 +61,8 @@ pub fn Canvas.is_stale(self, x: Int, y: Int) -> Bool { @missing_steps[y * @route
 
 pub fn Canvas.area(self, bearing: Int) -> Area { @routes.area(bearing) }
 
+pub fn Canvas.table_bytes(self) -> Int { @routes.byte_count() }
+
 // With these worked out in vectors, a step takes one lookup however many bins it reads.
 simd fn find_peaks(spoke: [u16], edit peaks: [u16], longest_run: Int) {
   bins = spoke.size

@@ -69,7 +69,10 @@ pub inline fn Routes.walk(self, bearing: Int, visit: fn(Int, Int, Run, Bool)) {
 // Covers every pixel that the bearing paints.
 pub fn Routes.area(self, bearing: Int) -> Area { @by_bearing[bearing].area }
 
-pub fn Routes.step_count(self) -> Int { @by_bearing.sum(route => route.steps.size) }
+// The bytes in the steps, and in each route's start and area.
+pub fn Routes.byte_count(self) -> Int {
+  @by_bearing.sum(route => 2 * route.steps.size + 3 * 8 + band_count * 8)
+}
 
 // Orders the links by rows or columns, away from the antenna, and to and fro within each.
 fn sort_outward(edit links: [Link], format: Format, bearing: Int) {

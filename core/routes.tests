@@ -37,9 +37,9 @@ test "wide sectors and long runs of bins take extra steps" {
   expect_plain_routes(format, View { size: 40, radius: each(3, 30), offset_x: each(0, -19) })
 }
 
-test "a usual radar takes fewer steps than it has readings" {
+test "a usual radar's tables take under two bytes for each reading" {
   routes = Routes(Format { bearings: 512, bins: 256 }, View { size: 256, radius: 128 })
-  expect routes.step_count() < 512 * 256 * 3 / 4
+  expect routes.byte_count() < 512 * 256 * 2
 }
 
 test "a spoke's area is a small part of the picture, even on a diagonal" {
