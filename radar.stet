@@ -129,8 +129,11 @@ pub fn Painter.pixel(self, x: Int, y: Int) -> Pixel {
 // more than once.
 pub inline fn Painter.each_pixel(self, area: Area, visit: fn(Int, Int, Pixel)) {
   for rect in area.rects() {
+    right = min(Int(rect.right), @view.size)
     for y in Int(rect.top)..min(Int(rect.bottom), @view.size) {
-      for x in Int(rect.left)..min(Int(rect.right), @view.size) { visit(x, y, @pixel(x, y)) }
+      @canvas.each_in_row(y, rect.left, right, (x, shade, is_stale) => {
+        visit(x, y, @style.pixel(shade, is_stale))
+      })
     }
   }
 }

@@ -59,6 +59,14 @@ pub fn Canvas.shade(self, x: Int, y: Int) -> u16 { @cells[y * @routes.stride + x
 
 pub fn Canvas.is_stale(self, x: Int, y: Int) -> Bool { @missing_steps[y * @routes.stride + x] > 0 }
 
+// Calls visit(x, shade, is_stale) for the pixels left..right of a row.
+pub inline fn Canvas.each_in_row(self, y: Int, left: Int, right: Int, visit: fn(Int, u16, Bool)) {
+  start = y * @routes.stride
+  cells = @cells[start..start + right]
+  missing_steps = @missing_steps[start..start + right]
+  for x in left..right { visit(x, cells[x].shown, missing_steps[x] > 0) }
+}
+
 pub fn Canvas.area(self, bearing: Int) -> Area { @routes.area(bearing) }
 
 pub fn Canvas.table_bytes(self) -> Int { @routes.byte_count() }

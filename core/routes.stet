@@ -33,7 +33,8 @@ pub type Routes {
 }
 
 pub fn Routes.new(format: Format, view: View) -> Routes {
-  stride = view.size
+  // Rows are an odd number of cache lines apart, or a column of them would compete for a few sets.
+  stride = (view.size + 16).round_up(32) - 16
   var moves = [0; 256]
   for move in 0..256 { moves[move] = (move / 16 - 8) * stride + move % 16 - 8 }
 

@@ -73,5 +73,5 @@ pub fn Style.pixel(self, shade: u16, is_stale: Bool) -> Pixel {
   if is_stale { return :stale }
   if shade == nothing { return :outside }
   if shade == clear { return :clear }
-  :trail(u8((255 * Int(shade - clear)).ceil_div(@trail_turns)))
+  :trail(u8((255 * u32(shade - clear) - 1) / u32(@trail_turns) + 1))
 }
