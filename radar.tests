@@ -74,6 +74,23 @@ test "the faintest echo in any one reading shows for a whole turn, and then goes
   expect painter.pixel(column, row) == :clear
 }
 
+test "the last of the most bins is painted" {
+  var painter = Painter(Format { bearings: 4, bins: 65_536 }, view)
+  var readings = List.filled(65_536, u8(0))
+  readings[65_535] = 3
+  _ = painter.paint(at(0, 1), readings)
+  expect painter.pixel(20, 10) == :echo(3) and painter.pixel(19, 10) == :clear
+}
+
+test "one missing spoke among the most bearings makes their pixel stale" {
+  var painter = Painter(Format { bearings: 65_536, bins: 1 }, View { size: 1, radius: 1 })
+  expect painter.pixel(0, 0) == :stale
+  for bearing in 1..65_536 { _ = painter.paint(at(0, bearing), [0]) }
+  expect painter.pixel(0, 0) == :stale
+  _ = painter.paint(at(0, 0), [0])
+  expect painter.pixel(0, 0) == :clear
+}
+
 test "a reading at the noise floor is clear water, and one above it is an echo" {
   var painter = Painter(format, view, Style { noise_floor: 30 })
   _ = painter.paint(at(0, 0), echo_at(36, 30))

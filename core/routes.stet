@@ -99,7 +99,7 @@ fn route_through(links: [Link], edit is_closed: [Bool], view: View) -> Route {
     closes = not replace(edit is_closed[Int(link.y) * view.size + link.x], true)
     var target = cursor_at(link)
     while target.bin <= link.last_bin {
-      run = min(link.last_bin + 1 - target.bin, max_run)
+      run = min(Int(link.last_bin) + 1 - target.bin, max_run)
       add_steps(edit steps, at, target, run, closes and target.bin + run > link.last_bin)
       at = target
       target.bin += run
