@@ -74,6 +74,13 @@ pub fn Painter.new(format: Format, view: View, style: Style = Style {}) -> Paint
 // that it skips are marked missing. A spoke may come late or twice, until the antenna passes its
 // bearing again. One that's refused changes nothing.
 pub fn Painter.paint(edit self, at: Sweep, readings: [u8]) -> Area fails Refusal {
+  spec is_well_formed =
+    0 <= at.bearing < (old @format).bearings and readings.size == (old @format).bins
+  spec next_pass = (Int(at.turn) + 1) * (old @format).bearings + at.bearing
+
+  claim succeeds == (is_well_formed and next_pass >= old @swept)
+  claim if fails { identical(self, old self) }
+
   number = @number_of(at)
   if readings.size != @format.bins { fail :wrong_bin_count(readings.size) }
   if number < @swept - @format.bearings { fail :too_late }

@@ -88,10 +88,18 @@ inline fn extend_runs(shorter: [u16], next: [u16], edit longer: [u16]) {
 
 fn sweep_cells(routes: Routes, bearing: Int, peaks: [u16], bins: Int, edit cells: [Cell]) {
   routes.walk(bearing, (pixel, bin, run, closes) => {
-    // Whether a step closes its pixel is too irregular for a branch.
-    kept = u16(closes) -% 1
-    cell = cells[pixel]
-    gathered = max(cell.gathered, peaks[run * bins + bin])
-    cells[pixel] = Cell { shown: max(cell.shown & kept, gathered), gathered: gathered & kept }
+    cells[pixel] = cells[pixel].given(peaks[run * bins + bin], closes)
   })
+}
+
+fn Cell.given(self, shade: u16, closes: Bool) -> Cell {
+  spec greatest = max(@gathered, shade)
+
+  claim result.shown == if closes { greatest } else { max(@shown, greatest) }
+  claim result.gathered == if closes { shades.nothing } else { greatest }
+
+  // Whether a step closes its pixel is too irregular for a branch.
+  kept = u16(closes) -% 1
+  gathered = max(@gathered, shade)
+  Cell { shown: max(@shown & kept, gathered), gathered: gathered & kept }
 }

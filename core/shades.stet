@@ -59,11 +59,15 @@ fn Style.shade_of(self, reading: u8) -> u16 {
 
 // An echo of any strength leaves the same trail, so a small boat's is as plain as a ship's.
 fn Style.faded(self, shade: u16, turns: u16) -> u16 {
+  claim if turns >= 1 { result < shade or result == clear }
+  claim if turns > @trail_turns { result == clear }
+
   max(min(shade, u16(clear + @trail_turns + 1)).saturating_sub(turns), clear)
 }
 
 pub fn Style.pixel(self, shade: u16, is_stale: Bool) -> Pixel {
   claim is_stale == (result is :stale | :stale_echo(_))
+  claim (result is :clear) == (shade == clear and not is_stale)
 
   if shade > echo_base {
     strength = u8(shade - echo_base)
@@ -74,4 +78,18 @@ pub fn Style.pixel(self, shade: u16, is_stale: Bool) -> Pixel {
   if shade == nothing { return :outside }
   if shade == clear { return :clear }
   :trail(u8((255 * u32(shade - clear) - 1) / u32(@trail_turns) + 1))
+}
+
+// Whatever shares a pixel with an echo, the pixel shows that echo or a stronger one.
+pub proof fn no_echo_is_hidden(style: Style, reading: u8, other: u16, is_stale: Bool) {
+  require reading > style.noise_floor
+  claim style.pixel(max(style.shade_of(reading), other), is_stale) is :echo(shown)
+      | :stale_echo(shown)
+    and shown >= reading
+}
+
+// What's left of an old echo never passes for a new one.
+pub proof fn no_trail_is_an_echo(style: Style, shade: u16, turns: u16) {
+  require turns >= 1
+  claim style.pixel(style.faded(shade, turns), false) is :trail(_) | :clear
 }
