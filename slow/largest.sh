@@ -1,0 +1,5 @@
+#!/bin/sh
+# Checks the largest picture and the largest radar. It needs about 10 GB. Run it from the top folder.
+set -e
+stet build test/full_size.stet -o tmp/full_size
+tmp/full_size --largest

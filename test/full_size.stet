@@ -1,0 +1,68 @@
+// Checks the main rules at real sizes. With --largest it tries the limits, which takes minutes.
+import math { tau }
+import radar { Format, Painter, Sweep, View }
+
+data Broken { rule: Text }
+
+// Paints a turn whose spokes are all the same.
+fn paint_turn(edit painter: Painter, turn: u32, readings: [u8]) {
+  for bearing in 0..painter.format.bearings { _ = painter.paint(Sweep { turn, bearing }, readings) }
+}
+
+fn check(format: Format, view: View) {
+  var painter = Painter(format, view)
+  antenna_x = F64(view.size) / 2.0 + F64(view.offset_x)
+  antenna_y = F64(view.size) / 2.0 + F64(view.offset_y)
+  paint_turn(edit painter, 0, List.filled(format.bins, u8(200)))
+  paint_turn(edit painter, 1, List.filled(format.bins, u8(1)))
+  for y in 0..view.size {
+    for x in 0..view.size {
+      distance = (F64(x) + 0.5 - antenna_x).hypot(F64(y) + 0.5 - antenna_y)
+      if distance <= F64(view.radius) and painter.pixel(x, y) != :echo(1) {
+        fail Broken { rule: "a hole at {x}, {y}" }
+      }
+    }
+  }
+
+  // Each spoke has one small boat.
+  var readings = List.filled(format.bins, u8(0))
+  for bearing in 0..format.bearings {
+    readings[boat_bin(format, bearing)] = 9
+    _ = painter.paint(Sweep { turn: 2, bearing }, readings)
+    readings[boat_bin(format, bearing)] = 0
+  }
+
+  for bearing in 0..format.bearings {
+    angle = tau * F64(bearing) / F64(format.bearings)
+    distance = (F64(boat_bin(format, bearing)) + 0.37) * F64(view.radius) / F64(format.bins)
+    x = (antenna_x + distance * angle.sin()).floor().to_int(0, view.size - 1) else continue
+    y = (antenna_y - distance * angle.cos()).floor().to_int(0, view.size - 1) else continue
+    if painter.pixel(x, y) != :echo(9) { fail Broken { rule: "a boat lost at {x}, {y}" } }
+  }
+
+  _ = painter.advance(Sweep { turn: 3, bearing: format.bearings - 1 })
+  var fresh = 0
+  painter.each_pixel(painter.whole_area(), (_, _, pixel) => {
+    if pixel is not (:stale | :outside) { fresh += 1 }
+  })
+
+  if fresh > 0 {
+    fail Broken { rule: "{fresh} pixels are fresh after a silent turn" }
+  }
+}
+
+fn boat_bin(format: Format, bearing: Int) -> Int { bearing * 7919 % format.bins }
+
+fn main() {
+  if Env.args().any(arg => arg == "--largest") {
+    check(Format { bearings: 8192, bins: 4096 }, View { size: 16_384, radius: 8192 })
+    check(Format { bearings: 65_536, bins: 65_536 }, View { size: 1025, radius: 512 })
+    return
+  }
+
+  usual = Format { bearings: 2048, bins: 1024 }
+  check(usual, View { size: 1025, radius: 512 })
+  check(usual, View { size: 1025, radius: 4096, offset_x: -900, offset_y: 300 })
+  check(Format { bearings: 65_536, bins: 64 }, View { size: 65, radius: 32 })
+  check(Format { bearings: 90, bins: 65_536 }, View { size: 513, radius: 300 })
+}
