@@ -11,3 +11,14 @@
 4. **An echo is drawn where it is,** wherever the view puts the antenna.
 5. **Redrawing the returned area is enough.** No pixel outside it has changed, and for one spoke it's small.
 6. **A trail fades with each turn and then goes,** and never hides an echo.
+
+## Other rules
+- A pixel gets every bin of every spoke whose center line crosses it. If the spoke nearest to its center doesn't cross it, it also gets that spoke's bins within half a pixel of its distance. So a reading on the edge between two pixels shows in both.
+- A pixel is within range if its center is, or if a spoke reaches into it.
+- A new echo shows at once. An old one goes when the next turn's last spoke through its pixel is painted or missed, so one in a pixel that straddles bearing 0 can stay for nearly two turns. `set_view` keeps only the latest spoke on each bearing.
+- A late spoke's echo and trail are timed from when it was due. A repeated spoke can only raise readings.
+- A pixel is stale while the latest spoke on any of its bearings is missing. That hides its trail, which goes on fading.
+- A trail starts at full brightness whatever the echo's strength, and lasts `trail_turns` turns. The default is no trails.
+- A reading at or below `noise_floor` is clear water. The default is 0, which hides nothing.
+- Turn numbers may start anywhere, and can't start over. If a radar's count is reset or jumps ahead by mistake, its later spokes are refused as late, so make a new painter.
+- The returned area may include pixels that didn't change. After a gap it covers the missing sector too.
