@@ -88,11 +88,11 @@ pub fn Painter.paint(edit self, at: Sweep, readings: [u8]) -> Area fails Refusal
   var changed = @canvas.area(at.bearing)
   if number > @swept { changed.add(@skip_to(number)) }
   if number == @swept {
-    @style.refresh(edit @spokes[at.bearing], readings)
+    shades.refresh(@style, edit @spokes[at.bearing], readings)
     @canvas.sweep(at.bearing, @spokes[at.bearing])
     @swept += 1
   } else {
-    @style.merge(edit @spokes[at.bearing], readings)
+    shades.merge(@style, edit @spokes[at.bearing], readings)
     @canvas.touch_up(at.bearing, @spokes[at.bearing], at.turn == @swept / @format.bearings)
   }
 
@@ -129,7 +129,7 @@ pub fn Painter.whole_area(self) -> Area {
 pub fn Painter.pixel(self, x: Int, y: Int) -> Pixel {
   require 0 <= x < @view.size, 0 <= y < @view.size
 
-  @style.pixel(@canvas.shade(x, y), @canvas.is_stale(x, y))
+  shades.pixel(@style, @canvas.shade(x, y), @canvas.is_stale(x, y))
 }
 
 // Calls visit(x, y, pixel) for each pixel of the picture that's in the area, and for a few of them
@@ -139,7 +139,7 @@ pub inline fn Painter.each_pixel(self, area: Area, visit: fn(Int, Int, Pixel)) {
     right = min(Int(rect.right), @view.size)
     for y in Int(rect.top)..min(Int(rect.bottom), @view.size) {
       @canvas.each_in_row(y, rect.left, right, (x, shade, is_stale) => {
-        visit(x, y, @style.pixel(shade, is_stale))
+        visit(x, y, shades.pixel(@style, shade, is_stale))
       })
     }
   }
@@ -161,14 +161,14 @@ fn Painter.skip_to(edit self, number: Int) -> Area {
   // The picture only depends on the last two turns, so any before those just fade the trails.
   unswept_turns = (number - @swept) / @format.bearings - 2
   if unswept_turns > 0 {
-    for edit spoke in @spokes { @style.fade(edit spoke, unswept_turns) }
+    for edit spoke in @spokes { shades.fade(@style, edit spoke, unswept_turns) }
     @swept += unswept_turns * @format.bearings
   }
 
   var changed = Area.empty()
   for skipped in @swept..number {
     bearing = skipped % @format.bearings
-    @style.fade(edit @spokes[bearing], 1)
+    shades.fade(@style, edit @spokes[bearing], 1)
     @canvas.sweep(bearing, @spokes[bearing])
     @set_missing(bearing, true)
     changed.add(@canvas.area(bearing))

@@ -29,43 +29,43 @@ pub data Style {
 }
 
 // Moves a bearing's shades on by a turn, in which these readings arrived.
-pub simd fn Style.refresh(self, edit spoke: [u16], readings: [u8]) {
+pub simd fn refresh(style: Style, edit spoke: [u16], readings: [u8]) {
   require readings.size == spoke.size
 
   for bin in 0..spoke.size {
-    spoke[bin] = max(@faded(spoke[bin], 1), @shade_of(readings[bin]))
+    spoke[bin] = max(faded(style, spoke[bin], 1), shade_of(style, readings[bin]))
   }
 }
 
 // Adds more readings to a bearing's latest turn.
-pub simd fn Style.merge(self, edit spoke: [u16], readings: [u8]) {
+pub simd fn merge(style: Style, edit spoke: [u16], readings: [u8]) {
   require readings.size == spoke.size
 
-  for bin in 0..spoke.size { spoke[bin] = max(spoke[bin], @shade_of(readings[bin])) }
+  for bin in 0..spoke.size { spoke[bin] = max(spoke[bin], shade_of(style, readings[bin])) }
 }
 
 // Moves shades on by some turns in which nothing arrived.
-pub simd fn Style.fade(self, edit shades: [u16], turns: Int) {
+pub simd fn fade(style: Style, edit shades: [u16], turns: Int) {
   require turns >= 1
 
   // No trail outlasts this many.
   counted = u16(min(turns, 0xffff))
-  for edit shade in shades { shade = @faded(shade, counted) }
+  for edit shade in shades { shade = faded(style, shade, counted) }
 }
 
-fn Style.shade_of(self, reading: u8) -> u16 {
-  if reading > @noise_floor { echo_base + reading } else { clear }
+fn shade_of(style: Style, reading: u8) -> u16 {
+  if reading > style.noise_floor { echo_base + reading } else { clear }
 }
 
 // An echo of any strength leaves the same trail, so a small boat's is as plain as a ship's.
-fn Style.faded(self, shade: u16, turns: u16) -> u16 {
+fn faded(style: Style, shade: u16, turns: u16) -> u16 {
   claim if turns >= 1 { result < shade or result == clear }
-  claim if turns > @trail_turns { result == clear }
+  claim if turns > style.trail_turns { result == clear }
 
-  max(min(shade, u16(clear + @trail_turns + 1)).saturating_sub(turns), clear)
+  max(min(shade, u16(clear + style.trail_turns + 1)).saturating_sub(turns), clear)
 }
 
-pub fn Style.pixel(self, shade: u16, is_stale: Bool) -> Pixel {
+pub fn pixel(style: Style, shade: u16, is_stale: Bool) -> Pixel {
   claim is_stale == (result is :stale | :stale_echo(_))
   claim (result is :clear) == (shade == clear and not is_stale)
 
@@ -77,13 +77,13 @@ pub fn Style.pixel(self, shade: u16, is_stale: Bool) -> Pixel {
   if is_stale { return :stale }
   if shade == nothing { return :outside }
   if shade == clear { return :clear }
-  :trail(u8((255 * u32(shade - clear) - 1) / u32(@trail_turns) + 1))
+  :trail(u8((255 * u32(shade - clear) - 1) / u32(style.trail_turns) + 1))
 }
 
 // Whatever shares a pixel with an echo, the pixel shows that echo or a stronger one.
 pub proof fn no_echo_is_hidden(style: Style, reading: u8, other: u16, is_stale: Bool) {
   require reading > style.noise_floor
-  claim style.pixel(max(style.shade_of(reading), other), is_stale) is :echo(shown)
+  claim pixel(style, max(shade_of(style, reading), other), is_stale) is :echo(shown)
       | :stale_echo(shown)
     and shown >= reading
 }
@@ -91,5 +91,5 @@ pub proof fn no_echo_is_hidden(style: Style, reading: u8, other: u16, is_stale: 
 // What's left of an old echo never passes for a new one.
 pub proof fn no_trail_is_an_echo(style: Style, shade: u16, turns: u16) {
   require turns >= 1
-  claim style.pixel(style.faded(shade, turns), false) is :trail(_) | :clear
+  claim pixel(style, faded(style, shade, turns), false) is :trail(_) | :clear
 }
