@@ -1,22 +1,23 @@
 # Notes
 
 ## Open questions
-- **Where does a turn begin?** The spec doesn't say. Here it runs from bearing 0 to the last bearing, and each spoke carries its turn's number, since bearings alone can't tell a late spoke from a lost turn.
-- **What does a pixel show when one of its spokes is missing and another saw a boat?** Both: it's stale, and it keeps the echo.
+None.
 
 ## Rules that must always hold
 1. **No holes.** A complete turn refreshes every pixel within range.
-2. **No boat is lost.** Where readings share a pixel, the strongest from that turn wins, and an echo stays on the screen for at least a whole turn.
+2. **No boat is lost.** Where readings share a pixel, the strongest from that turn wins, and an echo stays on the screen until at least a whole turn after its spoke was due, which is when the antenna passes its bearing again. So a late spoke's echo may show only briefly.
 3. **Water that the radar didn't see is never shown as clear.** A sector with a missing spoke is marked stale.
 4. **An echo is drawn where it is,** wherever the view puts the antenna.
 5. **Redrawing the returned area is enough.** No pixel outside it has changed, and for one spoke it's small.
 6. **A trail fades with each turn and then goes,** and never hides an echo.
+7. **A turn runs from bearing 0 to the last bearing.** Each spoke carries its turn's number, since bearings alone can't tell a late spoke from a lost turn.
+8. **A stale mark never hides an echo.** If one of a pixel's spokes is missing and another saw a boat, it shows both.
 
 ## Other rules
 - A pixel gets every bin of every spoke whose center line crosses it. If the spoke nearest to its center doesn't cross it, it also gets that spoke's bins within half a pixel of its distance. So a reading on the edge between two pixels shows in both.
 - A pixel is within range if its center is, or if a spoke reaches into it.
 - A new echo shows at once. An old one goes when the next turn's last spoke through its pixel is painted or missed, so one in a pixel that straddles bearing 0 can stay for nearly two turns. `set_view` keeps only the latest spoke on each bearing.
-- A late spoke's echo and trail are timed from when it was due. A repeated spoke can only raise readings.
+- A late spoke's trail is timed from when it was due, as its echo is. A repeated spoke can only raise readings.
 - A pixel is stale while the latest spoke on any of its bearings is missing. That hides its trail, which goes on fading.
 - A trail starts at full brightness whatever the echo's strength, and lasts `trail_turns` turns. The default is no trails.
 - A reading at or below `noise_floor` is clear water. The default is 0, which hides nothing.

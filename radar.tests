@@ -74,6 +74,29 @@ test "the faintest echo in any one reading shows for a whole turn, and then goes
   expect painter.pixel(column, row) == :clear
 }
 
+// With due = 2 and delay = 7, turn 0's bearing 2 comes just after turn 1's bearing 1.
+test "an echo stays until a turn after its spoke was due, however late it came" {
+  (due, delay, is_silent, moves_view) =
+    (each(0..8), each(0..8), each(false, true), each(false, true))
+  eight = Format { bearings: 8, bins: 40 }
+  (x, y) = plain.position(eight, view, due, 30)
+  (column, row) = (x.to_int_clamped(0, 20), y.to_int_clamped(0, 20))
+  var painter = Painter(eight, view)
+  for number in 0..=due + delay {
+    if number != due { _ = painter.paint(at(number / 8, number % 8), quiet()) }
+  }
+
+  _ = painter.paint(at(0, due), echo_at(30, 5))
+  for number in due + delay + 1..=due + 8 {
+    if moves_view { painter.set_view(view) }
+    expect painter.pixel(column, row) == :echo(5)
+    next = at(number / 8, number % 8)
+    _ = if is_silent { painter.advance(next) } else { painter.paint(next, quiet()) }
+  }
+
+  expect painter.pixel(column, row) == if is_silent { Pixel.stale } else { :clear }
+}
+
 test "the last of the most bins is painted" {
   var painter = Painter(Format { bearings: 4, bins: 65_536 }, view)
   var readings = List.filled(65_536, u8(0))
