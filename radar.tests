@@ -1,5 +1,5 @@
 // Each test here is a thing that someone watching the screen would notice.
-import ./core/plain { Small }
+import ./tests/plain { Small }
 
 // Four bins share each pixel along a spoke, and at the rim the spokes are two pixels apart.
 const format = Format { bearings: 32, bins: 40 }

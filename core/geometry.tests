@@ -1,4 +1,4 @@
-import ./plain { Small }
+import ../tests/plain { Small }
 
 fn pixels_of(links: [Link], bin: Int) -> List<(Int, Int)> {
   links

@@ -1,4 +1,4 @@
-import ./plain { Small }
+import ../tests/plain { Small }
 
 // Walks every route, and expects each pixel to get exactly its plain bins and be closed just once,
 // by the last step that gives it any.

@@ -1,6 +1,7 @@
 // Checks the main rules at real sizes. With --largest it tries the limits, which takes minutes.
 import math { tau }
-import radar { Format, Painter, Sweep, View }
+import radar { Format, Painter, Pixel, Style, Sweep, View }
+import ../tests/trial { Trial }
 
 data Broken { rule: Text }
 
@@ -53,6 +54,45 @@ fn check(format: Format, view: View) {
 
 fn boat_bin(format: Format, bearing: Int) -> Int { bearing * 7919 % format.bins }
 
+// Compares every pixel with the model's as spokes go missing, come late and leave trails.
+fn check_mishaps(format: Format, view: View, next_view: View) {
+  (count, lost) = (format.bearings, format.bearings / 5)
+  var trial = Trial(format, view, Style { trail_turns: 5, noise_floor: 20 })
+  trial.paint_all(0, count + lost)
+  trial.check("a turn and a bit")
+  if trial.shows(is_stale) {
+    fail Broken { rule: "a pixel is stale with no spoke missing" }
+  }
+
+  trial.paint(count + lost + 1)
+  trial.check("one missing spoke")
+  trial.paint_all(count + lost + 2, 2 * count + 3)
+  trial.check("crossing bearing 0")
+  trial.set_view(next_view)
+  trial.check("a new view")
+  if not trial.shows(is_stale) { fail Broken { rule: "one missing spoke left no mark" } }
+
+  trial.paint(count + lost)
+  trial.check("a late spoke from the last turn")
+  if trial.shows(is_stale) { fail Broken { rule: "a late spoke didn't fill its gap" } }
+
+  trial.paint_all(2 * count + lost + 1, 2 * count + lost + 3)
+  trial.check("a gap")
+  trial.paint(2 * count + lost)
+  trial.check("a late spoke from this turn")
+  trial.paint(2 * count + lost + 2)
+  trial.check("a repeated spoke")
+  trial.paint_all(2 * count + lost + 3, 3 * count)
+  trial.check("the end of that turn")
+  trial.advance(6 * count + lost)
+  trial.check("a long silence")
+  trial.paint_all(6 * count + lost + 1, 7 * count + lost + 1)
+  trial.check("a turn after the silence")
+  if not trial.shows(pixel => pixel is :trail(_)) { fail Broken { rule: "no trail is left" } }
+}
+
+fn is_stale(pixel: Pixel) -> Bool { pixel is :stale | :stale_echo(_) }
+
 fn main() {
   if Env.args().any(arg => arg == "--largest") {
     check(Format { bearings: 8192, bins: 4096 }, View { size: 16_384, radius: 8192 })
@@ -65,4 +105,15 @@ fn main() {
   check(usual, View { size: 1025, radius: 4096, offset_x: -900, offset_y: 300 })
   check(Format { bearings: 65_536, bins: 64 }, View { size: 65, radius: 32 })
   check(Format { bearings: 90, bins: 65_536 }, View { size: 513, radius: 300 })
+
+  zoomed = View { size: 600, radius: 2000, offset_x: -400, offset_y: 100 }
+  check_mishaps(usual, View { size: 1024, radius: 512 }, zoomed)
+  check_mishaps(usual, zoomed, View { size: 1025, radius: 512 })
+  small = View { size: 65, radius: 32 }
+  check_mishaps(
+    Format { bearings: 65_536, bins: 8 },
+    View { size: 16, radius: 8 },
+    View { size: 9, radius: 4 },
+  )
+  check_mishaps(Format { bearings: 20, bins: 65_536 }, small, View { ..small, offset_x: -9 })
 }

@@ -1,6 +1,6 @@
 // Slow, obvious geometry for the tests. It tries every spoke against every pixel.
 import math { tau }
-import ./geometry { Format, Link, View }
+import ../core/geometry { Format, Link, View }
 
 pub type Few = Int where 1 <= it <= 24
 pub type Shift = Int where -14 <= it <= 14
@@ -63,8 +63,10 @@ pub fn bins(format: Format, view: View, bearing: Int, x: Int, y: Int) -> List<In
   }
 
   scale = F64(format.bins) / F64(view.radius)
+  from = (near * scale - 2.0).to_int_clamped(0, format.bins)
+  to = (far * scale + 2.0).to_int_clamped(from, format.bins)
   overlapping = List
-    .filled_by(format.bins, bin => bin)
+    .filled_by(to - from, index => from + index)
     .filter(bin => { near * scale < F64(bin + 1) and F64(bin) < far * scale })
 
   // A line that only grazes a corner can round to no length at all.
