@@ -18,6 +18,11 @@ pub fn Rect.has(self, x: Int, y: Int) -> Bool { @left <= x < @right and @top <= 
 
 pub fn Rect.is_empty(self) -> Bool { @left >= @right or @top >= @bottom }
 
+// None of its edges is outside the other's.
+spec fn Rect.is_within(self, other: Rect) -> Bool {
+  other.left <= @left and other.top <= @top and @right <= other.right and @bottom <= other.bottom
+}
+
 fn Rect.union(self, other: Rect) -> Rect {
   Rect {
     left: min(@left, other.left),
@@ -29,9 +34,15 @@ fn Rect.union(self, other: Rect) -> Rect {
 
 pub type Area { bands: [Rect; band_count] }
 
-pub fn Area.empty() -> Area { Area { bands: [nowhere; band_count] } }
+pub fn Area.empty() -> Area {
+  claim every x: Int, y: Int { not result.has(x, y) }
+
+  Area { bands: [nowhere; band_count] }
+}
 
 pub fn Area.of(rect: Rect) -> Area {
+  claim every x: Int, y: Int { result.has(x, y) == rect.has(x, y) }
+
   var area = Area.empty()
   area.include(0, rect)
   area
@@ -39,6 +50,10 @@ pub fn Area.of(rect: Rect) -> Area {
 
 // Grows a band's box to take in the rectangle.
 internal fn Area.include(edit self, band: Band, rect: Rect) {
+  claim every x: Int, y: Int {
+    if (old self).has(x, y) or rect.has(x, y) { @has(x, y) }
+  }
+
   @bands[band] = @bands[band].union(rect)
 }
 
@@ -46,6 +61,14 @@ internal fn Area.include(edit self, band: Band, rect: Rect) {
 pub fn Area.add(edit self, other: Area) {
   claim every x: Int, y: Int {
     if (old self).has(x, y) or other.has(x, y) { @has(x, y) }
+  }
+
+  // Each band's box is the smallest that holds both of those that it joins.
+  claim every band in 0..band_count {
+    every box: Rect {
+      @bands[band].is_within(box)
+        == ((old @bands)[band].is_within(box) and other.bands[band].is_within(box))
+    }
   }
 
   for band in 0..band_count { @bands[band] = @bands[band].union(other.bands[band]) }
@@ -56,7 +79,13 @@ pub fn Area.has(self, x: Int, y: Int) -> Bool { @bands.any(rect => rect.has(x, y
 pub fn Area.is_empty(self) -> Bool { @bands.all(rect => rect.is_empty()) }
 
 // The boxes to redraw. They may overlap, and none is empty.
-pub fn Area.rects(self) -> List<Rect> { @bands.filter(rect => not rect.is_empty()) }
+pub fn Area.rects(self) -> List<Rect> {
+  claim every x: Int, y: Int { result.any(rect => rect.has(x, y)) == @has(x, y) }
+  claim result.size <= band_count and result.all(rect => not rect.is_empty())
+  claim result.is_empty() == @is_empty()
+
+  @bands.filter(rect => not rect.is_empty())
+}
 
 // One box around the whole area, or none if the area is empty.
 pub fn Area.bounds(self) -> Rect? {
