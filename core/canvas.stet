@@ -1,6 +1,7 @@
 // The picture itself, and the loops that paint a spoke's shades into it.
 import ./area { Area }
 import ./geometry { Format, View }
+import ./route { Visit }
 import ./routes { Routes }
 import ./shades
 
@@ -21,8 +22,11 @@ pub type Canvas {
 // Starts with no spoke marked missing.
 pub fn Canvas.new(format: Format, view: View) -> Canvas {
   routes = Routes(format, view)
-  cells =
-    List.filled(view.size * routes.stride, Cell { shown: shades.nothing, gathered: shades.nothing })
+  cells = List.filled(view.size * routes.grid.stride, Cell {
+    shown: shades.nothing,
+    gathered: shades.nothing,
+  })
+
   missing_steps = List.filled(cells.size, u32(0))
   peaks = List.filled((routes.longest_run + 1) * format.bins, shades.nothing)
   Canvas { routes, cells, missing_steps, peaks }
@@ -38,7 +42,7 @@ pub fn Canvas.sweep(edit self, bearing: Int, spoke: [u16]) {
 // its pixels are gathering only if it's part of the turn that's under way.
 pub fn Canvas.touch_up(edit self, bearing: Int, spoke: [u16], is_this_turn: Bool) {
   find_peaks(spoke, edit @peaks, @routes.longest_run)
-  @routes.walk(bearing, (pixel, bin, run, _) => {
+  @routes.by_bearing[bearing].walk(@routes.moves, (_, Visit { pixel, bin, run, .. }) => {
     peak = @peaks[run * spoke.size + bin]
     edit cell = @cells[pixel]
     cell.shown = max(cell.shown, peak)
@@ -49,25 +53,27 @@ pub fn Canvas.touch_up(edit self, bearing: Int, spoke: [u16], is_this_turn: Bool
 
 // Call this when a bearing's spoke goes missing, and again when it comes back.
 pub fn Canvas.set_missing(edit self, bearing: Int, is_missing: Bool) {
-  @routes.walk(bearing, (pixel, _, run, _) => {
+  @routes.by_bearing[bearing].walk(@routes.moves, (_, Visit { pixel, run, .. }) => {
     if run == 0 { return }
     if is_missing { @missing_steps[pixel] += 1 } else { @missing_steps[pixel] -= 1 }
   })
 }
 
-pub fn Canvas.shade(self, x: Int, y: Int) -> u16 { @cells[y * @routes.stride + x].shown }
+pub fn Canvas.shade(self, x: Int, y: Int) -> u16 { @cells[y * @routes.grid.stride + x].shown }
 
-pub fn Canvas.is_stale(self, x: Int, y: Int) -> Bool { @missing_steps[y * @routes.stride + x] > 0 }
+pub fn Canvas.is_stale(self, x: Int, y: Int) -> Bool {
+  @missing_steps[y * @routes.grid.stride + x] > 0
+}
 
 // Calls visit(x, shade, is_stale) for the pixels left..right of a row.
 pub inline fn Canvas.each_in_row(self, y: Int, left: Int, right: Int, visit: fn(Int, u16, Bool)) {
-  start = y * @routes.stride
+  start = y * @routes.grid.stride
   cells = @cells[start..start + right]
   missing_steps = @missing_steps[start..start + right]
   for x in left..right { visit(x, cells[x].shown, missing_steps[x] > 0) }
 }
 
-pub fn Canvas.area(self, bearing: Int) -> Area { @routes.area(bearing) }
+pub fn Canvas.area(self, bearing: Int) -> Area { @routes.areas[bearing] }
 
 pub fn Canvas.table_bytes(self) -> Int { @routes.byte_count() }
 
@@ -87,7 +93,7 @@ inline fn extend_runs(shorter: [u16], next: [u16], edit longer: [u16]) {
 }
 
 fn sweep_cells(routes: Routes, bearing: Int, peaks: [u16], bins: Int, edit cells: [Cell]) {
-  routes.walk(bearing, (pixel, bin, run, closes) => {
+  routes.by_bearing[bearing].walk(routes.moves, (_, Visit { pixel, bin, run, closes }) => {
     cells[pixel] = cells[pixel].given(peaks[run * bins + bin], closes)
   })
 }

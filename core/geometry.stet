@@ -29,18 +29,25 @@ pub data View { size: Side, radius: Radius, offset_x: Offset = 0, offset_y: Offs
 // A pixel, and the bins of one spoke that belong to it.
 pub data Link { x: u16, y: u16, first_bin: u16, last_bin: u16 }
 
+pub spec fn Link.fits(self, size: Int, bins: Int) -> Bool {
+  @x < size and @y < size and @first_bin <= @last_bin < bins
+}
+
 // Each link is inside the picture and the spoke, and no two are for the same pixel.
 pub spec fn are_valid(links: [Link], format: Format, view: View) -> Bool {
-  (every link in links {
-    link.x < view.size and link.y < view.size and link.first_bin <= link.last_bin < format.bins
-  })
-    and every j in 0..links.size {
-      every i in 0..j { links[i].x != links[j].x or links[i].y != links[j].y }
-    }
+  (every link in links { link.fits(view.size, format.bins) }) and every j in 0..links.size {
+    every i in 0..j { links[i].x != links[j].x or links[i].y != links[j].y }
+  }
 }
 
 pub spec fn has_pixel(links: [Link], x: Int, y: Int) -> Bool {
   any link in links { link.x == x and link.y == y }
+}
+
+pub spec fn has_bin(links: [Link], x: Int, y: Int, bin: Int) -> Bool {
+  any link in links {
+    link.x == x and link.y == y and link.first_bin <= bin <= link.last_bin
+  }
 }
 
 pub spec fn is_linked(links: [List<Link>], x: Int, y: Int) -> Bool {
@@ -62,6 +69,11 @@ data Stretch { near: F64, far: F64 }
 data Axis { start: F64, slope: F64 }
 
 data Line { x: Axis, y: Axis }
+
+// The reading at this bearing and bin is one of the pixel's.
+pub spec fn belongs(format: Format, view: View, bearing: Int, bin: Int, x: Int, y: Int) -> Bool {
+  links_by_bearing(format, view).get(bearing) is some(links) and has_bin(links, x, y, bin)
+}
 
 // Returns each bearing's links, in no particular order.
 pub fn links_by_bearing(format: Format, view: View) -> List<List<Link>> {

@@ -1,82 +1,132 @@
-// The tables that say which pixels a spoke paints, and from which bins.
-//
-// Each bearing has a route that winds outward through its pixels. One pixel and its bins are close
-// to the last, so a step only stores the difference, in two bytes.
+// The tables that say which pixels a spoke paints, and from which bins. Each bearing has a route
+// that winds outward through its pixels, and an area that covers them.
+
+must only panic explicitly
+
 import ./area { Area, Rect, band_count }
 import ./geometry { Format, Link, View }
-
-// The most bins that one step reads. A pixel with more takes several steps.
-pub const max_run = 7
-
-pub type Run = Int where 0 <= it <= max_run
-
-// A longer way is covered by steps that read nothing.
-type Hop = Int where -8 <= it <= 7
-
-// From the lowest bit, move has the hops in x and y, in four bits each. action has the hop in bins
-// in four, the run in three, and then whether the step closes its pixel.
-data Step { move: u8, action: u8 }
-
-// Where a route is: at a pixel, and at a bin.
-data Cursor { x: Int, y: Int, bin: Int }
-
-type Route { start: Cursor, steps: List<Step>, area: Area }
+import ./grid { Grid }
+import ./route { Moves, Route, Run, max_steps_in_pixel }
 
 pub type Routes {
-  // A pixel's index is y * stride + x.
-  pub readonly stride: Int,
+  pub readonly format: Format,
+  pub readonly view: View,
+  pub readonly grid: Grid,
   // The longest run of any step.
   pub readonly longest_run: Run,
-  // What each value of Step.move adds to a pixel's index.
-  moves: [Int; 256],
-  by_bearing: List<Route>,
+  pub readonly moves: Moves,
+  pub readonly by_bearing: List<Route>,
+  pub readonly areas: List<Area>,
+} where grid.size == view.size, by_bearing.size == format.bearings, areas.size == format.bearings
+  claim @moves.grid == @grid
+  claim every bearing, route in @by_bearing {
+    route.longest_run <= @longest_run and is_sound(route, @areas[bearing], @format, @grid)
+  }
+  // A pixel is closed by the last bearing that paints it.
+  claim every bearing in 0..@by_bearing.size { closes_last(@by_bearing, bearing) }
+  // Each pixel gets just the readings that geometry linked it to.
+  claim every bearing in 0..@by_bearing.size, y in 0..@grid.size, x in 0..@grid.size, bin in 0..@format.bins {
+    @by_bearing[bearing].gives(@grid.index(x, y), bin)
+      == geometry.belongs(@format, @view, bearing, bin, x, y)
+  }
+  // There are no holes.
+  claim every x: Int, y: Int {
+    if @view.has_in_range(x, y) { is_painted_from(@by_bearing, 0, @grid.index(x, y)) }
+  }
+
+// This bearing or a later one paints the pixel.
+pub spec fn is_painted_from(routes: [Route], first: Int, pixel: Int) -> Bool {
+  any bearing in 0..routes.size { bearing >= first and routes[bearing].paints(pixel) }
+}
+
+spec fn closes_last(routes: [Route], bearing: Int) -> Bool {
+  require 0 <= bearing < routes.size
+
+  every pixel: Int {
+    routes[bearing].closes(pixel)
+      == (routes[bearing].paints(pixel) and not is_painted_from(routes, bearing + 1, pixel))
+  }
+}
+
+spec fn is_sound(route: Route, area: Area, format: Format, grid: Grid) -> Bool {
+  route.grid == grid
+    and route.bins == format.bins
+    and (every pixel: Int { route.steps_in(pixel) <= max_steps_in_pixel })
+    and every pixel: Int {
+      if route.paints(pixel) { area.has(grid.column(pixel), grid.row(pixel)) }
+    }
+}
+
+// The route gives each pixel its link's bins, and nothing else.
+spec fn follows(route: Route, links: [Link], grid: Grid) -> Bool {
+  (every pixel in 0..grid.pixel_count() {
+    route.paints(pixel) == geometry.has_pixel(links, grid.column(pixel), grid.row(pixel))
+  })
+    and every pixel in 0..grid.pixel_count(), bin in 0..route.bins {
+      route.gives(pixel, bin) == geometry.has_bin(links, grid.column(pixel), grid.row(pixel), bin)
+    }
 }
 
 pub fn Routes.new(format: Format, view: View) -> Routes {
-  // Rows are an odd number of cache lines apart, or a column of them would compete for a few sets.
-  stride = (view.size + 16).round_up(32) - 16
-  var moves = [0; 256]
-  for move in 0..256 { moves[move] = (move / 16 - 8) * stride + move % 16 - 8 }
+  claim result.format == format and result.view == view
+
+  grid = Grid(view.size)
+  var links = geometry.links_by_bearing(format, view)
+  spec all_links = links
+  var by_bearing = List.filled_by(format.bearings, _ => Route(grid, format.bins, []))
+  var areas = List.filled(format.bearings, Area.empty())
+  var longest_run: Run = 0
 
   // Going backward through the turn, the first bearing to reach a pixel is the one that closes it.
-  var links = geometry.links_by_bearing(format, view)
-  var is_closed = List.filled(view.size * view.size, false), by_bearing = List<Route>()
-  var longest_run: Run = 0
+  var is_closed = List.filled(grid.pixel_count(), false)
   for bearing in reverse 0..format.bearings {
-    var spoke = replace(edit links[bearing], [])
-    sort_outward(edit spoke, format, bearing)
-    by_bearing.push(route_through(spoke, edit is_closed, view))
-    for link in spoke {
-      longest_run = max(longest_run, min(Int(link.last_bin) - link.first_bin + 1, max_run))
+    invariant links.size == format.bearings
+      and every left in 0..bearing { links[left] == all_links[left] }
+    invariant every done in bearing..format.bearings {
+      by_bearing[done].longest_run <= longest_run
+        and is_sound(by_bearing[done], areas[done], format, grid)
+        and follows(by_bearing[done], all_links[done], grid)
     }
+
+    invariant every done in bearing..format.bearings { closes_last(by_bearing, done) }
+    invariant every pixel in 0..is_closed.size {
+      is_closed[pixel] == is_painted_from(by_bearing, bearing, pixel)
+    }
+
+    var spoke = replace(edit links[bearing], [])
+    sort_outward(edit spoke, format, view, bearing)
+    (route, area) = route_through(spoke, format, view, grid, edit is_closed)
+    longest_run = max(longest_run, route.longest_run)
+    by_bearing[bearing] = route
+    areas[bearing] = area
   }
 
-  by_bearing.reverse()
-  Routes { stride, longest_run, moves, by_bearing }
+  Routes { format, view, grid, longest_run, moves: Moves(grid), by_bearing, areas }
 }
-
-// Calls visit(pixel, bin, run, closes) for each step, which gives the pixel the bins bin..bin +
-// run. A step closes its pixel if it's the last one in a turn to give it any.
-pub inline fn Routes.walk(self, bearing: Int, visit: fn(Int, Int, Run, Bool)) {
-  route = @by_bearing[bearing]
-  var pixel = route.start.y * @stride + route.start.x, bin = route.start.bin
-  for step in route.steps {
-    pixel += @moves[step.move]
-    bin += step.bin_hop()
-    visit(pixel, bin, step.run(), step.closes())
-  }
-}
-
-// Covers every pixel that the bearing paints.
-pub fn Routes.area(self, bearing: Int) -> Area { @by_bearing[bearing].area }
 
 // The bytes in the steps, and in each route's start and area.
 pub fn Routes.byte_count(self) -> Int {
-  @by_bearing.sum(route => 2 * route.steps.size + 3 * 8 + band_count * 8)
+  var total: Size = 0
+  for route in @by_bearing {
+    total = Size.of(total + 2 * route.step_count() + 3 * 8 + band_count * 8)
+      else panic("the tables fit in memory")
+  }
+
+  total
 }
 
 // Orders the links by rows or columns, away from the antenna, and to and fro within each.
-fn sort_outward(edit links: [Link], format: Format, bearing: Int) {
+fn sort_outward(edit links: [Link], format: Format, view: View, bearing: Int) {
+  require 0 <= bearing < format.bearings
+  claim if geometry.are_valid(old links, format, view) { geometry.are_valid(links, format, view) }
+  claim every x: Int, y: Int {
+    geometry.has_pixel(links, x, y) == geometry.has_pixel(old links, x, y)
+  }
+
+  claim every x: Int, y: Int, bin: Int {
+    geometry.has_bin(links, x, y, bin) == geometry.has_bin(old links, x, y, bin)
+  }
+
   nearest_quarter = (8 * bearing / format.bearings + 1) / 2 % 4
   links.sort_by_int(link => {
     (x, y) = (Int(link.x), Int(link.y))
@@ -91,54 +141,35 @@ fn sort_outward(edit links: [Link], format: Format, bearing: Int) {
   })
 }
 
-fn route_through(links: [Link], edit is_closed: [Bool], view: View) -> Route {
-  start = if links.first() is some(link) { cursor_at(link) } else { Cursor { x: 0, y: 0, bin: 0 } }
-  var steps = List<Step>(), area = Area.empty(), at = start
-  steps.reserve(links.size)
-  for index, link in links {
-    closes = not replace(edit is_closed[Int(link.y) * view.size + link.x], true)
-    var target = cursor_at(link)
-    while target.bin <= link.last_bin {
-      run = min(Int(link.last_bin) + 1 - target.bin, max_run)
-      add_steps(edit steps, at, target, run, closes and target.bin + run > link.last_bin)
-      at = target
-      target.bin += run
-    }
+fn route_through(
+  links: [Link],
+  format: Format,
+  view: View,
+  grid: Grid,
+  edit is_closed: [Bool],
+) -> (Route, Area) {
+  require is_closed.size == grid.pixel_count(), grid.size == view.size
+  proved require geometry.are_valid(links, format, view)
+  claim is_sound(result.0, result.1, format, grid) and follows(result.0, links, grid)
+  claim closes_the_rest(result.0, old is_closed, is_closed)
 
+  var route = Route(grid, format.bins, links), area = Area.empty()
+  for index, link in links {
+    invariant is_sound(route, area, format, grid) and follows(route, links[..index], grid)
+    invariant closes_the_rest(route, old is_closed, is_closed)
+
+    route.add(link, not replace(edit is_closed[grid.index(link.x, link.y)], true))
     pixel = Rect { left: link.x, top: link.y, right: link.x + 1, bottom: link.y + 1 }
     area.include(index * band_count / links.size, pixel)
   }
 
-  Route { start, steps, area }
+  (route, area)
 }
 
-fn cursor_at(link: Link) -> Cursor { Cursor { x: link.x, y: link.y, bin: link.first_bin } }
-
-// Adds the steps that lead from one place to another, and read the run there. Those on the way stay
-// between the two, and so inside the picture and the spoke.
-fn add_steps(edit steps: List<Step>, from: Cursor, to: Cursor, run: Run, closes: Bool) {
-  var x = to.x - from.x, y = to.y - from.y, bins = to.bin - from.bin
-  loop {
-    decreases x.abs() + y.abs() + bins.abs()
-
-    (hop_x, hop_y, hop_bins) = (x.clamp(-8, 7), y.clamp(-8, 7), bins.clamp(-8, 7))
-    (x, y, bins) = (x - hop_x, y - hop_y, bins - hop_bins)
-    if x == 0 and y == 0 and bins == 0 {
-      steps.push(Step(hop_x, hop_y, hop_bins, run, closes))
-      return
-    }
-
-    steps.push(Step(hop_x, hop_y, hop_bins, 0, false))
+// The route closes those of its pixels that weren't closed already.
+spec fn closes_the_rest(route: Route, was_closed: [Bool], is_closed: [Bool]) -> Bool {
+  was_closed.size == is_closed.size and every pixel in 0..is_closed.size {
+    route.closes(pixel) == (route.paints(pixel) and not was_closed[pixel])
+      and is_closed[pixel] == (route.paints(pixel) or was_closed[pixel])
   }
 }
-
-fn Step.new(x: Hop, y: Hop, bins: Hop, run: Run, closes: Bool) -> Step {
-  claim result.move % 16 - 8 == x and result.move / 16 - 8 == y
-  claim result.bin_hop() == bins and result.run() == run and result.closes() == closes
-
-  Step { move: u8(x + 8 + 16 * (y + 8)), action: u8(bins + 8 + 16 * run + 128 * Int(closes)) }
-}
-
-fn Step.bin_hop(self) -> Hop { Int(@action & 15) - 8 }
-fn Step.run(self) -> Run { Int((@action >> 4) & 7) }
-fn Step.closes(self) -> Bool { @action >= 128 }

@@ -1,3 +1,4 @@
+import ./route { Visit }
 import ../tests/plain { Small }
 
 // Walks every route, and expects each pixel to get exactly its plain bins and be closed just once,
@@ -7,12 +8,12 @@ fn expect_plain_routes(format: Format, view: View) {
   var is_closed = Map<(Int, Int), Bool>()
   for bearing in 0..format.bearings {
     var walked = List<(Int, Int, Int)>(), expected = List<(Int, Int, Int)>()
-    routes.walk(bearing, (pixel, bin, run, closes) => {
-      (x, y) = (pixel % routes.stride, pixel / routes.stride)
+    routes.by_bearing[bearing].walk(routes.moves, (_, Visit { pixel, bin, run, closes }) => {
+      (x, y) = (pixel % routes.grid.stride, pixel / routes.grid.stride)
       expect 0 <= x < view.size and 0 <= y < view.size and 0 <= bin < format.bins
       expect run <= routes.longest_run and (run > 0 or not closes)
       if run == 0 { return }
-      expect routes.area(bearing).has(x, y)
+      expect routes.areas[bearing].has(x, y)
       expect is_closed.get((x, y)) != true
       is_closed[(x, y)] = closes
       for each in bin..bin + run { walked.push((y, x, each)) }
@@ -45,7 +46,7 @@ test "a usual radar's tables take under two bytes for each reading" {
 test "a spoke's area is a small part of the picture, even on a diagonal" {
   routes = Routes(Format { bearings: 512, bins: 256 }, View { size: 256, radius: 128 })
   for bearing in 0..512 {
-    rects = routes.area(bearing).rects()
+    rects = routes.areas[bearing].rects()
     pixels = rects.sum(rect => Int(rect.right - rect.left) * Int(rect.bottom - rect.top))
     expect pixels < 256 * 256 / 75
   }
