@@ -17,7 +17,7 @@ type Hop = Int where -8 <= it <= 7
 
 // From the lowest bit, move has the hops in x and y, in four bits each. action has the hop in bins
 // in four, the run in three, and then whether the step closes its pixel.
-data Step { move: u8, action: u8 }
+pub type Step { move: u8, action: u8 }
 
 // Where a route is: at a pixel, and at a bin.
 data Cursor { x: Size, y: Size, bin: Size }
@@ -49,12 +49,15 @@ pub type Route {
   pub readonly grid: Grid,
   pub readonly bins: BinCount,
   pub readonly longest_run: Run = 0,
-  start: Visit,
+  pub readonly start: Visit,
   end: Cursor,
-  steps: List<Step>,
+  pub readonly steps: List<Step>,
   pub readonly visits: ProofOnly<List<Visit>> = proof_only([]),
 }
   // It stays inside the picture and the spoke.
+  claim @longest_run <= @bins
+    and 0 <= @start.pixel < @grid.pixel_count()
+    and 0 <= @start.bin < @bins
   claim every visit in @visits {
     0 <= visit.pixel < @grid.pixel_count()
       and 0 <= visit.bin < @bins
@@ -164,25 +167,16 @@ pub fn Route.add(edit self, link: Link, closes: Bool) {
   }
 }
 
-// Calls on_step(index, visit) for each step.
-pub inline fn Route.walk(self, moves: Moves, on_step: fn(Int, Visit)) {
-  proved require moves.grid == @grid
+// To follow a route, begin with its start, and call this for each of its steps.
+pub inline fn Visit.next(self, step: Step, moves: Moves) -> Visit {
+  proved require 0 <= @pixel < moves.grid.pixel_count() and 0 <= @bin <= 0xffff
+  claim step.leads(self, result, moves.grid)
 
-  var pixel = @start.pixel, bin = @start.bin
-  for index, step in @steps {
-    spec place = place_before(@visits, index, @start)
-
-    invariant pixel == place.pixel and bin == place.bin
-
-    pixel += moves.offsets[step.move]
-    bin += step.bin_hop()
-    visit = Visit { pixel, bin, run: step.run(), closes: step.closes() }
-    prove visit == @visits[index]
-    on_step(index, visit)
-  }
+  pixel = @pixel + moves.offsets[step.move]
+  Visit { pixel, bin: @bin + step.bin_hop(), run: step.run(), closes: step.closes() }
 }
 
-pub fn Route.step_count(self) -> Size { @steps.size }
+pub spec fn Route.visit_before(self, index: Int) -> Visit { place_before(@visits, index, @start) }
 
 // Adds the steps that lead to a place, and read the run there. Those on the way stay between the
 // two, and so inside the picture and the spoke.

@@ -18,7 +18,7 @@ pub type Routes {
   pub readonly by_bearing: List<Route>,
   pub readonly areas: List<Area>,
 } where grid.size == view.size, by_bearing.size == format.bearings, areas.size == format.bearings
-  claim @moves.grid == @grid
+  claim @moves.grid == @grid and @longest_run <= @format.bins
   claim every bearing, route in @by_bearing {
     route.longest_run <= @longest_run and is_sound(route, @areas[bearing], @format, @grid)
   }
@@ -108,7 +108,7 @@ pub fn Routes.new(format: Format, view: View) -> Routes {
 pub fn Routes.byte_count(self) -> Int {
   var total: Size = 0
   for route in @by_bearing {
-    total = Size.of(total + 2 * route.step_count() + 3 * 8 + band_count * 8)
+    total = Size.of(total + 2 * route.steps.size + 3 * 8 + band_count * 8)
       else panic("the tables fit in memory")
   }
 

@@ -8,16 +8,19 @@ fn expect_plain_routes(format: Format, view: View) {
   var is_closed = Map<(Int, Int), Bool>()
   for bearing in 0..format.bearings {
     var walked = List<(Int, Int, Int)>(), expected = List<(Int, Int, Int)>()
-    routes.by_bearing[bearing].walk(routes.moves, (_, Visit { pixel, bin, run, closes }) => {
+    var visit = routes.by_bearing[bearing].start
+    for step in routes.by_bearing[bearing].steps {
+      visit = visit.next(step, routes.moves)
+      Visit { pixel, bin, run, closes } = visit
       (x, y) = (pixel % routes.grid.stride, pixel / routes.grid.stride)
       expect 0 <= x < view.size and 0 <= y < view.size and 0 <= bin < format.bins
       expect run <= routes.longest_run and (run > 0 or not closes)
-      if run == 0 { return }
+      if run == 0 { continue }
       expect routes.areas[bearing].has(x, y)
       expect is_closed.get((x, y)) != true
       is_closed[(x, y)] = closes
       for each in bin..bin + run { walked.push((y, x, each)) }
-    })
+    }
 
     for link in plain.links(format, view, bearing) {
       for bin in Int(link.first_bin)..=Int(link.last_bin) { expected.push((link.y, link.x, bin)) }
