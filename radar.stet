@@ -40,6 +40,23 @@ Refusal is Shown {
   }
 }
 
+// A Sweep that may be just past the end of the last turn.
+data Position { turn: Turn, bearing: Size }
+type Turn = Int where 0 <= it <= 1 << 32
+
+// The last turn in which an antenna that has got here passed the bearing, or -1 if it hasn't.
+fn Position.last_pass(self, bearing: Int) -> Int {
+  if bearing < @bearing { @turn } else { @turn - 1 }
+}
+
+fn Position.following(self, format: Format) -> Position {
+  if @bearing + 1 < format.bearings {
+    Position { turn: @turn, bearing: @bearing + 1 }
+  } else {
+    Position { turn: @turn + 1, bearing: 0 }
+  }
+}
+
 pub type Painter {
   pub readonly format: Format,
   pub readonly view: View,
@@ -50,9 +67,8 @@ pub type Painter {
   spokes: List<List<u16>>,
   // For each bearing, whether its latest spoke is missing.
   is_missing: List<Bool>,
-  // How many spokes have been swept, whether they arrived or not, counting from the start of
-  // turn 0.
-  swept: Int,
+  // The spoke that's due next. All those before it have been swept, whether they arrived or not.
+  next: Position,
 }
 
 // Builds the tables. Everything within range is stale until its spokes arrive.
@@ -66,7 +82,7 @@ pub fn Painter.new(format: Format, view: View, style: Style = Style {}) -> Paint
     canvas,
     spokes: List.filled_by(format.bearings, _ => List.filled(format.bins, shades.clear)),
     is_missing: List.filled(format.bearings, true),
-    swept: 0,
+    next: Position { turn: 0, bearing: 0 },
   }
 }
 
@@ -76,34 +92,36 @@ pub fn Painter.new(format: Format, view: View, style: Style = Style {}) -> Paint
 pub fn Painter.paint(edit self, at: Sweep, readings: [u8]) -> Area fails Refusal {
   spec is_well_formed =
     0 <= at.bearing < (old @format).bearings and readings.size == (old @format).bins
-  spec next_pass = (Int(at.turn) + 1) * (old @format).bearings + at.bearing
 
-  claim succeeds == (is_well_formed and next_pass >= old @swept)
+  claim succeeds
+    == (is_well_formed
+      and (Int(at.turn) + 1, at.bearing) >= ((old @next).turn, (old @next).bearing))
   claim if fails { identical(self, old self) }
 
-  number = @number_of(at)
+  @check_bearing(at.bearing)
   if readings.size != @format.bins { fail :wrong_bin_count(readings.size) }
-  if number < @swept - @format.bearings { fail :too_late }
+  last_pass = @next.last_pass(at.bearing)
+  if at.turn < last_pass { fail :too_late }
 
   var changed = @canvas.area(at.bearing)
-  if number > @swept { changed.add(@skip_to(number)) }
-  if number == @swept {
-    shades.refresh(@style, edit @spokes[at.bearing], readings)
-    @canvas.sweep(at.bearing, @spokes[at.bearing])
-    @swept += 1
+  if at.turn == last_pass {
+    @touch_up(at.bearing, readings)
   } else {
-    shades.merge(@style, edit @spokes[at.bearing], readings)
-    @canvas.touch_up(at.bearing, @spokes[at.bearing], at.turn == @swept / @format.bearings)
+    position = Position { turn: at.turn, bearing: at.bearing }
+    if position != @next { changed.add(@skip_to(position)) }
+    @sweep(readings)
   }
 
-  @set_missing(at.bearing, false)
   changed
 }
 
 // Says that the antenna should have got this far, and marks the spokes that haven't arrived as
 // missing, up to and including this one. Call it from a timer, or a radar that stops sending will
 // leave its last picture looking fresh.
-pub fn Painter.advance(edit self, to: Sweep) -> Area fails Refusal { @skip_to(@number_of(to) + 1) }
+pub fn Painter.advance(edit self, to: Sweep) -> Area fails Refusal {
+  @check_bearing(to.bearing)
+  @skip_to(Position { turn: to.turn, bearing: to.bearing }.following(@format))
+}
 
 // Pans, zooms or resizes the picture, keeping its echoes, trails and stale sectors. It builds new
 // tables, so it costs as much as a new painter. Redraw the whole picture afterward.
@@ -115,7 +133,7 @@ pub fn Painter.set_view(edit self, view: View) {
   }
 
   // That was a whole turn. This has the pixels gather the turn that's under way.
-  for bearing in 0..@swept % @format.bearings { canvas.sweep(bearing, @spokes[bearing]) }
+  for bearing in 0..@next.bearing { canvas.sweep(bearing, @spokes[bearing]) }
   @canvas = canvas
   @view = view
 }
@@ -148,34 +166,56 @@ pub inline fn Painter.each_pixel(self, area: Area, visit: fn(Int, Int, Pixel)) {
 // About how much memory the tables take.
 pub fn Painter.table_bytes(self) -> Int { @canvas.table_bytes() }
 
-// How many spokes come before this one.
-fn Painter.number_of(self, at: Sweep) -> Int fails Refusal {
-  if not (0 <= at.bearing < @format.bearings) { fail :no_such_bearing(at.bearing) }
-  Int(at.turn) * @format.bearings + at.bearing
+fn Painter.check_bearing(self, bearing: Int) fails Refusal {
+  if not (0 <= bearing < @format.bearings) { fail :no_such_bearing(bearing) }
 }
 
-// Sweeps the spokes before this number as missing.
-fn Painter.skip_to(edit self, number: Int) -> Area {
-  was_blank = @swept == 0
+// Paints the spoke that's due.
+fn Painter.sweep(edit self, readings: [u8]) {
+  bearing = @next.bearing
+  shades.refresh(@style, edit @spokes[bearing], readings)
+  @canvas.sweep(bearing, @spokes[bearing])
+  @next = @next.following(@format)
+  @set_missing(bearing, false)
+}
 
-  // The picture only depends on the last two turns, so any before those just fade the trails.
-  unswept_turns = (number - @swept) / @format.bearings - 2
-  if unswept_turns > 0 {
-    for edit spoke in @spokes { shades.fade(@style, edit spoke, unswept_turns) }
-    @swept += unswept_turns * @format.bearings
-  }
+// Paints a late or repeated spoke.
+fn Painter.touch_up(edit self, bearing: Int, readings: [u8]) {
+  shades.merge(@style, edit @spokes[bearing], readings)
+  @canvas.touch_up(bearing, @spokes[bearing], bearing < @next.bearing)
+  @set_missing(bearing, false)
+}
 
+// Sweeps the spokes before this position as missing.
+fn Painter.skip_to(edit self, to: Position) -> Area {
+  was_blank = @next == Position { turn: 0, bearing: 0 }
   var changed = Area.empty()
-  for skipped in @swept..number {
-    bearing = skipped % @format.bearings
-    shades.fade(@style, edit @spokes[bearing], 1)
-    @canvas.sweep(bearing, @spokes[bearing])
-    @set_missing(bearing, true)
+  if @next.turn < to.turn { changed.add(@skip(@format.bearings, 1)) }
+
+  // Between turns the picture only depends on the latest spokes, so one sweep does for many turns.
+  if @next.turn < to.turn { changed.add(@skip(@format.bearings, to.turn - @next.turn)) }
+  if @next.turn == to.turn and @next.bearing < to.bearing { changed.add(@skip(to.bearing, 1)) }
+  if was_blank { Area.empty() } else { changed }
+}
+
+// Sweeps the bearings from the next one up to end, as missing for this many turns.
+fn Painter.skip(edit self, end: Int, turns: Int) -> Area {
+  @next.turn += turns - 1
+  var changed = Area.empty()
+  for bearing in @next.bearing..end {
+    @skip_one(turns)
     changed.add(@canvas.area(bearing))
   }
 
-  @swept = max(@swept, number)
-  if was_blank { Area.empty() } else { changed }
+  changed
+}
+
+fn Painter.skip_one(edit self, turns: Int) {
+  bearing = @next.bearing
+  shades.fade(@style, edit @spokes[bearing], turns)
+  @canvas.sweep(bearing, @spokes[bearing])
+  @next = @next.following(@format)
+  @set_missing(bearing, true)
 }
 
 fn Painter.set_missing(edit self, bearing: Int, is_missing: Bool) {

@@ -176,6 +176,14 @@ test "a radar that falls silent goes stale, however long the silence" {
   expect painter.pixels() == Painter(format, view).pixels()
 }
 
+test "the last turn of all takes its spokes, even late" {
+  var painter = Painter(format, view)
+  painter.paint_quiet(0xffff_ffff, from: 1)
+  _ = painter.paint(at(0xffff_ffff, 0), echo_at(36, 5))
+  expect painter.pixel(10, 1) == :echo(5) and painter.pixel(10, 10) == :clear
+  expect painter.paint(at(0, 0), quiet()) fails :too_late
+}
+
 test "the first spoke changes only its own area, whatever its turn" {
   var painter = Painter(format, view)
   expect painter.paint(at(9000, 24), quiet()).bounds()
