@@ -75,6 +75,16 @@ pub spec fn belongs(format: Format, view: View, bearing: Int, bin: Int, x: Int, 
   links_by_bearing(format, view).get(bearing) is some(links) and has_bin(links, x, y, bin)
 }
 
+// The pixel has a reading on this bearing.
+pub spec fn sees(format: Format, view: View, bearing: Int, x: Int, y: Int) -> Bool {
+  any bin in 0..format.bins { belongs(format, view, bearing, bin, x, y) }
+}
+
+// The pixel has a reading on this bearing or a later one.
+pub spec fn sees_from(format: Format, view: View, first: Int, x: Int, y: Int) -> Bool {
+  any bearing in first..format.bearings { sees(format, view, bearing, x, y) }
+}
+
 // Returns each bearing's links, in no particular order.
 pub fn links_by_bearing(format: Format, view: View) -> List<List<Link>> {
   claim result.size == format.bearings

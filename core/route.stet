@@ -274,3 +274,11 @@ fn Step.new(x: Hop, y: Hop, bins: Hop, run: Run, closes: Bool) -> Step {
 fn Step.bin_hop(self) -> Hop { Int(@action & 15) - 8 }
 fn Step.run(self) -> Run { Int((@action >> 4) & 7) }
 fn Step.closes(self) -> Bool { @action >= 128 }
+
+pub proof fn Route.paints_what_it_gives(self, pixel: Int) {
+  claim @paints(pixel) == any bin in 0..@bins { @gives(pixel, bin) }
+
+  prove every visit in @visits {
+    if visit.paints(pixel) { @gives(pixel, visit.bin) }
+  }
+}

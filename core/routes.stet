@@ -173,3 +173,12 @@ spec fn closes_the_rest(route: Route, was_closed: [Bool], is_closed: [Bool]) -> 
       and is_closed[pixel] == (route.paints(pixel) or was_closed[pixel])
   }
 }
+
+pub proof fn Routes.paints_what_it_sees(self, x: Int, y: Int) {
+  require 0 <= x < @grid.size, 0 <= y < @grid.size
+  claim every bearing, route in @by_bearing {
+    route.paints(@grid.index(x, y)) == geometry.sees(@format, @view, bearing, x, y)
+  } by {
+    route.paints_what_it_gives(@grid.index(x, y))
+  }
+}
