@@ -5,7 +5,10 @@ pub module
 import ./core/area
 import ./core/canvas { Canvas }
 import ./core/geometry
+import ./core/position { Position }
 import ./core/shades
+
+part terms
 
 pub type Format = geometry.Format
 pub type View = geometry.View
@@ -40,23 +43,6 @@ Refusal is Shown {
   }
 }
 
-// A Sweep that may be just past the end of the last turn.
-data Position { turn: Turn, bearing: Size }
-type Turn = Int where 0 <= it <= 1 << 32
-
-// The last turn in which an antenna that has got here passed the bearing, or -1 if it hasn't.
-fn Position.last_pass(self, bearing: Int) -> Int {
-  if bearing < @bearing { @turn } else { @turn - 1 }
-}
-
-fn Position.following(self, format: Format) -> Position {
-  if @bearing + 1 < format.bearings {
-    Position { turn: @turn, bearing: @bearing + 1 }
-  } else {
-    Position { turn: @turn + 1, bearing: 0 }
-  }
-}
-
 pub type Painter {
   pub readonly format: Format,
   pub readonly view: View,
@@ -70,20 +56,29 @@ pub type Painter {
   // The spoke that's due next. All those before it have been swept, whether they arrived or not.
   next: Position,
 }
+  where canvas.view.size == view.size,
+    spokes.size == format.bearings,
+    is_missing.size == format.bearings,
+    next.bearing < format.bearings
+  // The canvas is up to date.
+  claim @canvas.format == @format and @canvas.view == @view
+  claim @canvas.painted.latest == @spokes and @canvas.painted.is_missing == @is_missing
+  claim @canvas.painted.next_bearing == @next.bearing
+  claim every spoke in @spokes, shade in spoke { shades.is_valid(@style, shade) }
+  claim every bearing in 0..@next.bearing, shade in @canvas.painted.earlier[bearing] {
+    shades.is_valid(@style, shade)
+  }
+  claim if @next == position.start { is_blank(@spokes, @is_missing) }
 
 // Builds the tables. Everything within range is stale until its spokes arrive.
 pub fn Painter.new(format: Format, view: View, style: Style = Style {}) -> Painter {
-  var canvas = Canvas(format, view)
-  for bearing in 0..format.bearings { canvas.set_missing(bearing, true) }
-  Painter {
-    format,
-    view,
-    style,
-    canvas,
-    spokes: List.filled_by(format.bearings, _ => List.filled(format.bins, shades.clear)),
-    is_missing: List.filled(format.bearings, true),
-    next: Position { turn: 0, bearing: 0 },
-  }
+  claim result.format == format and result.view == view and result.style == style
+  claim result.next == position.start and is_blank(result.spokes, result.is_missing)
+
+  spokes = List.filled_by(format.bearings, _ => List.filled(format.bins, shades.clear))
+  is_missing = List.filled(format.bearings, true)
+  canvas = canvas_of(format, view, spokes, is_missing, 0)
+  Painter { format, view, style, canvas, spokes, is_missing, next: position.start }
 }
 
 // Paints a spoke, which has a strength for each bin, and returns the area to redraw. Any spokes
@@ -98,6 +93,11 @@ pub fn Painter.paint(edit self, at: Sweep, readings: [u8]) -> Area fails Refusal
       and (Int(at.turn) + 1, at.bearing) >= ((old @next).turn, (old @next).bearing))
   claim if fails { identical(self, old self) }
 
+  // The spoke's readings join what's left of its bearing's, and any other bearing just ages.
+  claim if succeeds {
+    @has_reached(old self, at) and @has_taken(old self, at.bearing, readings)
+  }
+
   @check_bearing(at.bearing)
   if readings.size != @format.bins { fail :wrong_bin_count(readings.size) }
   last_pass = @next.last_pass(at.bearing)
@@ -107,8 +107,8 @@ pub fn Painter.paint(edit self, at: Sweep, readings: [u8]) -> Area fails Refusal
   if at.turn == last_pass {
     @touch_up(at.bearing, readings)
   } else {
-    position = Position { turn: at.turn, bearing: at.bearing }
-    if position != @next { changed.add(@skip_to(position)) }
+    due = Position { turn: at.turn, bearing: at.bearing }
+    if due != @next { changed.add(@skip_to(due)) }
     @sweep(readings)
   }
 
@@ -119,6 +119,10 @@ pub fn Painter.paint(edit self, at: Sweep, readings: [u8]) -> Area fails Refusal
 // missing, up to and including this one. Call it from a timer, or a radar that stops sending will
 // leave its last picture looking fresh.
 pub fn Painter.advance(edit self, to: Sweep) -> Area fails Refusal {
+  claim succeeds == (0 <= to.bearing < (old @format).bearings)
+  claim if fails { identical(self, old self) }
+  claim if succeeds { @has_reached(old self, to) and @has_only_aged(old self) }
+
   @check_bearing(to.bearing)
   @skip_to(Position { turn: to.turn, bearing: to.bearing }.following(@format))
 }
@@ -126,15 +130,10 @@ pub fn Painter.advance(edit self, to: Sweep) -> Area fails Refusal {
 // Pans, zooms or resizes the picture, keeping its echoes, trails and stale sectors. It builds new
 // tables, so it costs as much as a new painter. Redraw the whole picture afterward.
 pub fn Painter.set_view(edit self, view: View) {
-  var canvas = Canvas(@format, view)
-  for bearing, spoke in @spokes {
-    canvas.sweep(bearing, spoke)
-    if @is_missing[bearing] { canvas.set_missing(bearing, true) }
-  }
+  claim @view == view and @format == old @format and @style == old @style
+  claim @spokes == old @spokes and @is_missing == old @is_missing and @next == old @next
 
-  // That was a whole turn. This has the pixels gather the turn that's under way.
-  for bearing in 0..@next.bearing { canvas.sweep(bearing, @spokes[bearing]) }
-  @canvas = canvas
+  @canvas = canvas_of(@format, view, @spokes, @is_missing, @next.bearing)
   @view = view
 }
 
@@ -172,6 +171,10 @@ fn Painter.check_bearing(self, bearing: Int) fails Refusal {
 
 // Paints the spoke that's due.
 fn Painter.sweep(edit self, readings: [u8]) {
+  proved require readings.size == @format.bins and @next.turn < 1 << 32
+  claim @next == (old @next).following(@format)
+  claim @has_taken(old self, (old @next).bearing, readings)
+
   bearing = @next.bearing
   shades.refresh(@style, edit @spokes[bearing], readings)
   @canvas.sweep(bearing, @spokes[bearing])
@@ -181,6 +184,10 @@ fn Painter.sweep(edit self, readings: [u8]) {
 
 // Paints a late or repeated spoke.
 fn Painter.touch_up(edit self, bearing: Int, readings: [u8]) {
+  proved require readings.size == @format.bins and 0 <= bearing < @format.bearings
+  proved require @next != position.start
+  claim @next == old @next and @has_taken(old self, bearing, readings)
+
   shades.merge(@style, edit @spokes[bearing], readings)
   @canvas.touch_up(bearing, @spokes[bearing], bearing < @next.bearing)
   @set_missing(bearing, false)
@@ -188,7 +195,12 @@ fn Painter.touch_up(edit self, bearing: Int, readings: [u8]) {
 
 // Sweeps the spokes before this position as missing.
 fn Painter.skip_to(edit self, to: Position) -> Area {
-  was_blank = @next == Position { turn: 0, bearing: 0 }
+  proved require to.bearing < @format.bearings and (to.turn < 1 << 32 or to.bearing == 0)
+  claim @next
+    == if ((old @next).turn, (old @next).bearing) < (to.turn, to.bearing) { to } else { old @next }
+  claim @has_only_aged(old self)
+
+  was_blank = @next == position.start
   var changed = Area.empty()
   if @next.turn < to.turn { changed.add(@skip(@format.bearings, 1)) }
 
@@ -200,9 +212,21 @@ fn Painter.skip_to(edit self, to: Position) -> Area {
 
 // Sweeps the bearings from the next one up to end, as missing for this many turns.
 fn Painter.skip(edit self, end: Int, turns: Int) -> Area {
+  spec first = (old @next).bearing
+  spec turn = (old @next).turn + turns - 1
+
+  proved require first < end <= @format.bearings and turns >= 1 and turn < 1 << 32
+  proved require turns == 1 or (first == 0 and end == @format.bearings)
+  claim @is_at(turn, end) and @has_only_aged(old self)
+
   @next.turn += turns - 1
   var changed = Area.empty()
   for bearing in @next.bearing..end {
+    invariant @is_at(turn, bearing) and @has_settings_of(old self)
+    invariant every each in 0..@format.bearings {
+      @has_missed(old self, each, if first <= each < bearing { turns } else { 0 })
+    }
+
     @skip_one(turns)
     changed.add(@canvas.area(bearing))
   }
@@ -211,6 +235,12 @@ fn Painter.skip(edit self, end: Int, turns: Int) -> Area {
 }
 
 fn Painter.skip_one(edit self, turns: Int) {
+  proved require turns >= 1 and @next.turn < 1 << 32
+  claim @next == (old @next).following(@format) and @has_settings_of(old self)
+  claim every each in 0..@format.bearings {
+    @has_missed(old self, each, if each == (old @next).bearing { turns } else { 0 })
+  }
+
   bearing = @next.bearing
   shades.fade(@style, edit @spokes[bearing], turns)
   @canvas.sweep(bearing, @spokes[bearing])
@@ -219,7 +249,55 @@ fn Painter.skip_one(edit self, turns: Int) {
 }
 
 fn Painter.set_missing(edit self, bearing: Int, is_missing: Bool) {
+  proved require 0 <= bearing < @format.bearings and @next != position.start
+  claim @is_missing == (old @is_missing).with_item_at(bearing, is_missing)
+
   if @is_missing[bearing] == is_missing { return }
   @is_missing[bearing] = is_missing
   @canvas.set_missing(bearing, is_missing)
+}
+
+// Builds the tables for a view, and paints these spokes into it.
+fn canvas_of(
+  format: Format,
+  view: View,
+  spokes: [List<u16>],
+  is_missing: [Bool],
+  next_bearing: Size,
+) -> Canvas {
+  proved require spokes.size == format.bearings
+    and is_missing.size == spokes.size
+    and next_bearing < spokes.size
+  proved require every spoke in spokes {
+    spoke.size == format.bins and every shade in spoke { shade != shades.nothing }
+  }
+
+  claim result.format == format
+    and result.view == view
+    and result.painted.next_bearing == next_bearing
+  claim result.painted.latest == spokes and result.painted.is_missing == is_missing
+  claim every bearing in 0..next_bearing { result.painted.earlier[bearing] == spokes[bearing] }
+
+  var canvas = Canvas(format, view)
+  for bearing, spoke in spokes {
+    invariant canvas.painted.next_bearing == if bearing < spokes.size { bearing } else { 0 }
+    invariant every done in 0..bearing { canvas.painted.latest[done] == spokes[done] }
+    invariant every each in 0..spokes.size {
+      canvas.painted.is_missing[each] == (each < bearing and is_missing[each])
+    }
+
+    canvas.sweep(bearing, spoke)
+    if is_missing[bearing] { canvas.set_missing(bearing, true) }
+  }
+
+  // That was a whole turn. This has the pixels gather the turn that's under way.
+  for bearing in 0..next_bearing {
+    invariant canvas.painted.next_bearing == bearing
+    invariant canvas.painted.latest == spokes and canvas.painted.is_missing == is_missing
+    invariant every done in 0..bearing { canvas.painted.earlier[done] == spokes[done] }
+
+    canvas.sweep(bearing, spokes[bearing])
+  }
+
+  canvas
 }

@@ -33,6 +33,11 @@ pub data Style {
   noise_floor: u8 = 0,
 }
 
+// It's clear water, an echo, or a trail that's no longer than the style's.
+pub spec fn is_valid(style: Style, shade: Int) -> Bool {
+  clear <= shade <= clear + style.trail_turns or shade > echo_base
+}
+
 // The strength of the echo that a shade stands for, or 0 if it isn't an echo.
 pub spec fn strength_of(shade: Int) -> Int { max(shade - echo_base, 0) }
 

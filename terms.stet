@@ -1,0 +1,70 @@
+// The terms that the painter's claims use. Those with `earlier` compare it with an earlier state.
+part of radar
+
+spec fn Painter.has_settings_of(self, earlier: Painter) -> Bool {
+  @format == earlier.format and @view == earlier.view and @style == earlier.style
+}
+
+// The antenna has gone on just far enough to pass this spoke, if it hadn't already.
+spec fn Painter.has_reached(self, earlier: Painter, at: Sweep) -> Bool {
+  if (Int(at.turn), at.bearing) < (earlier.next.turn, earlier.next.bearing) {
+    @next == earlier.next
+  } else {
+    @is_at(at.turn, at.bearing + 1)
+  }
+}
+
+// The antenna has swept this many of the turn's bearings.
+spec fn Painter.is_at(self, turn: Int, swept: Int) -> Bool {
+  if swept < @format.bearings {
+    @next.turn == turn and @next.bearing == swept
+  } else {
+    @next.turn == turn + 1 and @next.bearing == 0
+  }
+}
+
+// How often the antenna has passed the bearing since then.
+spec fn Painter.passes_since(self, earlier: Painter, bearing: Int) -> Int {
+  @next.last_pass(bearing) - earlier.next.last_pass(bearing)
+}
+
+// The bearing has gone this many more turns without a spoke. If that's 0, it hasn't changed.
+spec fn Painter.has_missed(self, earlier: Painter, bearing: Int, turns: Int) -> Bool {
+  require 0 <= bearing < @format.bearings
+
+  @has_settings_of(earlier)
+    and turns >= 0
+    and @is_missing[bearing] == (turns > 0 or earlier.is_missing[bearing])
+    and every bin in 0..@format.bins {
+      @spokes[bearing][bin] == shades.aged(@style, earlier.spokes[bearing][bin], turns)
+    }
+}
+
+// No spoke has arrived, and each one that was due is missing.
+spec fn Painter.has_only_aged(self, earlier: Painter) -> Bool {
+  @has_settings_of(earlier) and every bearing in 0..@format.bearings {
+    @has_missed(earlier, bearing, @passes_since(earlier, bearing))
+  }
+}
+
+// This spoke has arrived, and each other one that was due is missing.
+spec fn Painter.has_taken(self, earlier: Painter, bearing: Int, readings: [u8]) -> Bool {
+  require 0 <= bearing < @format.bearings, readings.size == @format.bins
+
+  turns = @passes_since(earlier, bearing)
+  @has_settings_of(earlier)
+    and not @is_missing[bearing]
+    and (every bin, reading in readings {
+      left = shades.aged(@style, earlier.spokes[bearing][bin], turns)
+      @spokes[bearing][bin] == shades.with_reading(@style, left, reading)
+    })
+    and every other in 0..@format.bearings {
+      other == bearing or @has_missed(earlier, other, @passes_since(earlier, other))
+    }
+}
+
+// Every spoke is missing, and there's no echo or trail.
+spec fn is_blank(spokes: [List<u16>], is_missing: [Bool]) -> Bool {
+  (every is_lost in is_missing { is_lost })
+    and every spoke in spokes, shade in spoke { shade == shades.clear }
+}
