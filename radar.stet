@@ -8,7 +8,7 @@ import ./core/geometry
 import ./core/position { Position }
 import ./core/shades
 
-part terms
+part laws, terms
 
 pub type Format = geometry.Format
 pub type View = geometry.View
@@ -69,6 +69,8 @@ pub type Painter {
     shades.is_valid(@style, shade)
   }
   claim if @next == position.start { is_blank(@spokes, @is_missing) }
+  // No call loses an echo before the antenna passes its bearing again, a turn after it was due.
+  claim every pub method { @keeps_echoes_of(old self) }
 
 // Builds the tables. Everything within range is stale until its spokes arrive.
 pub fn Painter.new(format: Format, view: View, style: Style = Style {}) -> Painter {
@@ -98,6 +100,22 @@ pub fn Painter.paint(edit self, at: Sweep, readings: [u8]) -> Area fails Refusal
     @has_reached(old self, at) and @has_taken(old self, at.bearing, readings)
   }
 
+  // Each of its echoes shows at once, and counts as its own turn's, however late it came.
+  claim if succeeds { @next.last_pass(at.bearing) == at.turn }
+  claim if succeeds {
+    every y in 0..@view.size, x in 0..@view.size, bin in 0..readings.size {
+      if @belongs(at.bearing, bin, x, y) and readings[bin] > @style.noise_floor {
+        @pixel(x, y).strength() >= readings[bin]
+      }
+    }
+  }
+
+  // The area covers every change. If no spoke was skipped, it's just this bearing's.
+  claim if succeeds { @differs_only_in(old self, result) }
+  claim if succeeds and (Int(at.turn), at.bearing) <= ((old @next).turn, (old @next).bearing) {
+    result == @canvas.area(at.bearing)
+  }
+
   @check_bearing(at.bearing)
   if readings.size != @format.bins { fail :wrong_bin_count(readings.size) }
   last_pass = @next.last_pass(at.bearing)
@@ -122,6 +140,7 @@ pub fn Painter.advance(edit self, to: Sweep) -> Area fails Refusal {
   claim succeeds == (0 <= to.bearing < (old @format).bearings)
   claim if fails { identical(self, old self) }
   claim if succeeds { @has_reached(old self, to) and @has_only_aged(old self) }
+  claim if succeeds { @differs_only_in(old self, result) }
 
   @check_bearing(to.bearing)
   @skip_to(Position { turn: to.turn, bearing: to.bearing }.following(@format))
@@ -145,8 +164,35 @@ pub fn Painter.whole_area(self) -> Area {
 // x counts from the left, and y from the top.
 pub fn Painter.pixel(self, x: Int, y: Int) -> Pixel {
   require 0 <= x < @view.size, 0 <= y < @view.size
+  spec is_stale = result is :stale | :stale_echo(_)
 
-  shades.pixel(@style, @canvas.shade(x, y), @canvas.is_stale(x, y))
+  // There are no holes.
+  claim if @view.has_in_range(x, y) { result is not :outside }
+  claim (result is :outside) == not geometry.sees_from(@format, @view, 0, x, y)
+
+  // It's stale just when one of its spokes is missing.
+  claim is_stale == any bearing in 0..@format.bearings {
+    @is_missing[bearing] and geometry.sees(@format, @view, bearing, x, y)
+  }
+
+  // It hides no echo, and is clear only if all of its readings arrived and have no trail.
+  claim every bearing in 0..@format.bearings, bin in 0..@format.bins {
+    if @belongs(bearing, bin, x, y) {
+      result.strength() >= shades.strength_of(@spokes[bearing][bin])
+        and (result is not :clear
+          or (@spokes[bearing][bin] == shades.clear and not @is_missing[bearing]))
+    }
+  }
+
+  // It makes nothing up.
+  claim result is :outside or any shade: u16 {
+    @may_show(shade, x, y) and result == shades.pixel(@style, shade, is_stale)
+  }
+
+  proof @canvas.has_no_hole(x, y)
+  shade = @canvas.shade(x, y)
+  prove shade == shades.nothing or @may_show(shade, x, y)
+  shades.pixel(@style, shade, @canvas.is_stale(x, y))
 }
 
 // Calls visit(x, y, pixel) for each pixel of the picture that's in the area, and for a few of them
@@ -174,6 +220,7 @@ fn Painter.sweep(edit self, readings: [u8]) {
   proved require readings.size == @format.bins and @next.turn < 1 << 32
   claim @next == (old @next).following(@format)
   claim @has_taken(old self, (old @next).bearing, readings)
+  claim @differs_only_in(old self, @canvas.area((old @next).bearing))
 
   bearing = @next.bearing
   shades.refresh(@style, edit @spokes[bearing], readings)
@@ -187,6 +234,7 @@ fn Painter.touch_up(edit self, bearing: Int, readings: [u8]) {
   proved require readings.size == @format.bins and 0 <= bearing < @format.bearings
   proved require @next != position.start
   claim @next == old @next and @has_taken(old self, bearing, readings)
+  claim @differs_only_in(old self, @canvas.area(bearing))
 
   shades.merge(@style, edit @spokes[bearing], readings)
   @canvas.touch_up(bearing, @spokes[bearing], bearing < @next.bearing)
@@ -198,7 +246,7 @@ fn Painter.skip_to(edit self, to: Position) -> Area {
   proved require to.bearing < @format.bearings and (to.turn < 1 << 32 or to.bearing == 0)
   claim @next
     == if ((old @next).turn, (old @next).bearing) < (to.turn, to.bearing) { to } else { old @next }
-  claim @has_only_aged(old self)
+  claim @has_only_aged(old self) and @differs_only_in(old self, result)
 
   was_blank = @next == position.start
   var changed = Area.empty()
@@ -207,6 +255,7 @@ fn Painter.skip_to(edit self, to: Position) -> Area {
   // Between turns the picture only depends on the latest spokes, so one sweep does for many turns.
   if @next.turn < to.turn { changed.add(@skip(@format.bearings, to.turn - @next.turn)) }
   if @next.turn == to.turn and @next.bearing < to.bearing { changed.add(@skip(to.bearing, 1)) }
+  proof if was_blank { @looks_as_blank_as(old self) }
   if was_blank { Area.empty() } else { changed }
 }
 
@@ -217,12 +266,14 @@ fn Painter.skip(edit self, end: Int, turns: Int) -> Area {
 
   proved require first < end <= @format.bearings and turns >= 1 and turn < 1 << 32
   proved require turns == 1 or (first == 0 and end == @format.bearings)
-  claim @is_at(turn, end) and @has_only_aged(old self)
+  claim @is_at(turn, end) and @has_only_aged(old self) and @differs_only_in(old self, result)
+  claim if (old self).has_seen_nothing() { @has_seen_nothing() }
 
   @next.turn += turns - 1
   var changed = Area.empty()
   for bearing in @next.bearing..end {
-    invariant @is_at(turn, bearing) and @has_settings_of(old self)
+    invariant @is_at(turn, bearing) and @differs_only_in(old self, changed)
+    invariant if (old self).has_seen_nothing() { @has_seen_nothing() }
     invariant every each in 0..@format.bearings {
       @has_missed(old self, each, if first <= each < bearing { turns } else { 0 })
     }
@@ -236,7 +287,9 @@ fn Painter.skip(edit self, end: Int, turns: Int) -> Area {
 
 fn Painter.skip_one(edit self, turns: Int) {
   proved require turns >= 1 and @next.turn < 1 << 32
-  claim @next == (old @next).following(@format) and @has_settings_of(old self)
+  claim @next == (old @next).following(@format)
+  claim @differs_only_in(old self, @canvas.area((old @next).bearing))
+  claim if (old self).has_seen_nothing() { @has_seen_nothing() }
   claim every each in 0..@format.bearings {
     @has_missed(old self, each, if each == (old @next).bearing { turns } else { 0 })
   }
@@ -251,6 +304,7 @@ fn Painter.skip_one(edit self, turns: Int) {
 fn Painter.set_missing(edit self, bearing: Int, is_missing: Bool) {
   proved require 0 <= bearing < @format.bearings and @next != position.start
   claim @is_missing == (old @is_missing).with_item_at(bearing, is_missing)
+  claim @differs_only_in(old self, @canvas.area(bearing))
 
   if @is_missing[bearing] == is_missing { return }
   @is_missing[bearing] = is_missing

@@ -33,10 +33,10 @@ test "nothing is clear before the first spoke" {
 test "a complete turn replaces every pixel within range" (small: Small) {
   var painter = Painter(small.format(), small.view())
   for turn, strength in [u8(200), 7] {
-    for bearing in 0..small.bearings {
-      _ = painter.paint(at(turn, bearing), List.filled(small.bins, strength))
-    }
-
+    painter.paint_whole_turn(
+      u32(turn),
+      List.filled_by(small.bearings, _ => List.filled(small.bins, strength)),
+    )
     for index, pixel in painter.pixels() {
       is_within_range = plain.is_within_range(small.view(), index % small.size, index / small.size)
       expect pixel == :echo(strength) or (pixel == :outside and not is_within_range)

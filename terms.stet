@@ -1,8 +1,45 @@
 // The terms that the painter's claims use. Those with `earlier` compare it with an earlier state.
 part of radar
 
+// The reading at this bearing and bin is one of the pixel's.
+spec fn Painter.belongs(self, bearing: Int, bin: Int, x: Int, y: Int) -> Bool {
+  geometry.belongs(@format, @view, bearing, bin, x, y)
+}
+
+// One of the pixel's readings has this shade, or had it a turn ago if the antenna is partway across
+// the pixel. None of them has a greater one now.
+spec fn Painter.may_show(self, shade: u16, x: Int, y: Int) -> Bool {
+  is_unfinished = geometry.sees_from(@format, @view, @next.bearing, x, y)
+  is_its_own = any bearing in 0..@format.bearings, bin in 0..@format.bins {
+    @belongs(bearing, bin, x, y)
+      and (shade == @spokes[bearing][bin]
+        or (shade == @canvas.painted.earlier[bearing][bin]
+          and bearing < @next.bearing
+          and is_unfinished))
+  }
+
+  is_greatest = every bearing in 0..@format.bearings, bin in 0..@format.bins {
+    if @belongs(bearing, bin, x, y) { shade >= @spokes[bearing][bin] }
+  }
+
+  shades.is_valid(@style, shade) and is_its_own and is_greatest
+}
+
 spec fn Painter.has_settings_of(self, earlier: Painter) -> Bool {
   @format == earlier.format and @view == earlier.view and @style == earlier.style
+}
+
+// Outside the area, no pixel has changed.
+spec fn Painter.differs_only_in(self, earlier: Painter, area: Area) -> Bool {
+  @has_settings_of(earlier) and every y in 0..@view.size, x in 0..@view.size {
+    area.has(x, y) or @pixel(x, y) == earlier.pixel(x, y)
+  }
+}
+
+spec fn Painter.keeps_echoes_of(self, earlier: Painter) -> Bool {
+  @format == earlier.format and every bearing in 0..@format.bearings, bin in 0..@format.bins {
+    @passes_since(earlier, bearing) > 0 or @spokes[bearing][bin] >= earlier.spokes[bearing][bin]
+  }
 }
 
 // The antenna has gone on just far enough to pass this spoke, if it hadn't already.
@@ -67,4 +104,12 @@ spec fn Painter.has_taken(self, earlier: Painter, bearing: Int, readings: [u8]) 
 spec fn is_blank(spokes: [List<u16>], is_missing: [Bool]) -> Bool {
   (every is_lost in is_missing { is_lost })
     and every spoke in spokes, shade in spoke { shade == shades.clear }
+}
+
+// It's blank, and was a turn ago too.
+spec fn Painter.has_seen_nothing(self) -> Bool {
+  is_blank(@spokes, @is_missing)
+    and every bearing in 0..@next.bearing, shade in @canvas.painted.earlier[bearing] {
+      shade == shades.clear
+    }
 }

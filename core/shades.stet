@@ -5,6 +5,8 @@
 //     clear + n            a trail with n turns left
 //     echo_base + n        an echo of strength n
 
+must only panic explicitly
+
 pub const nothing: u16 = 0
 pub const clear: u16 = 1
 const echo_base: u16 = 0xff00
@@ -98,6 +100,7 @@ fn faded(style: Style, shade: u16, turns: u16) -> u16 {
 }
 
 pub fn pixel(style: Style, shade: u16, is_stale: Bool) -> Pixel {
+  proved require shade == nothing or is_valid(style, shade)
   claim is_stale == (result is :stale | :stale_echo(_))
   claim (result is :clear) == (shade == clear and not is_stale)
   claim (result is :outside) == (shade == nothing and not is_stale)
