@@ -3,6 +3,8 @@
 
 pub module
 
+must only panic explicitly
+
 import ./radar { Area, Painter, Pixel }
 
 pub data Color { red: u8, green: u8, blue: u8 }

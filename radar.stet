@@ -2,6 +2,8 @@
 
 pub module
 
+must only panic explicitly
+
 import ./core/area
 import ./core/canvas { Canvas }
 import ./core/geometry
@@ -198,15 +200,48 @@ pub fn Painter.pixel(self, x: Int, y: Int) -> Pixel {
 // Calls visit(x, y, pixel) for each pixel of the picture that's in the area, and for a few of them
 // more than once.
 pub inline fn Painter.each_pixel(self, area: Area, visit: fn(Int, Int, Pixel)) {
-  for rect in area.rects() {
-    right = min(Int(rect.right), @view.size)
-    for y in Int(rect.top)..min(Int(rect.bottom), @view.size) {
-      @canvas.each_in_row(y, rect.left, right, (x, shade, is_stale) => {
-        visit(x, y, shades.pixel(@style, shade, is_stale))
-      })
+  claim before show(x, y, pixel, _) {
+    0 <= x < @view.size and 0 <= y < @view.size and area.has(x, y) and pixel == @pixel(x, y)
+  }
+
+  claim every y in 0..@view.size, x in 0..@view.size {
+    if area.has(x, y) { show(x, y) called }
+  }
+
+  rects = area.rects()
+  for index, rect in rects {
+    invariant every y in 0..@view.size, x in 0..@view.size, done in 0..index {
+      if rects[done].has(x, y) { show(x, y) called }
+    }
+
+    @each_in_rect(rect, visit)
+  }
+}
+
+inline fn Painter.each_in_rect(self, rect: Rect, visit: fn(Int, Int, Pixel)) {
+  claim every y in 0..@view.size, x in 0..@view.size {
+    if rect.has(x, y) { show(x, y) called }
+  }
+
+  right = min(Int(rect.right), @view.size)
+  for y in Int(rect.top)..min(Int(rect.bottom), @view.size) {
+    invariant every above in Int(rect.top)..y, x in Int(rect.left)..right { show(x, above) called }
+
+    row = @canvas.row(y, right)
+    for x in Int(rect.left)..right {
+      invariant every above in Int(rect.top)..y, column in Int(rect.left)..right {
+        show(column, above) called
+      }
+
+      invariant every left in Int(rect.left)..x { show(left, y) called }
+
+      show(x, y, shades.pixel(@style, row.cells[x].shown, row.missing_steps[x] > 0), visit)
     }
   }
 }
+
+// A claim can't name a closure's calls, so it names this function's.
+inline fn show(x: Int, y: Int, pixel: Pixel, visit: fn(Int, Int, Pixel)) { visit(x, y, pixel) }
 
 // About how much memory the tables take.
 pub fn Painter.table_bytes(self) -> Int { @canvas.table_bytes() }

@@ -3,6 +3,8 @@
 
 pub module
 
+must only panic explicitly
+
 import random
 import ./radar { Format, Sweep }
 
@@ -25,7 +27,7 @@ pub type Antenna {
   noise: u8,
   rng: random.Rng,
   next_at: Sweep = Sweep { turn: 0, bearing: 0 },
-}
+} where 0 <= next_at.bearing < format.bearings
 
 // Each reading gets up to `noise` added to it. The same seed gives the same spokes.
 pub fn Antenna.new(format: Format, targets: [Target], noise: u8 = 0, seed: Int = 0) -> Antenna {
@@ -38,7 +40,10 @@ pub fn Antenna.next_spoke(edit self) -> Spoke {
   @next_at = if at.bearing + 1 < @format.bearings {
     Sweep { turn: at.turn, bearing: at.bearing + 1 }
   } else {
-    Sweep { turn: at.turn + 1, bearing: 0 }
+    Sweep {
+      turn: at.turn.checked_add(1) else panic("the antenna is out of turn numbers"),
+      bearing: 0,
+    }
   }
 
   var readings = List.filled(@format.bins, u8(0))
@@ -53,6 +58,8 @@ pub fn Antenna.next_spoke(edit self) -> Spoke {
 }
 
 fn Target.reflect(self, format: Format, at: Sweep, edit readings: [u8]) {
+  require readings.size == format.bins
+
   east = @east + @east_speed * F64(at.turn)
   north = @north + @north_speed * F64(at.turn)
   distance = east.hypot(north)

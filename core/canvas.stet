@@ -1,7 +1,5 @@
 // The picture itself. Its claims say what each pixel holds, given the spokes that were painted.
 
-must only panic explicitly
-
 import ./area { Area }
 import ./cells { Cell, greatest_given }
 import ./geometry { Format, View, belongs, sees, sees_from }
@@ -195,14 +193,18 @@ pub fn Canvas.is_stale(self, x: Int, y: Int) -> Bool {
   @missing_steps[@routes.grid.index(x, y)] > 0
 }
 
-// Calls visit(x, shade, is_stale) for the pixels left..right of a row.
-pub inline fn Canvas.each_in_row(self, y: Int, left: Int, right: Int, visit: fn(Int, u16, Bool)) {
-  require 0 <= y < @view.size, 0 <= left, 0 <= right <= @view.size
+// One row's pixels, for reading many of them quickly.
+pub data Row { cells: [Cell], missing_steps: [u32] }
+
+pub inline fn Canvas.row(self, y: Int, width: Int) -> Row {
+  require 0 <= y < @view.size, 0 <= width <= @view.size
+  claim result.cells.size == width and result.missing_steps.size == width
+  claim every x in 0..width {
+    result.cells[x].shown == @shade(x, y) and (result.missing_steps[x] > 0) == @is_stale(x, y)
+  }
 
   start = @routes.grid.index(0, y)
-  row = @cells[start..start + right]
-  missing_steps = @missing_steps[start..start + right]
-  for x in left..right { visit(x, row[x].shown, missing_steps[x] > 0) }
+  Row { cells: @cells[start..start + width], missing_steps: @missing_steps[start..start + width] }
 }
 
 // Covers every pixel that the bearing paints.

@@ -1,7 +1,5 @@
 // The loops that follow one route through the picture's pixels.
 
-must only panic explicitly
-
 import ./peaks { Peaks, greatest_in }
 import ./route { Moves, Route, Visit }
 import ./shades

@@ -5,8 +5,6 @@
 // nearest to its center misses it, it also gets that spoke's bins at its own distance, so there's
 // no hole where they spread apart.
 
-must only panic explicitly
-
 import math { tau }
 
 // These limits let a bin or a coordinate be kept in 16 bits.

@@ -1,7 +1,5 @@
 // Numbers a picture's pixels, row by row.
 
-must only panic explicitly
-
 import ./geometry { Side }
 
 pub type Stride = Int where 16 <= it <= 16_400

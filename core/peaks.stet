@@ -1,7 +1,5 @@
 // Finds the greatest shade in each short run of a spoke's bins.
 
-must only panic explicitly
-
 import ./geometry { BinCount }
 import ./route { Run }
 import ./shades

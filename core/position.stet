@@ -1,7 +1,5 @@
 // How far the antenna has got.
 
-must only panic explicitly
-
 import ./geometry { Format }
 
 // One more than a u32 holds, for when the last turn is over.

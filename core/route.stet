@@ -1,8 +1,6 @@
 // One bearing's way through its pixels. One pixel and its bins are close to the last, so a step
 // only stores the difference, in two bytes.
 
-must only panic explicitly
-
 import ./geometry { BinCount, Link }
 import ./grid { Grid }
 

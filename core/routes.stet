@@ -1,8 +1,6 @@
 // The tables that say which pixels a spoke paints, and from which bins. Each bearing has a route
 // that winds outward through its pixels, and an area that covers them.
 
-must only panic explicitly
-
 import ./area { Area, Rect, band_count }
 import ./geometry { Format, Link, View }
 import ./grid { Grid }

@@ -5,8 +5,6 @@
 //     clear + n            a trail with n turns left
 //     echo_base + n        an echo of strength n
 
-must only panic explicitly
-
 pub const nothing: u16 = 0
 pub const clear: u16 = 1
 const echo_base: u16 = 0xff00
