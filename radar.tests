@@ -190,6 +190,24 @@ test "the first spoke changes only its own area, whatever its turn" {
     == Rect { left: 0, top: 10, right: 11, bottom: 11 }
 }
 
+test "the area is small for a spoke that's missing, late, on time or just after a gap" {
+  var painter = Painter(Format { bearings: 512, bins: 1 }, View { size: 256, radius: 128 })
+  for first in 0..512 by 4 {
+    areas = [
+      painter.advance(at(0, first)),
+      painter.paint(at(0, first), [0]),
+      painter.paint(at(0, first + 1), [0]),
+      painter.paint(at(0, first + 3), [0]),
+    ]
+
+    for area in areas {
+      var visits = 0
+      painter.each_pixel(area, (_, _, _) => { visits += 1 })
+      expect visits < 256 * 256 / 60
+    }
+  }
+}
+
 test "an echo leaves a trail that fades with each turn" {
   var painter = Painter(format, view, Style { trail_turns: 3 }), seen = List<Pixel>()
   for turn in 0..6 {
