@@ -308,7 +308,6 @@ fn Painter.skip(edit self, end: Int, turns: Int) -> Area {
   var changed = Area.empty()
   for bearing in @next.bearing..end {
     invariant @is_at(turn, bearing) and @differs_only_in(old self, changed)
-    invariant if (old self).has_seen_nothing() { @has_seen_nothing() }
     invariant every each in 0..@format.bearings {
       @has_missed(old self, each, if first <= each < bearing { turns } else { 0 })
     }

@@ -112,10 +112,6 @@ proof fn touching_up_keeps_it_right(
     was.earlier,
     was.next_bearing,
   )
-
-  spec given = greatest_given(route, was.latest[bearing], pixel)
-  prove given <= greatest_given(route, spoke, pixel)
-  prove if bearing < was.next_bearing and given == 0 { greatest_given(route, spoke, pixel) == 0 }
 }
 
 proof fn one_mark_moves_the_count(

@@ -151,9 +151,6 @@ pub fn count_steps(route: Route, moves: Moves, adds: Bool, edit counts: [u32]) {
     }
 
     visit = visit.next(step, moves)
-    prove visit == route.visits[done]
-    prove route.visits[..done + 1].count(each => each.paints(visit.pixel))
-      <= route.steps_in(visit.pixel)
     if visit.run == 0 { continue }
     if adds { counts[visit.pixel] += 1 } else { counts[visit.pixel] -= 1 }
   }

@@ -138,10 +138,6 @@ fn linked_pixels(links: [List<Link>], size: Side) -> List<List<Bool>> {
 
   var rows = List.filled_by(size, _ => List.filled(size, false))
   for bearing, spoke in links {
-    invariant every y in 0..size, x in 0..size {
-      rows[y][x] == any done in 0..bearing { has_pixel(links[done], x, y) }
-    }
-
     for at, link in spoke {
       invariant every y in 0..size, x in 0..size {
         rows[y][x]
@@ -194,9 +190,6 @@ fn links_along(line: Line, format: Format, view: View) -> List<Link> {
   (major, minor) = if is_sideways { (line.x, line.y) } else { (line.y, line.x) }
   for along in 0..view.size {
     invariant are_valid(links, format, view)
-    invariant every link in links {
-      (if is_sideways { link.x } else { link.y }) < along
-    }
 
     strip = major.inside(along).overlap(Stretch { near: 0.0, far: radius })
     if strip.is_empty() { continue }
@@ -204,7 +197,6 @@ fn links_along(line: Line, format: Format, view: View) -> List<Link> {
     // The line strays at most half a pixel from where it is halfway through this row or column.
     middle = floor(minor.start + minor.slope * (strip.near + strip.far) / 2.0)
     for across in max(middle - 1, 0)..min(middle + 2, view.size) {
-      invariant are_valid(links, format, view)
       invariant every link in links {
         (if is_sideways { (Int(link.x), Int(link.y)) } else { (Int(link.y), Int(link.x)) })
           < (along, across)

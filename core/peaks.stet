@@ -70,6 +70,7 @@ simd fn find_peaks(spoke: [u16], edit peaks: [u16], longest_run: Run) {
 
   bins = spoke.size
   for run in 1..longest_run + 1 {
+    // Each row is made from the one before it.
     invariant every shorter in 0..run { has_row(peaks, spoke, shorter) }
 
     row = run * bins

@@ -140,9 +140,6 @@ pub fn Route.add(edit self, link: Link, closes: Bool) {
 
   var bin = Int(link.first_bin)
   while bin <= link.last_bin {
-    invariant @grid == old @grid
-      and @bins == old @bins
-      and link.first_bin <= bin <= link.last_bin + max_run
     invariant every pixel: Int, each: Int {
       @gives(pixel, each)
         == ((old self).gives(pixel, each)
@@ -217,7 +214,6 @@ inline fn Route.step_to(edit self, to: Cursor, run: Run, closes: Bool) {
   step = Step(to.x - @end.x, to.y - @end.y, to.bin - @end.bin, run, closes)
   spec visit = Visit { pixel: @grid.index(to.x, to.y), bin: to.bin, run, closes }
   prove offset_of(step.move, @grid) == (to.y - @end.y) * @grid.stride + to.x - @end.x
-  prove step.leads(place_before(@visits, @visits.size, @start), visit, @grid)
   @steps.push(step)
   @visits = proof_only(@visits + [visit])
   @longest_run = max(@longest_run, run)

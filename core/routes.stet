@@ -154,6 +154,8 @@ fn route_through(
   var route = Route(grid, format.bins, links), area = Area.empty()
   for index, link in links {
     invariant is_sound(route, area, format, grid) and follows(route, links[..index], grid)
+
+    // No pixel comes twice, so the route never finds one that it closed itself.
     invariant closes_the_rest(route, old is_closed, is_closed)
 
     route.add(link, not replace(edit is_closed[grid.index(link.x, link.y)], true))
