@@ -79,9 +79,11 @@ pub fn Painter.new(format: Format, view: View, style: Style = Style {}) -> Paint
   claim result.format == format and result.view == view and result.style == style
   claim result.next == position.start and is_blank(result.spokes, result.is_missing)
 
+  // The tables come first, so that the spokes can reuse the memory that building them takes.
+  var canvas = Canvas(format, view)
   spokes = List.filled_by(format.bearings, _ => List.filled(format.bins, shades.clear))
   is_missing = List.filled(format.bearings, true)
-  canvas = canvas_of(format, view, spokes, is_missing, 0)
+  fill(edit canvas, spokes, is_missing, 0)
   Painter { format, view, style, canvas, spokes, is_missing, next: position.start }
 }
 
@@ -154,7 +156,9 @@ pub fn Painter.set_view(edit self, view: View) {
   claim @view == view and @format == old @format and @style == old @style
   claim @spokes == old @spokes and @is_missing == old @is_missing and @next == old @next
 
-  @canvas = canvas_of(@format, view, @spokes, @is_missing, @next.bearing)
+  var canvas = Canvas(@format, view)
+  fill(edit canvas, @spokes, @is_missing, @next.bearing)
+  @canvas = canvas
   @view = view
 }
 
@@ -345,28 +349,20 @@ fn Painter.set_missing(edit self, bearing: Int, is_missing: Bool) {
   @canvas.set_missing(bearing, is_missing)
 }
 
-// Builds the tables for a view, and paints these spokes into it.
-fn canvas_of(
-  format: Format,
-  view: View,
-  spokes: [List<u16>],
-  is_missing: [Bool],
-  next_bearing: Size,
-) -> Canvas {
-  proved require spokes.size == format.bearings
-    and is_missing.size == spokes.size
-    and next_bearing < spokes.size
+// Paints these spokes into a new canvas.
+fn fill(edit canvas: Canvas, spokes: [List<u16>], is_missing: [Bool], next_bearing: Size) {
+  proved require canvas.painted.next_bearing == 0
+  proved require every is_marked in canvas.painted.is_missing { not is_marked }
+  proved require spokes.size == canvas.format.bearings and is_missing.size == spokes.size
+  proved require next_bearing < spokes.size
   proved require every spoke in spokes {
-    spoke.size == format.bins and every shade in spoke { shade != shades.nothing }
+    spoke.size == canvas.format.bins and every shade in spoke { shade != shades.nothing }
   }
 
-  claim result.format == format
-    and result.view == view
-    and result.painted.next_bearing == next_bearing
-  claim result.painted.latest == spokes and result.painted.is_missing == is_missing
-  claim every bearing in 0..next_bearing { result.painted.earlier[bearing] == spokes[bearing] }
+  claim canvas.painted.latest == spokes and canvas.painted.is_missing == is_missing
+  claim canvas.painted.next_bearing == next_bearing
+  claim every bearing in 0..next_bearing { canvas.painted.earlier[bearing] == spokes[bearing] }
 
-  var canvas = Canvas(format, view)
   for bearing, spoke in spokes {
     invariant canvas.painted.next_bearing == if bearing < spokes.size { bearing } else { 0 }
     invariant every done in 0..bearing { canvas.painted.latest[done] == spokes[done] }
@@ -386,6 +382,4 @@ fn canvas_of(
 
     canvas.sweep(bearing, spokes[bearing])
   }
-
-  canvas
 }

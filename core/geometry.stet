@@ -186,7 +186,7 @@ fn links_along(line: Line, format: Format, view: View) -> List<Link> {
 
   var links = List<Link>()
   radius = F64(view.radius)
-  is_sideways = line.x.slope.abs() > line.y.slope.abs()
+  is_sideways = line.is_sideways()
   (major, minor) = if is_sideways { (line.x, line.y) } else { (line.y, line.x) }
   for along in 0..view.size {
     invariant are_valid(links, format, view)
@@ -202,10 +202,10 @@ fn links_along(line: Line, format: Format, view: View) -> List<Link> {
           < (along, across)
       }
 
+      stretch = strip.overlap(minor.inside(across))
+      if stretch.is_empty() { continue }
       (x, y) = if is_sideways { (along, across) } else { (across, along) }
-      if line.crosses(x, y, view) {
-        links.push(link(x, y, line.inside(x, y, radius), format, view))
-      }
+      links.push(link(x, y, stretch, format, view))
     }
   }
 
@@ -222,13 +222,22 @@ fn link(x: Coordinate, y: Coordinate, stretch: Stretch, format: Format, view: Vi
   Link { x: u16(x), y: u16(y), first_bin: u16(first), last_bin: u16(last) }
 }
 
+fn Line.is_sideways(self) -> Bool { @x.slope.abs() > @y.slope.abs() }
+
 fn Line.crosses(self, x: Coordinate, y: Coordinate, view: View) -> Bool {
   not @inside(x, y, F64(view.radius)).is_empty()
 }
 
-// The part of the line that's both in a pixel and within range.
+// The part of the line that's both in a pixel and within range. It's worked out in the same order
+// as in links_along, so that the two provably agree.
 fn Line.inside(self, x: Coordinate, y: Coordinate, radius: F64) -> Stretch {
-  @x.inside(x).overlap(@y.inside(y)).overlap(Stretch { near: 0.0, far: radius })
+  (major, minor) = if @is_sideways() {
+    (@x.inside(x), @y.inside(y))
+  } else {
+    (@y.inside(y), @x.inside(x))
+  }
+
+  major.overlap(Stretch { near: 0.0, far: radius }).overlap(minor)
 }
 
 // The part of the line that's in one row or column. Neighbors work out the edge that they share in
