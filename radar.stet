@@ -164,6 +164,10 @@ pub fn Painter.set_view(edit self, view: View) {
 
 // Covers the whole picture, for drawing it the first time.
 pub fn Painter.whole_area(self) -> Area {
+  claim every x: Int, y: Int {
+    result.has(x, y) == (0 <= x < @view.size and 0 <= y < @view.size)
+  }
+
   Area.of(Rect { left: 0, top: 0, right: u16(@view.size), bottom: u16(@view.size) })
 }
 
