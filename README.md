@@ -2,7 +2,7 @@
 A Stet package that paints radar spokes into a square picture. It leaves no holes where the spokes spread apart, keeps the strongest echo where they crowd together, draws fading trails, and marks a sector stale when its spokes go missing. Each spoke returns the small area that has to be redrawn.
 
 ## Using it
-Add this folder to your program with `stet add FOLDER harbor/radar`.
+Add this folder to your program with `stet add FOLDER harbor/radar`. That and your program's first proof each take about half a minute, since they check some of the package's proofs.
 
 ```stet
 import harbor/radar { Format, Painter, Style, View }
@@ -53,15 +53,32 @@ A radar can have up to 65,536 bearings and 65,536 bins, and a picture can be 16,
 | 8192 × 4096 | 2048 × 2048 | 23 MB | 0.9 s | 55 ms | 30 ms |
 | 8192 × 4096 | 16,384 × 16,384 | 440 MB | 30 s | 1.3 s | 3 s |
 
-core/geometry.stet assigns readings to pixels, core/routes.stet packs that into steps of two bytes, and core/canvas.stet follows them to paint.
+Building the tables has become about a tenth slower since then.
+
+core/geometry.stet assigns readings to pixels, core/route.stet packs that into steps of two bytes, and core/cells.stet follows them to paint.
 
 ## What's proved
-These hold for every call that returns. Indexes and sums are checked at run time.
-- `paint` refuses a spoke exactly when its bearing or its length is wrong, or the painter has passed its bearing again. A refused spoke changes nothing.
-- When an echo is compared with anything else in its pixel, the result is that echo or a stronger one. One step of painting keeps the greatest value that its pixel has been given in the turn.
-- A pixel that's marked stale reads as stale, and only a clear pixel gets the water's color.
-- Each fade lowers a trail until it's clear water, and what has faded never reads as an echo.
-- Adding areas, or taking their bounds, loses no pixel.
+These hold for every radar, view and style, after any sequence of calls. A pixel's *readings* are those that core/geometry.stet links to it. The claims are in radar.stet and laws.stet, and terms.stet defines their words.
+- **No holes.** A pixel whose center is within range has a reading, and never reads as `outside`. After a complete turn, painted in order, it isn't stale, and its echo is exactly that turn's strongest reading above the noise floor, or it has none.
+- **No boat is lost.** An accepted spoke's echoes show at once in their pixels, unless a stronger one does. That includes late and repeated spokes, and stale pixels. They stay until the antenna passes that bearing again, a turn after the spoke was due.
+- **Nothing is made up.** A pixel that isn't stale shows the strongest echo, or else the brightest trail, of its latest readings. Only while the antenna is partway across it can it show a stronger one from the turn before. A stale pixel's echo follows the same rule.
+- **Unseen water is never clear.** A bearing is missing at the start, and whenever `paint` skips it or `advance` passes it, until its spoke arrives. A pixel is stale exactly when one of its bearings is missing. Only a clear pixel gets the water's color.
+- **A trail** starts at full brightness, dims evenly, and lasts exactly `trail_turns` turns, whether spokes arrive or not.
+- **Redrawing the returned area is enough.** `paint` and `advance` change no pixel outside it, and a spoke that skips none returns just its own bearing's area. `rects` covers exactly an area, and `each_pixel` visits exactly its pixels in the picture, with what `pixel` would return. Adding areas gives the smallest box around each pair that it joins, and `bounds` loses no pixel.
+- **`set_view`** keeps each bearing's latest echoes, trails and missing mark, and the rules above hold in the new view.
+- **Refusals.** `paint` refuses a spoke exactly when its bearing or its length is wrong, or the antenna has passed its bearing again. `advance` refuses just a wrong bearing. A refused call changes nothing.
+- **No index or sum in the package goes out of range.**
+
+The proofs stop at the trigonometry. They take the links as they come, and cover only calls that return.
+
+## What's checked at run time
+Your own calls: that settings are in their ranges, that `pixel` is asked about a pixel in the picture, that `draw` gets a frame of the right size, and that a target's numbers are finite.
+
+The package has three panics of its own: if a float in the geometry isn't a number within 2^53, if `table_bytes` is over 2^56, and if the simulator runs out of its 2^32 turns. The limits should rule out the first two, but that isn't proved.
 
 ## What's only tested
-The loops that apply those steps, drawing, and everything about the picture as a whole: that the tables leave no holes and put each reading in the right pixel, that the right pixels are marked stale, that an echo lasts a turn, that the returned area covers every change, and `set_view`. The tests compare the tables with plain geometry and the painter with a slow model, on generated radars, views and spokes. test/full_size.stet looks for holes, lost boats and missed stale marks at real sizes, and slow/largest.sh does at the limits.
+- **That an echo is drawn where it is:** that each reading in view is linked to the pixel under it, and to no far-off one. So it's also only tested that every such reading has a pixel at all. The tests compare the links with plain geometry, on generated radars and views.
+- **That one spoke's area is small.**
+- **`palette.draw`'s bytes,** the simulator and the demo.
+
+The whole painter is also compared with a slow model, on generated calls with up to 162 bearings and pictures 54 pixels wide. test/full_size.stet does that in every pixel at real sizes, through a missing spoke, late and repeated ones, trails, a silence and a new view, on a screen that's redrawn only in the returned areas. slow/largest.sh looks for holes, lost boats and missed stale marks at the limits.
