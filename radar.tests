@@ -44,6 +44,13 @@ test "a complete turn replaces every pixel within range" (small: Small) {
   }
 }
 
+// Spoke 1 clips a corner of this pixel, whose center is 8.06 pixels from the antenna.
+test "a thin breakwater has no gap where a spoke clips a pixel" {
+  var painter = Painter(format, view)
+  for bearing in 0..32 { _ = painter.paint(at(0, bearing), echo_at(32, 200)) }
+  expect painter.pixel(11, 2) == :echo(200)
+}
+
 test "the strongest reading in a pixel wins, whichever comes first" {
   var painter = Painter(format, view)
   strongest = each(0, 13, 31)
