@@ -1,9 +1,26 @@
 import ../tests/plain { Small }
 
+// This allows for rounding, where a reading lies on the edge between two pixels.
+const hair = 0.000_001
+
 fn pixels_of(links: [Link], bin: Int) -> List<(Int, Int)> {
   links
     .filter(link => link.first_bin <= bin <= link.last_bin)
     .map(link => (Int(link.x), Int(link.y)))
+}
+
+// The bin that's as far from the antenna as a pixel's center.
+fn bin_at(small: Small, x: Int, y: Int) -> Int {
+  (east, north) = plain.center(small.view(), x, y)
+  (east.hypot(north) * F64(small.bins) / F64(small.radius)).to_int_clamped(0, small.bins - 1)
+}
+
+// No other bearing is nearer to the point than this one.
+fn is_in_sector(east: F64, north: F64, bearing: Int, bearings: Int) -> Bool {
+  angle = tau * F64(bearing) / F64(bearings)
+  ahead = east * angle.sin() + north * angle.cos()
+  aside = east * angle.cos() - north * angle.sin()
+  aside.atan2(ahead).abs() <= tau / F64(2 * bearings) + hair
 }
 
 test "bearings start at the top and go clockwise" {
@@ -37,9 +54,6 @@ test "every pixel within range has a reading" (small: Small) {
   }
 }
 
-// This allows for rounding, where a reading lies on the edge between two pixels.
-const hair = 0.000_001
-
 test "every reading in the picture belongs to the pixel under it" (small: Small) {
   for bearing, links in links_by_bearing(small.format(), small.view()) {
     for bin in 0..small.bins {
@@ -48,6 +62,45 @@ test "every reading in the picture belongs to the pixel under it" (small: Small)
       expect pixels_of(links, bin).any(((left, top)) => {
         max((F64(left) + 0.5 - x).abs(), (F64(top) + 0.5 - y).abs()) <= 0.5 + hair
       })
+    }
+  }
+}
+
+test "every pixel within range has the reading whose patch of sea covers its center" (
+  small: Small,
+) {
+  links = links_by_bearing(small.format(), small.view())
+  for y in 0..small.size {
+    for x in 0..small.size {
+      if not plain.is_within_range(small.view(), x, y) { continue }
+      (east, north) = plain.center(small.view(), x, y)
+      bin = bin_at(small, x, y)
+      expect any bearing in 0..small.bearings {
+        is_in_sector(east, north, bearing, small.bearings)
+          and pixels_of(links[bearing], bin).has((x, y))
+      }
+    }
+  }
+}
+
+// Otherwise a ring of echoes could pass between two pixels, and light neither.
+test "pixels side by side share out every bin between their centers" (small: Small) {
+  (right, down) = each((1, 0), (0, 1))
+  var linked = Set<(Int, Int, Int)>()
+  for spoke in links_by_bearing(small.format(), small.view()) {
+    for link in spoke {
+      for bin in Int(link.first_bin)..=Int(link.last_bin) { linked.add((link.x, link.y, bin)) }
+    }
+  }
+
+  for y in 0..small.size - down {
+    for x in 0..small.size - right {
+      if not plain.is_within_range(small.view(), x, y) { continue }
+      if not plain.is_within_range(small.view(), x + right, y + down) { continue }
+      (here, there) = (bin_at(small, x, y), bin_at(small, x + right, y + down))
+      for bin in min(here, there)..=max(here, there) {
+        expect linked.has((x, y, bin)) or linked.has((x + right, y + down, bin))
+      }
     }
   }
 }
@@ -66,7 +119,7 @@ test "no reading belongs to a pixel that its patch of sea doesn't touch" (small:
       ahead = east * angle.sin() + north * angle.cos()
       aside = east * angle.cos() - north * angle.sin()
       is_on_line = aside.abs() <= half_diagonal and ahead >= -half_diagonal
-      expect is_on_line or aside.atan2(ahead).abs() <= tau / F64(2 * small.bearings) + hair
+      expect is_on_line or is_in_sector(east, north, bearing, small.bearings)
     }
   }
 }
