@@ -4,7 +4,7 @@
 None.
 
 ## Rules that must always hold
-1. **No holes.** A complete turn refreshes every pixel within range.
+1. **No holes.** A complete turn refreshes every pixel within range, each has the reading that covers its center, and an unbroken ring of echoes is drawn unbroken.
 2. **No boat is lost.** Where readings share a pixel, the strongest from that turn wins, and an echo stays on the screen until at least a whole turn after its spoke was due, which is when the antenna passes its bearing again. So a late spoke's echo may show only briefly.
 3. **Water that the radar didn't see is never shown as clear.** A sector with a missing spoke is marked stale.
 4. **An echo is drawn where it is,** wherever the view puts the antenna.
@@ -14,7 +14,7 @@ None.
 8. **A stale mark never hides an echo.** If one of a pixel's spokes is missing and another saw a boat, it shows both.
 
 ## Other rules
-- A pixel gets every bin of every spoke whose center line crosses it. If the spoke nearest to its center doesn't cross it, it also gets that spoke's bins within half a pixel of its distance. So a reading on the edge between two pixels shows in both.
+- A pixel gets every bin of every spoke whose center line crosses it. If its center is within range, it also gets the nearest spoke's bins within half a pixel of its distance. So a reading on the edge between two pixels shows in both.
 - A pixel is within range if its center is, or if a spoke reaches into it.
 - A new echo shows at once. An old one goes when the next turn's last spoke through its pixel is painted or missed, so one in a pixel that straddles bearing 0 can stay for nearly two turns. `set_view` keeps only the latest spoke on each bearing.
 - A late spoke's trail is timed from when it was due, as its echo is. A repeated spoke can only raise readings.

@@ -1,9 +1,9 @@
 // Decides which readings belong to which pixels.
 //
 // A spoke is a line from the antenna, divided into bins of equal length. A pixel gets every bin
-// that passes through it, so no reading is lost where the spokes crowd together. If the spoke
-// nearest to its center misses it, it also gets that spoke's bins at its own distance, so there's
-// no hole where they spread apart.
+// that passes through it, so no reading is lost where the spokes crowd together. It also gets the
+// bins at its own distance from the spoke nearest to its center, so there's no hole where they
+// spread apart.
 
 import math { tau }
 
@@ -68,6 +68,10 @@ data Axis { start: F64, slope: F64 }
 
 data Line { x: Axis, y: Axis }
 
+// For each pixel within range, by row and then column, the bearing that's nearest to its center.
+type Sectors { view: View, rows: List<List<u16>> }
+  claim @rows.size == @view.size and every row in @rows { row.size == @view.size }
+
 // The reading at this bearing and bin is one of the pixel's.
 pub spec fn belongs(format: Format, view: View, bearing: Int, bin: Int, x: Int, y: Int) -> Bool {
   links_by_bearing(format, view).get(bearing) is some(links) and has_bin(links, x, y, bin)
@@ -92,25 +96,21 @@ pub fn links_by_bearing(format: Format, view: View) -> List<List<Link>> {
   }
 
   lines = List.filled_by(format.bearings, bearing => line_of(format, view, bearing))
-  var links = lines.map(line => links_along(line, format, view))
-  is_crossed = linked_pixels(links, view.size)
+  sectors = Sectors(format, view)
+  var links =
+    List.filled_by(format.bearings, each => links_along(lines[each], each, format, sectors))
   for y in 0..view.size {
-    invariant is_filled_before(links, lines, is_crossed, format, view, 0, y)
+    invariant is_filled_before(links, format, sectors, 0, y)
 
-    north = view.antenna_y() - (F64(y) + 0.5)
     for x in 0..view.size {
-      invariant is_filled_before(links, lines, is_crossed, format, view, x, y)
+      invariant is_filled_before(links, format, sectors, x, y)
 
-      if not view.reaches(x, y) { continue }
-      east = F64(x) + 0.5 - view.antenna_x()
-      bearing = format.nearest_bearing(east, north)
-
-      // The first test rules out a hole however the floats round.
-      if not is_crossed[y][x] or not lines[bearing].crosses(x, y, view) {
-        distance = (east * east + north * north).sqrt()
-        around = Stretch { near: distance - 0.5, far: distance + 0.5 }
-        add_link(edit links, bearing, link(x, y, around, format, view))
-      }
+      bearing = sectors.bearing_at(x, y) else continue
+      (east, north) = view.center(x, y)
+      distance = (east * east + north * north).sqrt()
+      around = Stretch { near: distance - 0.5, far: distance + 0.5 }
+      stretch = around.joined(lines[bearing].inside(x, y, F64(view.radius)))
+      add_link(edit links, bearing, link(x, y, stretch, format, view))
     }
   }
 
@@ -127,29 +127,23 @@ inline fn add_link(edit links: [List<Link>], bearing: Int, link: Link) {
   links[bearing].push(link)
 }
 
-// Says of each pixel, by row and then column, whether it has a link.
-fn linked_pixels(links: [List<Link>], size: Side) -> List<List<Bool>> {
-  proved require every spoke in links {
-    every link in spoke { link.x < size and link.y < size }
-  }
+fn Sectors.new(format: Format, view: View) -> Sectors {
+  claim result.view == view
+  claim every row in result.rows, bearing in row { bearing < format.bearings }
 
-  claim result.size == size and every row in result { row.size == size }
-  claim every y in 0..size, x in 0..size { result[y][x] == is_linked(links, x, y) }
+  rows = List.filled_by(view.size, y => List.filled_by(view.size, x => {
+    (east, north) = view.center(x, y)
+    if view.reaches(x, y) { u16(format.nearest_bearing(east, north)) } else { u16(0) }
+  }))
 
-  var rows = List.filled_by(size, _ => List.filled(size, false))
-  for bearing, spoke in links {
-    for at, link in spoke {
-      invariant every y in 0..size, x in 0..size {
-        rows[y][x]
-          == (has_pixel(spoke[..at], x, y)
-            or any done in 0..bearing { has_pixel(links[done], x, y) })
-      }
+  Sectors { view, rows }
+}
 
-      rows[link.y][link.x] = true
-    }
-  }
+// The bearing whose sector has the pixel's center, or none if that's out of range.
+fn Sectors.bearing_at(self, x: Coordinate, y: Coordinate) -> Int? {
+  require x < @view.size, y < @view.size
 
-  rows
+  if @view.reaches(x, y) { Int(@rows[y][x]) } else { none }
 }
 
 fn View.reaches(self, x: Coordinate, y: Coordinate) -> Bool {
@@ -171,6 +165,11 @@ pub fn Format.nearest_bearing(self, east: F64, north: F64) -> Int {
 fn View.antenna_x(self) -> F64 { F64(@size) / 2.0 + F64(@offset_x) }
 fn View.antenna_y(self) -> F64 { F64(@size) / 2.0 + F64(@offset_y) }
 
+// How far east and north of the antenna a pixel's center is.
+fn View.center(self, x: Int, y: Int) -> (F64, F64) {
+  (F64(x) + 0.5 - @antenna_x(), @antenna_y() - (F64(y) + 0.5))
+}
+
 fn line_of(format: Format, view: View, bearing: Int) -> Line {
   angle = format.angle(bearing)
   Line {
@@ -179,14 +178,16 @@ fn line_of(format: Format, view: View, bearing: Int) -> Line {
   }
 }
 
-// Returns a link for each pixel that the line passes through.
-fn links_along(line: Line, format: Format, view: View) -> List<Link> {
-  claim are_valid(result, format, view)
-  claim every link in result { line.crosses(link.x, link.y, view) }
+// Returns a link for each pixel that a bearing's line passes through, apart from those in its own
+// sector.
+fn links_along(line: Line, bearing: Int, format: Format, sectors: Sectors) -> List<Link> {
+  claim are_valid(result, format, sectors.view)
+  claim every link in result { sectors.bearing_at(link.x, link.y) != bearing }
 
+  view = sectors.view
   var links = List<Link>()
   radius = F64(view.radius)
-  is_sideways = line.is_sideways()
+  is_sideways = line.x.slope.abs() > line.y.slope.abs()
   (major, minor) = if is_sideways { (line.x, line.y) } else { (line.y, line.x) }
   for along in 0..view.size {
     invariant are_valid(links, format, view)
@@ -205,7 +206,7 @@ fn links_along(line: Line, format: Format, view: View) -> List<Link> {
       stretch = strip.overlap(minor.inside(across))
       if stretch.is_empty() { continue }
       (x, y) = if is_sideways { (along, across) } else { (across, along) }
-      links.push(link(x, y, stretch, format, view))
+      if sectors.bearing_at(x, y) != bearing { links.push(link(x, y, stretch, format, view)) }
     }
   }
 
@@ -222,22 +223,9 @@ fn link(x: Coordinate, y: Coordinate, stretch: Stretch, format: Format, view: Vi
   Link { x: u16(x), y: u16(y), first_bin: u16(first), last_bin: u16(last) }
 }
 
-fn Line.is_sideways(self) -> Bool { @x.slope.abs() > @y.slope.abs() }
-
-fn Line.crosses(self, x: Coordinate, y: Coordinate, view: View) -> Bool {
-  not @inside(x, y, F64(view.radius)).is_empty()
-}
-
-// The part of the line that's both in a pixel and within range. It's worked out in the same order
-// as in links_along, so that the two provably agree.
+// The part of the line that's both in a pixel and within range.
 fn Line.inside(self, x: Coordinate, y: Coordinate, radius: F64) -> Stretch {
-  (major, minor) = if @is_sideways() {
-    (@x.inside(x), @y.inside(y))
-  } else {
-    (@y.inside(y), @x.inside(x))
-  }
-
-  major.overlap(Stretch { near: 0.0, far: radius }).overlap(minor)
+  @x.inside(x).overlap(@y.inside(y)).overlap(Stretch { near: 0.0, far: radius })
 }
 
 // The part of the line that's in one row or column. Neighbors work out the edge that they share in
@@ -259,6 +247,12 @@ fn Stretch.overlap(self, other: Stretch) -> Stretch {
   Stretch { near: max(@near, other.near), far: min(@far, other.far) }
 }
 
+// It's lengthened to take in the other, unless that's empty.
+fn Stretch.joined(self, other: Stretch) -> Stretch {
+  if other.is_empty() { return self }
+  Stretch { near: min(@near, other.near), far: max(@far, other.far) }
+}
+
 fn Stretch.is_empty(self) -> Bool { @near >= @far }
 
 fn floor(x: F64) -> Int {
@@ -268,28 +262,22 @@ fn floor(x: F64) -> Int {
 }
 
 // How far links_by_bearing has got. Going row by row, there's no hole before this pixel, and from
-// here on the only links are where the lines cross.
+// here on no pixel has a link to its own sector's bearing.
 spec fn is_filled_before(
   links: [List<Link>],
-  lines: [Line],
-  is_crossed: [List<Bool>],
   format: Format,
-  view: View,
+  sectors: Sectors,
   x: Int,
   y: Int,
 ) -> Bool {
-  require is_crossed.size == view.size, every row in is_crossed { row.size == view.size }
-
-  if links.size != lines.size { return false }
+  view = sectors.view
+  if links.size != format.bearings { return false }
   if any spoke in links { not are_valid(spoke, format, view) } { return false }
   has_no_hole = every row in 0..view.size, column in 0..view.size {
-    if is_crossed[row][column] or ((row, column) < (y, x) and view.has_in_range(column, row)) {
-      is_linked(links, column, row)
-    }
+    if (row, column) < (y, x) and view.has_in_range(column, row) { is_linked(links, column, row) }
   }
 
   has_no_hole and every bearing in 0..links.size, link in links[bearing] {
-    (Int(link.y), Int(link.x)) < (y, x)
-      or (is_crossed[link.y][link.x] and lines[bearing].crosses(link.x, link.y, view))
+    (Int(link.y), Int(link.x)) < (y, x) or sectors.bearing_at(link.x, link.y) != bearing
   }
 }

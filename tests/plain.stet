@@ -53,15 +53,16 @@ pub fn bins(format: Format, view: View, bearing: Int, x: Int, y: Int) -> List<In
     }
   }
 
-  if near >= far {
-    (east, north) = center(view, x, y)
-    nearest = (east.atan2(north) / tau * F64(format.bearings) + 0.5).floor()
-    is_nearest = [-1, 0, 1].any(turns => F64(bearing + turns * format.bearings) == nearest)
-    if not (is_nearest and is_within_range(view, x, y)) { return [] }
+  (east, north) = center(view, x, y)
+  nearest = (east.atan2(north) / tau * F64(format.bearings) + 0.5).floor()
+  is_nearest = [-1, 0, 1].any(turns => F64(bearing + turns * format.bearings) == nearest)
+  if is_nearest and is_within_range(view, x, y) {
     distance = (east * east + north * north).sqrt()
-    (near, far) = (distance - 0.5, distance + 0.5)
+    if near >= far { (near, far) = (distance, distance) }
+    (near, far) = (min(near, distance - 0.5), max(far, distance + 0.5))
   }
 
+  if near >= far { return [] }
   scale = F64(format.bins) / F64(view.radius)
   from = (near * scale - 2.0).to_int_clamped(0, format.bins)
   to = (far * scale + 2.0).to_int_clamped(from, format.bins)
