@@ -256,6 +256,16 @@ test "moving the view keeps echoes, trails and stale sectors" {
   expect painter.whole_area().rects() == [Rect { left: 0, top: 0, right: 31, bottom: 31 }]
 }
 
+// The antenna is on the bottom edge, so half of bearing 24's sector is in the picture.
+test "a spoke along the picture's edge shows its boat, and is stale when it's missing" {
+  var painter = Painter(format, View { size: 10, radius: 5, offset_y: 5 })
+  painter.paint_quiet(0, to: 24)
+  painter.paint_quiet(0, from: 25)
+  expect painter.pixel(1, 9) == :stale
+  _ = painter.paint(at(0, 24), echo_at(28, 5))
+  expect painter.pixel(1, 9) == :echo(5)
+}
+
 test "a bad spoke is refused" {
   var painter = Painter(format, view)
   expect painter.paint(at(0, -1), quiet()) fails :no_such_bearing(-1)
