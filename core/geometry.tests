@@ -9,6 +9,13 @@ fn pixels_of(links: [Link], bin: Int) -> List<(Int, Int)> {
     .map(link => (Int(link.x), Int(link.y)))
 }
 
+// The rows or columns of the picture that a coordinate is in or on the edge of.
+fn cells_at(coordinate: F64, size: Side) -> List<Int> {
+  List
+    .filled_by(size, cell => cell)
+    .filter(cell => (F64(cell) + 0.5 - coordinate).abs() <= 0.5 + hair)
+}
+
 // The bin that's as far from the antenna as a pixel's center.
 fn bin_at(small: Small, x: Int, y: Int) -> Int {
   (east, north) = plain.center(small.view(), x, y)
@@ -54,14 +61,13 @@ test "every pixel within range has a reading" (small: Small) {
   }
 }
 
-test "every reading in the picture belongs to the pixel under it" (small: Small) {
+test "every reading belongs to the pixel under it, and on an edge to both" (small: Small) {
   for bearing, links in links_by_bearing(small.format(), small.view()) {
     for bin in 0..small.bins {
       (x, y) = plain.position(small.format(), small.view(), bearing, bin)
-      if min(x, y) < hair or max(x, y) > F64(small.size) - hair { continue }
-      expect pixels_of(links, bin).any(((left, top)) => {
-        max((F64(left) + 0.5 - x).abs(), (F64(top) + 0.5 - y).abs()) <= 0.5 + hair
-      })
+      for left in cells_at(x, small.size) {
+        for top in cells_at(y, small.size) { expect pixels_of(links, bin).has((left, top)) }
+      }
     }
   }
 }
