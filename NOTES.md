@@ -14,7 +14,7 @@ None.
 8. **A stale mark never hides an echo.** If one of a pixel's spokes is missing and another saw a boat, it shows both.
 
 ## Other rules
-- A pixel gets every bin of every spoke whose center line crosses it. If its center is within range, it also gets the nearest spoke's bins within half a pixel of its distance. So a reading on the edge between two pixels shows in both.
+- A pixel gets every bin of every spoke whose center line crosses it or runs along its edge. If its center is within range, it also gets the nearest spoke's bins within half a pixel of its distance. So a reading on the edge between two pixels shows in both.
 - A pixel is within range if its center is, or if a spoke reaches into it.
 - A new echo shows at once. An old one goes when the next turn's last spoke through its pixel is painted or missed, so one in a pixel that straddles bearing 0 can stay for nearly two turns. `set_view` keeps only the latest spoke on each bearing.
 - A late spoke's trail is timed from when it was due, as its echo is. A repeated spoke can only raise readings.

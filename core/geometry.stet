@@ -171,10 +171,16 @@ fn View.center(self, x: Int, y: Int) -> (F64, F64) {
 }
 
 fn line_of(format: Format, view: View, bearing: Int) -> Line {
+  require 0 <= bearing < format.bearings
+
   angle = format.angle(bearing)
+  var east = angle.sin(), north = angle.cos()
+
+  // A line along the edge between two rows or columns mustn't be rounded into just one of them.
+  if 4 * bearing % format.bearings == 0 { (east, north) = (east.round(), north.round()) }
   Line {
-    x: Axis { start: view.antenna_x(), slope: angle.sin() },
-    y: Axis { start: view.antenna_y(), slope: -angle.cos() },
+    x: Axis { start: view.antenna_x(), slope: east },
+    y: Axis { start: view.antenna_y(), slope: -north },
   }
 }
 
@@ -228,13 +234,13 @@ fn Line.inside(self, x: Coordinate, y: Coordinate, radius: F64) -> Stretch {
   @x.inside(x).overlap(@y.inside(y)).overlap(Stretch { near: 0.0, far: radius })
 }
 
-// The part of the line that's in one row or column. Neighbors work out the edge that they share in
-// the same way, so rounding can't open a gap between them.
+// The part of the line that's in one row or column, or along its edge. Neighbors work out the edge
+// that they share in the same way, so rounding can't open a gap between them.
 fn Axis.inside(self, cell: Coordinate) -> Stretch {
   if @slope == 0.0 {
     return Stretch {
       near: 0.0,
-      far: if @start.floor() == F64(cell) { F64.infinity() } else { 0.0 },
+      far: if F64(cell) <= @start <= F64(cell + 1) { F64.infinity() } else { 0.0 },
     }
   }
 

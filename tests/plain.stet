@@ -37,6 +37,9 @@ pub fn position(format: Format, view: View, bearing: Int, bin: Int) -> (F64, F64
   (antenna_x + distance * angle.sin(), antenna_y - distance * angle.cos())
 }
 
+// A smaller slope is 0 with a rounding error.
+const least_slope = 0.000_000_001
+
 // The bins of one bearing that belong to a pixel.
 pub fn bins(format: Format, view: View, bearing: Int, x: Int, y: Int) -> List<Int> {
   (antenna_x, antenna_y) = antenna(view)
@@ -44,11 +47,11 @@ pub fn bins(format: Format, view: View, bearing: Int, x: Int, y: Int) -> List<In
   var near = 0.0, far = F64(view.radius)
   for (cell, start, slope) in [(x, antenna_x, angle.sin()), (y, antenna_y, -angle.cos())] {
     (low, high) = (F64(cell) - start, F64(cell + 1) - start)
-    if slope > 0.0 {
+    if slope > least_slope {
       (near, far) = (max(near, low / slope), min(far, high / slope))
-    } else if slope < 0.0 {
+    } else if slope < -least_slope {
       (near, far) = (max(near, high / slope), min(far, low / slope))
-    } else if not (low <= 0.0 < high) {
+    } else if not (low <= 0.0 <= high) {
       far = 0.0
     }
   }
