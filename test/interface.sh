@@ -16,3 +16,25 @@ END
 
 stet run "$folder/misuse.stet" > "$folder/said" 2>&1 || true
 grep -q "error: .*nearest_bearing" "$folder/said" || { cat "$folder/said"; exit 1; }
+
+# Any pub method of a public type is public, wherever it's declared.
+stet doc radar --quiet | sed -n 's/^pub fn \([A-Za-z_.]*\).*/\1/p' | LC_ALL=C sort > "$folder/calls"
+diff - "$folder/calls" <<'END'
+Area.add
+Area.bounds
+Area.empty
+Area.has
+Area.is_empty
+Area.of
+Area.rects
+Painter.advance
+Painter.each_pixel
+Painter.new
+Painter.paint
+Painter.pixel
+Painter.set_view
+Painter.table_bytes
+Painter.whole_area
+Rect.has
+Rect.is_empty
+END
