@@ -6,6 +6,7 @@ pub module
 must only panic explicitly
 
 import random
+import ./core/geometry { angle_of, nearest_bearing }
 import ./radar { Format, Sweep }
 
 // A round thing that reflects. Lengths are in bins from the antenna, and speeds in bins per turn.
@@ -63,12 +64,12 @@ fn Target.reflect(self, format: Format, at: Sweep, edit readings: [u8]) {
   east = @east + @east_speed * F64(at.turn)
   north = @north + @north_speed * F64(at.turn)
   distance = east.hypot(north)
-  if distance < F64(readings.size) and format.nearest_bearing(east, north) == at.bearing {
+  if distance < F64(readings.size) and nearest_bearing(format, east, north) == at.bearing {
     bin = distance.to_int_clamped(0, readings.size - 1)
     readings[bin] = max(readings[bin], @strength)
   }
 
-  angle = format.angle(at.bearing)
+  angle = angle_of(format, at.bearing)
   ahead = east * angle.sin() + north * angle.cos()
   aside = east * angle.cos() - north * angle.sin()
   if not (aside.abs() < @radius) { return }

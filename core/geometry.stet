@@ -133,7 +133,7 @@ fn Sectors.new(format: Format, view: View) -> Sectors {
 
   rows = List.filled_by(view.size, y => List.filled_by(view.size, x => {
     (east, north) = view.center(x, y)
-    if view.reaches(x, y) { u16(format.nearest_bearing(east, north)) } else { u16(0) }
+    if view.reaches(x, y) { u16(nearest_bearing(format, east, north)) } else { u16(0) }
   }))
 
   Sectors { view, rows }
@@ -154,12 +154,12 @@ fn View.reaches(self, x: Coordinate, y: Coordinate) -> Bool {
   east * east <= 4 * @radius * @radius - south * south
 }
 
-pub fn Format.angle(self, bearing: Int) -> F64 { tau * F64(bearing) / F64(@bearings) }
+pub fn angle_of(format: Format, bearing: Int) -> F64 { tau * F64(bearing) / F64(format.bearings) }
 
-pub fn Format.nearest_bearing(self, east: F64, north: F64) -> Int {
-  claim 0 <= result < @bearings
+pub fn nearest_bearing(format: Format, east: F64, north: F64) -> Int {
+  claim 0 <= result < format.bearings
 
-  floor(east.atan2(north) / tau * F64(@bearings) + 0.5).floor_mod(@bearings)
+  floor(east.atan2(north) / tau * F64(format.bearings) + 0.5).floor_mod(format.bearings)
 }
 
 fn View.antenna_x(self) -> F64 { F64(@size) / 2.0 + F64(@offset_x) }
@@ -173,7 +173,7 @@ fn View.center(self, x: Int, y: Int) -> (F64, F64) {
 fn line_of(format: Format, view: View, bearing: Int) -> Line {
   require 0 <= bearing < format.bearings
 
-  angle = format.angle(bearing)
+  angle = angle_of(format, bearing)
   var east = angle.sin(), north = angle.cos()
 
   // A line along the edge between two rows or columns mustn't be rounded into just one of them.
