@@ -39,3 +39,14 @@ pub fn draw(painter: Painter, area: Area, edit frame: [u8]) {
     frame.store_le32(4 * (y * size + x), rgba)
   })
 }
+
+// Wherever two pixels are, they only share a color if they're of the same kind. So a stale mark
+// never hides an echo, and neither a stale echo nor a trail passes for a fresh one.
+pub proof fn kinds_look_different(a: Pixel, a_x: Int, a_y: Int, b: Pixel, b_x: Int, b_y: Int) {
+  require color(a, a_x, a_y) == color(b, b_x, b_y)
+  claim match a {
+    :outside | :clear | :stale | :echo(_) => b == a
+    :trail(_) => b is :trail(_)
+    :stale_echo(_) => b is :stale_echo(_)
+  }
+}

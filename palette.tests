@@ -9,6 +9,22 @@ test "no faint echo, old trail or stale pixel is close to the water's color" (le
     >= 50
 }
 
+fn brightness(pixel: Pixel, x: Int, y: Int) -> Int {
+  Color { red, green, blue } = color(pixel, x, y)
+  Int(red) + green + blue
+}
+
+test "a trail gets darker as it fades" {
+  for level in 1..254 {
+    expect brightness(:trail(u8(level)), 0, 0) < brightness(:trail(u8(level + 2)), 0, 0)
+  }
+}
+
+test "a stale sector has light and dark stripes" (x: u8, y: u8) {
+  row = List.filled_by(8, right => brightness(:stale, Int(x) + right, y))
+  expect row.any(light => row.any(dark => light >= dark + 150))
+}
+
 test "drawing each spoke's area gives the same frame as drawing everything" {
   size = 23
   view = View { size, radius: 14, offset_x: -5, offset_y: 3 }
