@@ -31,6 +31,12 @@ test "noise stays within its limit, and a seed repeats it" (noise: u8, seed: u32
   expect spoke.readings.all(reading => reading <= noise) and spoke == second.next_spoke()
 }
 
+test "another seed gives other noise" {
+  var first = Antenna(format, [], noise: 50, seed: 1)
+  var second = Antenna(format, [], noise: 50, seed: 2)
+  expect first.next_spoke() != second.next_spoke()
+}
+
 test "a moving boat is painted with its trail behind it" {
   boat = Target { east: 12.0, north: 24.0, strength: 40, north_speed: -24.0 }
   var antenna = Antenna(format, [boat], noise: 10)

@@ -1,3 +1,4 @@
+import random
 import ../tests/plain { Small }
 
 // This allows for rounding, where a reading lies on the edge between two pixels.
@@ -136,4 +137,22 @@ test "the farthest view still has no holes" {
   format = Format { bearings: 12, bins: 50 }
   links = links_by_bearing(format, view)
   expect Set.of(links.flat_map(spoke => spoke.map(link => (link.x, link.y)))).size == 64
+}
+
+test "a view that's zoomed far in has the plain links around a reading's near end" (seed: u32) {
+  var rng = random.new(seed)
+  format = Format { bearings: 1 + rng.below(24), bins: 1 + rng.below(65_536) }
+  radius = (1 << 30) >> rng.below(16)
+  angle = tau * F64(rng.below(format.bearings)) / F64(format.bearings)
+  distance = F64(rng.below(format.bins)) * F64(radius) / F64(format.bins)
+  view = View {
+    size: 4 + rng.below(6),
+    radius,
+    offset_x: (-distance * angle.sin()).to_int_clamped(-radius, radius),
+    offset_y: (distance * angle.cos()).to_int_clamped(-radius, radius),
+  }
+
+  for bearing, links in links_by_bearing(format, view) {
+    expect links.sorted_by(link => (link.y, link.x)) == plain.links(format, view, bearing)
+  }
 }

@@ -54,3 +54,17 @@ test "a spoke's area is a small part of the picture, even on a diagonal" {
     expect pixels < 256 * 256 / 75
   }
 }
+
+// At worst a spoke goes from corner to corner, in 16 boxes of 16 pixels by 16 and its own width.
+test "a spoke's area is small in a view that's zoomed in or off center too" {
+  view = each(
+    View { size: 256, radius: 300, offset_x: -75, offset_y: 85 },
+    View { size: 256, radius: 200, offset_y: 128 },
+    View { size: 256, radius: 2000, offset_x: -450, offset_y: 350 },
+  )
+
+  for area in Routes(Format { bearings: 1024, bins: 256 }, view).areas {
+    pixels = area.rects().sum(rect => Int(rect.right - rect.left) * Int(rect.bottom - rect.top))
+    expect pixels <= 16 * 16 * (16 + 8)
+  }
+}
