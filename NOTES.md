@@ -1,7 +1,11 @@
 # Notes
 
 ## Open questions
-None.
+1. **What should happen when the turn count goes back?** If a radar restarts its count, `paint` refuses each spoke as late, and `advance` with the new count does nothing. A program that ignores the refusals then shows a frozen picture as fresh water. If a timer gets a turn ahead of a paused radar, its spokes are refused too, and the picture stays stale. Today the caller has to make a new painter. The alternative is to mark everything stale and follow the new count, but then one stray old spoke would blank the screen.
+2. **Should a pixel that a missing sector only partly covers be stale?** Today it is if the spoke's line touches it or its center is in the sector, so a clear pixel on the border can be nearly half unseen. The alternative widens each stale mark by up to a pixel on each side.
+3. **May an old echo due north stay for nearly two turns?** It does in a pixel that straddles bearing 0, since a turn ends there. Clearing it sooner would mean working those pixels out afresh for each of their spokes.
+4. **Should a very late spoke's echo be held?** Today it goes when the antenna next passes its bearing, which can be before a frame is drawn. Holding it for a turn would show an old echo over newer readings.
+5. **Should an area's boxes never overlap?** Today a wide sector's do, and can add up to 16 pictures. Cutting out the overlaps would give more than 16 boxes, and add some work to every spoke.
 
 ## Rules that must always hold
 1. **No holes.** A complete turn refreshes every pixel within range, each has the reading that covers its center, and an unbroken ring of echoes is drawn unbroken.
@@ -21,5 +25,5 @@ None.
 - A pixel is stale while the latest spoke on any of its bearings is missing. That hides its trail, which goes on fading.
 - A trail starts at full brightness whatever the echo's strength, and lasts `trail_turns` turns. The default is no trails.
 - A reading at or below `noise_floor` is clear water. The default is 0, which hides nothing.
-- Turn numbers may start anywhere, and can't start over. If a radar's count is reset or jumps ahead by mistake, its later spokes are refused as late, so make a new painter.
+- Turn numbers may start anywhere, and don't wrap around. After one that jumps ahead by mistake, later spokes are refused as late.
 - The returned area may include pixels that didn't change. After a gap it covers the missing sector too.

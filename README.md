@@ -38,31 +38,32 @@ fn main() {
 | `set_view(view)` | Pans, zooms or resizes, and keeps the echoes, trails and stale sectors. Redraw `whole_area()` afterward. |
 | `area.rects()`, `area.bounds()`, `area.add(other)` | An area is up to 16 small boxes along the spoke. Add up those of one frame's spokes, and draw once. |
 
-Bearing 0 points up, and bearings go clockwise. `turn` goes up by one each time that the antenna comes back to bearing 0. A spoke may come late or twice, until the antenna passes its bearing again, and after that it's refused.
+Bearing 0 points up, and bearings go clockwise. `turn` goes up by one each time that the antenna comes back to bearing 0. A spoke may come late or twice, until the antenna passes its bearing again, and after that it's refused. Turn numbers can't start over: if the radar's count does, or your timer gets a turn ahead of it, `paint` keeps failing with `too_late`, and you need a new painter.
+
+The boxes of a wide sector overlap, as after a long gap, or in a frame of a view that's zoomed far in. Drawing them can then cost up to 16 times as much as drawing the whole picture. If they add up to more than `bounds()`, draw `Area.of` that instead.
 
 The demo saves a picture of a harbor with ships, trails and a stale sector:
 
     stet build demo/main.stet -o tmp/demo && tmp/demo tmp/harbor.bmp
 
 ## Size and speed
-A radar can have up to 65,536 bearings and 65,536 bins, and a picture can be 16,384 pixels wide. Besides its tables, a painter takes 8 bytes for each pixel and 2 for each reading in a turn. bench/main.stet gave these times on one core of a 2.7 GHz Xeon:
+A radar can have up to 65,536 bearings and 65,536 bins, and a picture can be 16,384 pixels wide. Besides its tables, a painter takes 8 bytes for each pixel and 2 for each reading in a turn. Building the tables briefly takes more if there are many bearings: 1.1 GB for 65,536 of them in a picture of 2048 × 2048, whose tables are 180 MB. bench/main.stet gave these times on one core of a server:
 
 | Bearings × bins | Picture | Tables | Building them | Painting a turn | Drawing it as RGBA |
 |-|-|-|-|-|-|
-| 2048 × 1024 | 1024 × 1024 | 3 MB | 0.13 s | 5 ms | 12 ms |
-| 8192 × 4096 | 2048 × 2048 | 23 MB | 0.9 s | 55 ms | 30 ms |
-| 8192 × 4096 | 16,384 × 16,384 | 440 MB | 30 s | 1.3 s | 3 s |
-
-Building the tables has become about a tenth slower since then.
+| 2048 × 1024 | 1024 × 1024 | 3 MB | 0.16 s | 6 ms | 12 ms |
+| 8192 × 4096 | 2048 × 2048 | 23 MB | 1.1 s | 64 ms | 30 ms |
+| 8192 × 4096 | 16,384 × 16,384 | 440 MB | 28 s | 1.2 s | 2.7 s |
 
 core/geometry.stet assigns readings to pixels, core/route.stet packs that into steps of two bytes, and core/cells.stet follows them to paint.
 
 ## What's proved
-These hold for every radar, view and style, after any sequence of calls. A pixel's *readings* are those that core/geometry.stet links to it. The claims are in radar.stet and laws.stet, and terms.stet defines their words.
-- **No holes.** A pixel whose center is within range has a reading, and never reads as `outside`. After a complete turn, painted in order and on time, it isn't stale, and its echo is exactly that turn's strongest reading above the noise floor, or it has none.
+These hold for every radar, view and style, after any sequence of calls. A pixel's *readings* are those that core/geometry.stet links to it. The main claims are in radar.stet and laws.stet, and terms.stet defines their words.
+- **No pixel is left out.** A pixel whose center is within range has some reading, and never reads as `outside`. After a complete turn, painted in order and on time, it isn't stale, and its echo is exactly that turn's strongest reading above the noise floor, or it has none.
 - **No boat is lost.** An accepted spoke's echoes show at once in their pixels, unless a stronger one does. That includes late and repeated spokes, and stale pixels. They stay until the antenna passes that bearing again, a turn after the spoke was due.
 - **Nothing is made up.** A pixel that isn't stale shows the strongest echo, or else the brightest trail, of its latest readings. Only while the antenna is partway across it can it show a stronger one, which a bearing had before it was last swept. A stale pixel's echo follows the same rule.
-- **Unseen water is never clear.** A bearing is missing at the start, and whenever `paint` skips it or `advance` passes it, until its spoke arrives. A pixel is stale exactly when one of its bearings is missing. Only a clear pixel gets the water's color.
+- **Unseen water is never clear.** A bearing is missing at the start, and whenever `paint` skips it or `advance` passes it, until its spoke arrives. A pixel is stale exactly when one of its bearings is missing.
+- **Colors.** Only a clear pixel gets the water's color, and `palette.color` never gives two kinds of pixel the same one.
 - **A reading's trail** starts at full brightness, dims evenly, and lasts exactly `trail_turns` turns, whether spokes arrive or not.
 - **Redrawing the returned area is enough.** `paint` and `advance` change no pixel outside it, and a spoke that skips none returns just its own bearing's area. `rects` covers exactly an area, and `each_pixel` visits exactly its pixels in the picture, with what `pixel` would return. Adding areas gives the smallest box around each pair that it joins, and `bounds` loses no pixel.
 - **`set_view`** keeps each bearing's latest echoes, trails and missing mark, and the rules above hold in the new view.
@@ -78,7 +79,8 @@ The package has three panics of its own: if a float in the geometry isn't a numb
 
 ## What's only tested
 - **That an echo is drawn where it is:** that each reading in view is linked to the pixel under it, and to no far-off one. So it's also only tested that every such reading has a pixel at all. The tests compare the links with plain geometry, on generated radars and views.
+- **That a pixel has the right readings:** the one that covers its center, and with its neighbor, every bin between them. So it's only tested that a ring of echoes has no gap, and that the pixels which go stale are those in the missing sector.
 - **That one spoke's area is small.**
-- **`palette.draw`'s bytes,** the simulator and the demo.
+- **`palette.draw`'s bytes,** that a trail's color dims and a stale sector is striped, `table_bytes`, the simulator and the demo.
 
 The whole painter is also compared with a slow model, on generated calls with up to 162 bearings and pictures 54 pixels wide. test/full_size.stet does that in every pixel at real sizes, through a missing spoke, late and repeated ones, trails, a silence and a new view, on a screen that's redrawn only in the returned areas. slow/largest.sh looks for holes, lost boats and missed stale marks at the limits.

@@ -205,8 +205,8 @@ pub fn Painter.pixel(self, x: Int, y: Int) -> Pixel {
   shades.pixel(@style, shade, @canvas.is_stale(x, y))
 }
 
-// Calls visit(x, y, pixel) for each pixel of the picture that's in the area, and for a few of them
-// more than once.
+// Calls visit(x, y, pixel) for each pixel of the picture that's in the area, once for each of the
+// area's boxes that it's in.
 pub inline fn Painter.each_pixel(self, area: Area, visit: fn(Int, Int, Pixel)) {
   claim before show(x, y, pixel, _) {
     0 <= x < @view.size and 0 <= y < @view.size and area.has(x, y) and pixel == @pixel(x, y)

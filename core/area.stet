@@ -57,7 +57,8 @@ internal fn Area.include(edit self, band: Band, rect: Rect) {
   @bands[band] = @bands[band].union(rect)
 }
 
-// Grows to cover another area too, as when several spokes arrive between two frames.
+// Grows to cover another area too, as when several spokes arrive between two frames. The wider the
+// sector, the more its boxes overlap.
 pub fn Area.add(edit self, other: Area) {
   claim every x: Int, y: Int {
     if (old self).has(x, y) or other.has(x, y) { @has(x, y) }
