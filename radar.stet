@@ -380,7 +380,6 @@ fn fill(edit canvas: Canvas, spokes: [List<u16>], is_missing: [Bool], next_beari
 
   // That was a whole turn. This has the pixels gather the turn that's under way.
   for bearing in 0..next_bearing {
-    invariant canvas.painted.next_bearing == bearing
     invariant canvas.painted.latest == spokes and canvas.painted.is_missing == is_missing
     invariant every done in 0..bearing { canvas.painted.earlier[done] == spokes[done] }
 

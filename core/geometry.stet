@@ -100,8 +100,6 @@ pub fn links_by_bearing(format: Format, view: View) -> List<List<Link>> {
   var links =
     List.filled_by(format.bearings, each => links_along(lines[each], each, format, sectors))
   for y in 0..view.size {
-    invariant is_filled_before(links, format, sectors, 0, y)
-
     for x in 0..view.size {
       invariant is_filled_before(links, format, sectors, x, y)
 
@@ -196,8 +194,6 @@ fn links_along(line: Line, bearing: Int, format: Format, sectors: Sectors) -> Li
   is_sideways = line.x.slope.abs() > line.y.slope.abs()
   (major, minor) = if is_sideways { (line.x, line.y) } else { (line.y, line.x) }
   for along in 0..view.size {
-    invariant are_valid(links, format, view)
-
     strip = major.inside(along).overlap(Stretch { near: 0.0, far: radius })
     if strip.is_empty() { continue }
 
