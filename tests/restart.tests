@@ -1,0 +1,88 @@
+// What someone at the screen sees when the turn count starts over.
+import radar { Format, Painter, Pixel, Style, Sweep, View }
+
+const quiet = [u8(0); 8]
+
+fn at(turn: u32, bearing: Int) -> Sweep { Sweep { turn, bearing } }
+
+fn boat(strength: u8) -> [u8; 8] { [0, 0, 0, 0, 0, strength, 0, 0] }
+
+// One whole turn, with a boat due east at (13, 8). Due west is (3, 8), and due north is (8, 3).
+fn after_turn(turn: u32) -> Painter {
+  format = Format { bearings: 8, bins: 8 }
+  var painter = Painter(format, View { size: 17, radius: 8 }, Style { trail_turns: 4 })
+  for bearing in 0..8 {
+    _ = painter.paint(at(turn, bearing), if bearing == 2 { boat(80) } else { quiet })
+  }
+
+  painter
+}
+
+fn pixels_of(painter: Painter) -> List<Pixel> {
+  List.filled_by(17 * 17, index => painter.pixel(index % 17, index / 17))
+}
+
+test "a restarted radar's old picture goes stale, and its new spokes are painted" {
+  var painter = after_turn(each(500, 4_294_967_295))
+  expect painter.paint(at(0, 0), quiet) fails :too_late
+  expect painter.pixel(13, 8) == :echo(80)
+
+  changed = painter.advance(at(0, 0))
+  expect painter.pixel(13, 8) == :stale and painter.pixel(3, 8) == :stale
+  for index, pixel in pixels_of(painter) {
+    expect pixel is not :clear
+    expect pixel is :outside or changed.has(index % 17, index / 17)
+  }
+
+  for bearing in 1..8 {
+    expect painter.paint(at(0, bearing), if bearing == 6 { boat(60) } else { quiet }) succeeds
+  }
+
+  expect painter.pixel(13, 8) == :trail(192) and painter.pixel(3, 8) == :echo(60)
+  expect painter.pixel(8, 3) == :stale
+
+  expect painter.paint(at(0, 0), quiet) succeeds
+  expect painter.pixel(8, 3) == :clear
+  expect pixels_of(painter).all(pixel => pixel is not (:stale | :stale_echo(_)))
+}
+
+test "the count starts over only when the timer is a whole turn behind" {
+  var painter = after_turn(500)
+  before = pixels_of(painter)
+  expect painter.advance(at(500, 0)).is_empty()
+  expect painter.pixel(13, 8) == :echo(80)
+  expect painter.advance(at(0, 8)) fails :no_such_bearing(8)
+  expect pixels_of(painter) == before
+
+  _ = painter.advance(at(499, 7))
+  expect painter.pixel(13, 8) == :stale
+  expect painter.paint(at(499, 2), quiet) succeeds
+  expect painter.pixel(13, 8) == :trail(255)
+  expect painter.paint(at(498, 7), quiet) fails :too_late
+}
+
+test "the timer brings the count back after a wild turn number" {
+  var painter = after_turn(500)
+  expect painter.paint(at(70_000, 5), quiet) succeeds
+  expect painter.paint(at(501, 6), boat(60)) fails :too_late
+  _ = painter.advance(at(501, 5))
+  expect painter.paint(at(501, 6), boat(60)) succeeds
+  expect painter.pixel(3, 8) == :echo(60) and painter.pixel(13, 8) == :stale
+}
+
+test "a trail ages each time that the count starts over" {
+  var painter = after_turn(500)
+  _ = painter.advance(at(300, 7))
+  _ = painter.advance(at(100, 7))
+  expect painter.paint(at(100, 2), quiet) succeeds
+  expect painter.pixel(13, 8) == :trail(192)
+}
+
+test "a paused radar's refused spoke is painted once the timer is set back to it" {
+  var painter = after_turn(500)
+  _ = painter.advance(at(503, 4))
+  expect painter.paint(at(501, 6), boat(60)) fails :too_late
+  _ = painter.advance(at(501, 6))
+  expect painter.paint(at(501, 6), boat(60)) succeeds
+  expect painter.pixel(3, 8) == :echo(60) and painter.pixel(13, 8) == :stale
+}
