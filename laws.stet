@@ -28,6 +28,19 @@ fn Painter.paint_whole_turn(edit self, turn: u32, spokes: [List<u8>]) fails Refu
   }
 }
 
+// Whatever the count was, the timer never leaves the radar shut out.
+fn Painter.advance_and_paint(edit self, to: Sweep, spoke: Sweep, readings: [u8]) fails Refusal {
+  proved require 0 <= to.bearing < @format.bearings and 0 <= spoke.bearing < @format.bearings
+  proved require readings.size == @format.bins
+
+  // It's the timer's own spoke, the next one or any after that.
+  proved require (spoke.turn, spoke.bearing) >= (to.turn, to.bearing)
+  claim succeeds
+
+  _ = @advance(to)
+  _ = @paint(spoke, readings)
+}
+
 // This is the strongest of the pixel's readings, or 0 if none is above the noise floor.
 spec fn Painter.is_strongest(self, strength: Int, spokes: [List<u8>], x: Int, y: Int) -> Bool {
   is_its_own = any bearing in 0..spokes.size, bin in 0..spokes[bearing].size {

@@ -94,9 +94,7 @@ pub fn Painter.paint(edit self, at: Sweep, readings: [u8]) -> Area fails Refusal
   spec is_well_formed =
     0 <= at.bearing < (old @format).bearings and readings.size == (old @format).bins
 
-  claim succeeds
-    == (is_well_formed
-      and (Int(at.turn) + 1, at.bearing) >= ((old @next).turn, (old @next).bearing))
+  claim succeeds == (is_well_formed and not (old self).is_too_late(at))
   claim if fails { identical(self, old self) }
 
   // The spoke's readings join what's left of its bearing's, and any other bearing just ages.
@@ -141,10 +139,20 @@ pub fn Painter.paint(edit self, at: Sweep, readings: [u8]) -> Area fails Refusal
 // missing, up to and including this one. Call it from a timer, or a radar that stops sending will
 // leave its last picture looking fresh.
 pub fn Painter.advance(edit self, to: Sweep) -> Area fails Refusal {
+  spec starts_over = (old self).is_too_late(to)
+
   claim succeeds == (0 <= to.bearing < (old @format).bearings)
   claim if fails { identical(self, old self) }
-  claim if succeeds { @has_reached(old self, to) and @has_only_aged(old self) }
+  claim if succeeds and not starts_over { @has_reached(old self, to) and @has_only_aged(old self) }
+  claim if succeeds and starts_over { @has_started_over(old self, to) }
   claim if succeeds { @differs_only_in(old self, result) }
+
+  // No water from before the count started over passes for fresh.
+  claim if succeeds and starts_over {
+    every y in 0..@view.size, x in 0..@view.size {
+      @pixel(x, y) is :outside | :stale | :stale_echo(_)
+    }
+  }
 
   @check_bearing(to.bearing)
   @skip_to(Position { turn: to.turn, bearing: to.bearing }.following(@format))

@@ -42,6 +42,25 @@ spec fn Painter.keeps_echoes_of(self, earlier: Painter) -> Bool {
   }
 }
 
+// The antenna has passed this spoke's bearing in a later turn.
+spec fn Painter.is_too_late(self, at: Sweep) -> Bool {
+  (Int(at.turn) + 1, at.bearing) < (@next.turn, @next.bearing)
+}
+
+// With no spoke arriving, the antenna has gone round once and then on to this bearing, and that
+// place has this turn's number.
+spec fn Painter.has_started_over(self, earlier: Painter, at: Sweep) -> Bool {
+  @is_at(at.turn, at.bearing + 1) and every bearing in 0..@format.bearings {
+    is_on_the_way = 0 < earlier.steps_to(bearing) <= earlier.steps_to(at.bearing)
+    @has_missed(earlier, bearing, if is_on_the_way { 2 } else { 1 })
+  }
+}
+
+// How far ahead of the antenna the bearing is. That's 0 for the one that it swept last.
+spec fn Painter.steps_to(self, bearing: Int) -> Int {
+  (bearing + 1 - @next.bearing).floor_mod(@format.bearings)
+}
+
 // The antenna has gone on just far enough to pass this spoke, if it hadn't already.
 spec fn Painter.has_reached(self, earlier: Painter, at: Sweep) -> Bool {
   if (Int(at.turn), at.bearing) < (earlier.next.turn, earlier.next.bearing) {

@@ -54,7 +54,7 @@ fn check(format: Format, view: View) {
 
 fn boat_bin(format: Format, bearing: Int) -> Int { bearing * 7919 % format.bins }
 
-// Compares every pixel with the model's as spokes go missing, come late and leave trails.
+// Compares every pixel with the model's as spokes go missing, come late, leave trails and restart.
 fn check_mishaps(format: Format, view: View, next_view: View) {
   (count, lost) = (format.bearings, format.bearings / 5)
   var trial = Trial(format, view, Style { trail_turns: 5, noise_floor: 20 })
@@ -89,6 +89,13 @@ fn check_mishaps(format: Format, view: View, next_view: View) {
   trial.paint_all(6 * count + lost + 1, 7 * count + lost + 1)
   trial.check("a turn after the silence")
   if not trial.shows(pixel => pixel is :trail(_)) { fail Broken { rule: "no trail is left" } }
+
+  trial.advance(2 * lost)
+  trial.check("a restart")
+  if trial.shows(pixel => pixel is :clear) { fail Broken { rule: "a restart left clear water" } }
+
+  trial.paint_all(lost, count + lost)
+  trial.check("a turn after the restart")
 }
 
 fn is_stale(pixel: Pixel) -> Bool { pixel is :stale | :stale_echo(_) }

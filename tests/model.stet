@@ -7,6 +7,8 @@ pub data Model {
   format: Format,
   view: View,
   style: Style,
+  // The model's own turns never go back, and are this far ahead of the caller's.
+  turns_ahead: Int = 0,
   // The spokes that arrived, by turn and bearing.
   arrived: Map<(Int, Int), List<u8>> = Map(),
   // The turn and bearing that the antenna has got to.
@@ -15,15 +17,28 @@ pub data Model {
   view_changed: (Int, Int) = (-1, 0),
 }
 
-pub fn Model.paint(edit self, turn: Int, bearing: Int, readings: [u8]) fails Refusal {
+pub fn Model.paint(edit self, named_turn: Int, bearing: Int, readings: [u8]) fails Refusal {
+  turn = named_turn + @turns_ahead
   if turn < @last_pass(bearing) { fail :too_late }
   edit kept = @arrived.get_or_insert((turn, bearing), copy readings)
   for bin, reading in readings { kept[bin] = max(kept[bin], reading) }
-  @advance(turn, bearing)
+  @advance(named_turn, bearing)
 }
 
-pub fn Model.advance(edit self, turn: Int, bearing: Int) {
+pub fn Model.advance(edit self, named_turn: Int, bearing: Int) {
+  turn = named_turn + @turns_ahead
   if (turn, bearing) > @latest { @latest = (turn, bearing) }
+  if turn >= @last_pass(bearing) { return }
+
+  // The count has started over. The antenna goes round once, and then on to the bearing.
+  for _ in 0..@format.bearings { @step() }
+  while @latest.1 != bearing { @step() }
+  @turns_ahead = @latest.0 - named_turn
+}
+
+fn Model.step(edit self) {
+  (turn, bearing) = @latest
+  @latest = if bearing + 1 < @format.bearings { (turn, bearing + 1) } else { (turn + 1, 0) }
 }
 
 // The last turn in which the antenna passed a bearing.

@@ -22,6 +22,7 @@ fn any_jump(edit rng: random.Rng, bearings: Int) -> Int {
     0 => 2
     1 => rng.below(bearings * 7)
     2 | 3 => -rng.below(bearings + 2)
+    4 => -rng.below(if rng.below(2) == 0 { bearings * 3 } else { bearings << 33 })
     else => 1
   }
 }
@@ -31,7 +32,9 @@ test "the painter agrees with the model, and reports each pixel that it changes"
   format = Format { bearings: 1 + rng.below(12), bins: 1 + rng.below(40) }
   style = Style { trail_turns: rng.below(7), noise_floor: u8(rng.below(2) * 100) }
   var model = Model { format, view: any_view(edit rng), style }
-  var painter = Painter(format, model.view, style), latest = -1
+  var painter = Painter(format, model.view, style)
+  last_of_all = (1 << 32) * format.bearings - 1
+  var latest = if rng.below(4) == 0 { last_of_all - rng.below(30) } else { -1 }
   var before = pixels_of(painter)
   var sources = model.sources()
   for _ in 0..60 {
@@ -44,12 +47,13 @@ test "the painter agrees with the model, and reports each pixel that it changes"
       expect before == sources.map(each => model.pixel(each))
     }
 
-    number = max(latest + any_jump(edit rng, format.bearings), 0)
-    latest = max(latest, number)
+    number = (latest + any_jump(edit rng, format.bearings)).clamp(0, last_of_all)
+    is_timer = rng.below(if number < latest { 3 } else { 16 }) == 0
+    if number > latest or (is_timer and number <= latest - format.bearings) { latest = number }
     (turn, bearing) = (number / format.bearings, number % format.bearings)
     at = Sweep { turn: u32(turn), bearing }
     var changed = Area.empty()
-    if rng.below(16) == 0 {
+    if is_timer {
       model.advance(turn, bearing)
       changed = painter.advance(at)
     } else {

@@ -8,7 +8,7 @@ test "the painter agrees with the model on pictures with long runs and wide rows
     end = next + 1 + rng.below(format.bearings)
     trial.paint_all(next, end)
     next = end
-    match rng.below(6) {
+    match rng.below(7) {
       0 => trial.set_view(any_view(edit rng))
       1 => {
         next += 1 + rng.below(5 * format.bearings)
@@ -17,6 +17,10 @@ test "the painter agrees with the model on pictures with long runs and wide rows
       2 | 3 => {
         next += 2 + rng.below(3)
         trial.paint(next - 1)
+      }
+      4 if next > format.bearings => {
+        next = 1 + rng.below(next - format.bearings)
+        trial.advance(next - 1)
       }
       else => trial.paint(next - 1 - rng.below(min(next, format.bearings)))
     }
