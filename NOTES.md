@@ -1,21 +1,19 @@
 # Notes
 
 ## Open questions
-1. **What should happen when the turn count goes back?** If a radar restarts its count, `paint` refuses each spoke as late, and `advance` with the new count does nothing. A program that ignores the refusals then shows a frozen picture as fresh water. If a timer gets a turn ahead of a paused radar, its spokes are refused too, and the picture stays stale. Today the caller has to make a new painter. The alternative is to mark everything stale and follow the new count, but then one stray old spoke would blank the screen.
-2. **Should a pixel that a missing sector only partly covers be stale?** Today it is if the spoke's line touches it or its center is in the sector, so a clear pixel on the border can be nearly half unseen. The alternative widens each stale mark by up to a pixel on each side.
-3. **May an old echo due north stay for nearly two turns?** It does in a pixel that straddles bearing 0, since a turn ends there. Clearing it sooner would mean working those pixels out afresh for each of their spokes.
-4. **Should a very late spoke's echo be held?** Today it goes when the antenna next passes its bearing, which can be before a frame is drawn. Holding it for a turn would show an old echo over newer readings.
-5. **Should an area's boxes never overlap?** Today a wide sector's do, and can add up to 16 pictures. Cutting out the overlaps would give more than 16 boxes, and add some work to every spoke.
+1. **Should an area's boxes never overlap?** Today a wide sector's do, and can add up to 16 pictures. Cutting out the overlaps would give more than 16 boxes, and add some work to every spoke.
 
 ## Rules that must always hold
 1. **No holes.** A complete turn refreshes every pixel within range, each has the reading that covers its center, and an unbroken ring of echoes is drawn unbroken.
-2. **No boat is lost.** Where readings share a pixel, the strongest from that turn wins, and an echo stays on the screen until at least a whole turn after its spoke was due, which is when the antenna passes its bearing again. So a late spoke's echo may show only briefly.
+2. **No boat is lost.** Where readings share a pixel, the strongest from that turn wins, and an echo stays on the screen until at least a whole turn after its spoke was due, which is when the antenna passes its bearing again. So a late spoke's echo may show only briefly. Starting the count over passes every bearing.
 3. **Water that the radar didn't see is never shown as clear.** A sector with a missing spoke is marked stale.
 4. **An echo is drawn where it is,** wherever the view puts the antenna.
 5. **Redrawing the returned area is enough.** No pixel outside it has changed, and for one spoke it's small.
 6. **A trail fades with each turn and then goes,** and never hides an echo.
 7. **A turn runs from bearing 0 to the last bearing.** Each spoke carries its turn's number, since bearings alone can't tell a late spoke from a lost turn.
 8. **A stale mark never hides an echo.** If one of a pixel's spokes is missing and another saw a boat, it shows both.
+9. **The radar is never shut out.** After any `advance` that succeeds, the next spoke by that count is accepted.
+10. **Starting the count over never leaves water from before it showing as clear.**
 
 ## Other rules
 - A pixel gets every bin of every spoke whose center line crosses it or runs along its edge. If its center is within range, it also gets the nearest spoke's bins within half a pixel of its distance. So a reading on the edge between two pixels shows in both.
@@ -23,7 +21,8 @@
 - A new echo shows at once. An old one goes when the next turn's last spoke through its pixel is painted or missed, so one in a pixel that straddles bearing 0 can stay for nearly two turns. `set_view` keeps only the latest spoke on each bearing.
 - A late spoke's trail is timed from when it was due, as its echo is. A repeated spoke can only raise readings.
 - A pixel is stale while the latest spoke on any of its bearings is missing. That hides its trail, which goes on fading.
+- A missing spoke marks the pixels that its line touches or whose center is in its sector. So a clear pixel on the sector's border can be nearly half unseen.
 - A trail starts at full brightness whatever the echo's strength, and lasts `trail_turns` turns. The default is no trails.
 - A reading at or below `noise_floor` is clear water. The default is 0, which hides nothing.
-- Turn numbers may start anywhere, and don't wrap around. After one that jumps ahead by mistake, later spokes are refused as late.
+- Turn numbers may start anywhere, and don't wrap around. The count can start over from any of them, the largest included, and any number of times.
 - The returned area may include pixels that didn't change. After a gap it covers the missing sector too.

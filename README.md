@@ -33,13 +33,24 @@ fn main() {
 |-|-|
 | `Painter(format, view, style)` | Builds the tables. Everything in range is stale until its spokes arrive. |
 | `paint(Sweep { turn, bearing }, readings)` | Paints a spoke of one byte for each bin, marks any that it skipped as missing, and returns the area to redraw. |
-| `advance(Sweep { turn, bearing })` | Marks the spokes that should have come by now as missing. **With a real radar, call it from a timer,** or one that stops sending leaves its last picture looking fresh. |
+| `advance(Sweep { turn, bearing })` | Marks the spokes that should have come by now as missing, or starts the turn count over. **With a real radar, call it from a timer,** or one that stops sending leaves its last picture looking fresh. |
 | `pixel(x, y)`, `each_pixel(area, visit)` | Read the picture. A pixel is `outside`, `clear`, `trail(level)`, `echo(strength)`, `stale` or `stale_echo(strength)`. |
 | `set_view(view)` | Pans, zooms or resizes, and keeps the echoes, trails and stale sectors. Redraw `whole_area()` afterward. |
 | `area.rects()`, `area.bounds()`, `area.add(other)` | An area is up to 16 small boxes along the spoke. Add up those of one frame's spokes, and draw once. |
 
-Bearing 0 points up, and bearings go clockwise. `turn` goes up by one each time that the antenna comes back to bearing 0. A spoke may come late or twice, until the antenna passes its bearing again, and after that it's refused. Turn numbers can't start over: if the radar's count does, or your timer gets a turn ahead of it, `paint` keeps failing with `too_late`, and you need a new painter.
+Bearing 0 points up, and bearings go clockwise. `turn` goes up by one each time that the antenna comes back to bearing 0. A spoke may come late or twice, until the antenna passes its bearing again, and after that it's refused.
 
+### When the turn count goes back
+If `advance` names a turn and bearing that `paint` would refuse as `too_late`, the count starts over. The antenna goes round once with no spokes, and then on to that bearing, so everything is stale until its spokes arrive, and echoes and trails age by those one or two passes. That place takes the turn number that you gave. `paint` never starts the count over, so a stray old spoke can't blank the screen.
+
+If `paint` keeps failing with `too_late`:
+- **The radar restarted.** Set your timer to the radar's new count, and call `advance` with it. A timer that's left on the old count would shut the radar out again.
+- **A spoke had a wild turn number,** far ahead, and was accepted. Call `advance` with the true count. A timer that kept its own count does that on its next tick.
+- **Your timer ran ahead of a paused radar.** Set the timer back to the refused spoke's turn and bearing, call `advance` with them, and paint that spoke again.
+
+**A timer that falls a whole turn behind the spokes makes the picture stale,** since that looks just like a restart. So keep it in step with the radar. While it's behind by less than a turn, `advance` does nothing.
+
+### Drawing
 The boxes of a wide sector overlap, as after a long gap, or in a frame of a view that's zoomed far in. Drawing them can then cost up to 16 times as much as drawing the whole picture. If they add up to more than `bounds()`, draw `Area.of` that instead.
 
 The demo saves a picture of a harbor with ships, trails and a stale sector:
@@ -60,9 +71,10 @@ core/geometry.stet assigns readings to pixels, core/route.stet packs that into s
 ## What's proved
 These hold for every radar, view and style, after any sequence of calls. A pixel's *readings* are those that core/geometry.stet links to it. The main claims are in radar.stet and laws.stet, and terms.stet defines their words.
 - **No pixel is left out.** A pixel whose center is within range has some reading, and never reads as `outside`. After a complete turn, painted in order and on time, it isn't stale, and its echo is exactly that turn's strongest reading above the noise floor, or it has none.
-- **No boat is lost.** An accepted spoke's echoes show at once in their pixels, unless a stronger one does. That includes late and repeated spokes, and stale pixels. They stay until the antenna passes that bearing again, a turn after the spoke was due.
+- **No boat is lost.** An accepted spoke's echoes show at once in their pixels, unless a stronger one does. That includes late and repeated spokes, and stale pixels. They stay until the antenna passes that bearing again, a turn after the spoke was due, or the count starts over.
 - **Nothing is made up.** A pixel that isn't stale shows the strongest echo, or else the brightest trail, of its latest readings. Only while the antenna is partway across it can it show a stronger one, which a bearing had before it was last swept. A stale pixel's echo follows the same rule.
 - **Unseen water is never clear.** A bearing is missing at the start, and whenever `paint` skips it or `advance` passes it, until its spoke arrives. A pixel is stale exactly when one of its bearings is missing.
+- **Starting the count over.** `advance` does so exactly when it names a spoke that's too late. Every bearing is then missing and has aged by the one or two passes described above, so every pixel is stale or outside. After any `advance` that succeeds, `paint` accepts a well-formed spoke from that place or any later one.
 - **Colors.** Only a clear pixel gets the water's color, and `palette.color` never gives two kinds of pixel the same one.
 - **A reading's trail** starts at full brightness, dims evenly, and lasts exactly `trail_turns` turns, whether spokes arrive or not.
 - **Redrawing the returned area is enough.** `paint` and `advance` change no pixel outside it, and a spoke that skips none returns just its own bearing's area. `rects` covers exactly an area, and `each_pixel` visits exactly its pixels in the picture, with what `pixel` would return. Adding areas gives the smallest box around each pair that it joins, and `bounds` loses no pixel.
@@ -83,4 +95,4 @@ The package has three panics of its own: if a float in the geometry isn't a numb
 - **That one spoke's area is small.**
 - **`palette.draw`'s bytes,** that a trail's color dims and a stale sector is striped, `table_bytes`, the simulator and the demo.
 
-The whole painter is also compared with a slow model, on generated calls with up to 162 bearings and pictures 54 pixels wide. test/full_size.stet does that in every pixel at real sizes, through a missing spoke, late and repeated ones, trails, a silence and a new view, on a screen that's redrawn only in the returned areas. slow/largest.sh looks for holes, lost boats and missed stale marks at the limits.
+The whole painter is also compared with a slow model, on generated calls with up to 162 bearings and pictures 54 pixels wide. test/full_size.stet does that in every pixel at real sizes, through a missing spoke, late and repeated ones, trails, a silence, a restart and a new view, on a screen that's redrawn only in the returned areas. slow/largest.sh looks for holes, lost boats and missed stale marks at the limits.

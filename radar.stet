@@ -72,7 +72,8 @@ pub type Painter {
   }
   claim if @next == position.start { is_blank(@spokes, @is_missing) }
   // No call loses an echo before the antenna passes its bearing again, a turn after it was due.
-  claim every pub method { @keeps_echoes_of(old self) }
+  // advance can renumber the turns, so its own claims count its passes.
+  claim every pub method except [advance] { @keeps_echoes_of(old self) }
 
 // Builds the tables. Everything within range is stale until its spokes arrive.
 pub fn Painter.new(format: Format, view: View, style: Style = Style {}) -> Painter {
@@ -138,12 +139,16 @@ pub fn Painter.paint(edit self, at: Sweep, readings: [u8]) -> Area fails Refusal
 // Says that the antenna should have got this far, and marks the spokes that haven't arrived as
 // missing, up to and including this one. Call it from a timer, or a radar that stops sending will
 // leave its last picture looking fresh.
+//
+// If paint would refuse this spoke as too late, the count has started over. The antenna goes round
+// once with no spokes, and then on to this bearing, and that place takes this turn's number.
 pub fn Painter.advance(edit self, to: Sweep) -> Area fails Refusal {
   spec starts_over = (old self).is_too_late(to)
 
   claim succeeds == (0 <= to.bearing < (old @format).bearings)
   claim if fails { identical(self, old self) }
   claim if succeeds and not starts_over { @has_reached(old self, to) and @has_only_aged(old self) }
+  claim if not starts_over { @keeps_echoes_of(old self) }
   claim if succeeds and starts_over { @has_started_over(old self, to) }
   claim if succeeds { @differs_only_in(old self, result) }
 
@@ -155,7 +160,8 @@ pub fn Painter.advance(edit self, to: Sweep) -> Area fails Refusal {
   }
 
   @check_bearing(to.bearing)
-  @skip_to(Position { turn: to.turn, bearing: to.bearing }.following(@format))
+  next = Position { turn: to.turn, bearing: to.bearing }.following(@format)
+  if to.turn < @next.last_pass(to.bearing) { @start_over(next) } else { @skip_to(next) }
 }
 
 // Pans, zooms or resizes the picture, keeping its echoes, trails and stale sectors. It builds new
@@ -290,6 +296,28 @@ fn Painter.touch_up(edit self, bearing: Int, readings: [u8]) {
   shades.merge(@style, edit @spokes[bearing], readings)
   @canvas.touch_up(bearing, @spokes[bearing], bearing < @next.bearing)
   @set_missing(bearing, false)
+}
+
+// Sweeps a whole turn as missing, goes on until this position's bearing is due, and takes its turn.
+fn Painter.start_over(edit self, to: Position) -> Area {
+  proved require to.bearing < @format.bearings and to != position.start and @next != position.start
+  claim @next == to and @differs_only_in(old self, result)
+  claim every bearing in 0..@format.bearings {
+    is_on_the_way = if to.bearing < (old @next).bearing {
+      bearing < to.bearing or bearing >= (old @next).bearing
+    } else {
+      (old @next).bearing <= bearing < to.bearing
+    }
+
+    @has_missed(old self, bearing, if is_on_the_way { 2 } else { 1 })
+  }
+
+  // The old count may have no turns left, so this goes by a small one. Turn 0 could pass for blank.
+  @next.turn = 1
+  end = Position { turn: if to.bearing < @next.bearing { 3 } else { 2 }, bearing: to.bearing }
+  changed = @skip_to(end)
+  @next = to
+  changed
 }
 
 // Sweeps the spokes before this position as missing.
