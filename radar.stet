@@ -227,7 +227,7 @@ pub inline fn Painter.each_pixel(self, area: Area, visit: fn(Int, Int, Pixel)) {
   }
 
   claim every y in 0..@view.size, x in 0..@view.size {
-    if area.has(x, y) { show(x, y) called }
+    show(x, y).calls.size == if area.has(x, y) { 1 } else { 0 }
   }
 
   rects = area.rects()

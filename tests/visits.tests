@@ -1,5 +1,6 @@
 // Reading an area visits each of its pixels once, however its boxes overlap.
-import radar { Area, Format, Painter, Sweep, View }
+import radar { Area, Format, Painter, Rect, Sweep, View }
+import random
 
 // How often each_pixel visits each pixel, row by row.
 fn visits_of(painter: Painter, area: Area) -> List<Int> {
@@ -31,4 +32,42 @@ test "one frame of a view that's zoomed far in repeats no pixel" {
   expect area.rects().sum(box => Int(box.right - box.left) * (box.bottom - box.top)) == 2_076_975
   visits = visits_of(painter, area)
   expect visits.sum() == 548_860 and visits.max() == 1
+}
+
+test "any sum of areas has each of its pixels visited once, and no other" (seed: u32) {
+  var rng = random.new(seed)
+  format = Format { bearings: 1 + rng.below(60), bins: 4 }
+  var painter = Painter(format, any_view(edit rng)), area = Area.empty(), number = 0
+  for _ in 0..12 {
+    match rng.below(8) {
+      0 => painter.set_view(any_view(edit rng))  // The area may now stick out of the picture.
+      1 => area.add(Area.of(any_rect(edit rng)))
+      2 => area = Area.empty()
+      else => {
+        number += 1 + rng.below(1 + format.bearings / 4)
+        to = Sweep { turn: u32(number / format.bearings), bearing: number % format.bearings }
+        area.add(painter.advance(to))
+      }
+    }
+
+    size = painter.view.size
+    for index, count in visits_of(painter, area) {
+      expect count == if area.has(index % size, index / size) { 1 } else { 0 }
+    }
+  }
+}
+
+fn any_view(edit rng: random.Rng) -> View {
+  View {
+    size: 1 + rng.below(40),
+    radius: 1 + rng.below(60),
+    offset_x: rng.below(41) - 20,
+    offset_y: rng.below(41) - 20,
+  }
+}
+
+// It may be inside out, or reach as far as a box can.
+fn any_rect(edit rng: random.Rng) -> Rect {
+  edges = List.filled_by(4, _ => if rng.below(8) == 0 { 0xffff } else { u16(rng.below(45)) })
+  Rect { left: edges[0], top: edges[1], right: edges[2], bottom: edges[3] }
 }
