@@ -1,7 +1,7 @@
 # Notes
 
 ## Open questions
-1. **Should an area's boxes never overlap?** Today a wide sector's do, and can add up to 16 pictures. Cutting out the overlaps would give more than 16 boxes, and add some work to every spoke.
+None.
 
 ## Rules that must always hold
 1. **No holes.** A complete turn refreshes every pixel within range, each has the reading that covers its center, and an unbroken ring of echoes is drawn unbroken.
@@ -14,6 +14,7 @@
 8. **A stale mark never hides an echo.** If one of a pixel's spokes is missing and another saw a boat, it shows both.
 9. **The radar is never shut out.** After any `advance` that succeeds, the next spoke by that count is accepted.
 10. **Starting the count over never leaves water from before it showing as clear.**
+11. **No pixel is drawn twice.** Reading or drawing an area visits each of its pixels in the picture once, and no other.
 
 ## Other rules
 - A pixel gets every bin of every spoke whose center line crosses it or runs along its edge. If its center is within range, it also gets the nearest spoke's bins within half a pixel of its distance. So a reading on the edge between two pixels shows in both.

@@ -51,7 +51,7 @@ If `paint` keeps failing with `too_late`:
 **A timer that falls a whole turn behind the spokes makes the picture stale,** since that looks just like a restart. So keep it in step with the radar. While it's behind by less than a turn, `advance` does nothing.
 
 ### Drawing
-The boxes of a wide sector overlap, as after a long gap, or in a frame of a view that's zoomed far in. Drawing them can then cost up to 16 times as much as drawing the whole picture. If they add up to more than `bounds()`, draw `Area.of` that instead.
+`each_pixel` visits each of an area's pixels once, in no set order, and `palette.draw` colors each once. So it's safe to blend them over a chart. The boxes that `rects()` gives may overlap, and those of a wide sector overlap a lot.
 
 The demo saves a picture of a harbor with ships, trails and a stale sector:
 
@@ -77,7 +77,7 @@ These hold for every radar, view and style, after any sequence of calls. A pixel
 - **Starting the count over.** `advance` does so exactly when it names a spoke that's too late. Every bearing is then missing and has aged by the one or two passes described above, so every pixel is stale or outside. After any `advance` that succeeds, `paint` accepts a well-formed spoke from that place or any later one.
 - **Colors.** Only a clear pixel gets the water's color, and `palette.color` never gives two kinds of pixel the same one.
 - **A reading's trail** starts at full brightness, dims evenly, and lasts exactly `trail_turns` turns, whether spokes arrive or not.
-- **Redrawing the returned area is enough.** `paint` and `advance` change no pixel outside it, and a spoke that skips none returns just its own bearing's area. `rects` covers exactly an area, and `each_pixel` visits exactly its pixels in the picture, with what `pixel` would return. Adding areas gives the smallest box around each pair that it joins, and `bounds` loses no pixel.
+- **Redrawing the returned area is enough.** `paint` and `advance` change no pixel outside it, and a spoke that skips none returns just its own bearing's area. `rects` covers exactly an area, and `each_pixel` visits each of its pixels in the picture once, and no other, with what `pixel` would return. Adding areas gives the smallest box around each pair that it joins, and `bounds` loses no pixel.
 - **`set_view`** keeps each bearing's latest echoes, trails and missing mark, and the rules above hold in the new view.
 - **Refusals.** `paint` refuses a spoke exactly when its bearing or its length is wrong, or the antenna has passed its bearing again. `advance` refuses just a wrong bearing. A refused call changes nothing.
 - **No index or sum in the package goes out of range.**

@@ -4,7 +4,7 @@ pub module
 
 must only panic explicitly
 
-import ./core/area
+import ./core/area { layers, pieces_of }
 import ./core/canvas { Canvas }
 import ./core/geometry
 import ./core/position { Position }
@@ -219,8 +219,7 @@ pub fn Painter.pixel(self, x: Int, y: Int) -> Pixel {
   shades.pixel(@style, shade, @canvas.is_stale(x, y))
 }
 
-// Calls visit(x, y, pixel) for each pixel of the picture that's in the area, once for each of the
-// area's boxes that it's in.
+// Calls visit(x, y, pixel) once for each pixel of the picture that's in the area, in no set order.
 pub inline fn Painter.each_pixel(self, area: Area, visit: fn(Int, Int, Pixel)) {
   claim before show(x, y, pixel, _) {
     0 <= x < @view.size and 0 <= y < @view.size and area.has(x, y) and pixel == @pixel(x, y)
@@ -230,36 +229,39 @@ pub inline fn Painter.each_pixel(self, area: Area, visit: fn(Int, Int, Pixel)) {
     show(x, y).calls.size == if area.has(x, y) { 1 } else { 0 }
   }
 
-  rects = area.rects()
-  for index, rect in rects {
-    invariant every y in 0..@view.size, x in 0..@view.size, done in 0..index {
-      if rects[done].has(x, y) { show(x, y) called }
+  pieces = pieces_of(area)
+  for index, piece in pieces {
+    invariant every y in 0..@view.size, x in 0..@view.size {
+      show(x, y).calls.size == layers(pieces[..index], x, y)
     }
 
-    @each_in_rect(rect, visit)
+    @each_in_rect(piece, visit)
   }
 }
 
 inline fn Painter.each_in_rect(self, rect: Rect, visit: fn(Int, Int, Pixel)) {
-  claim every y in 0..@view.size, x in 0..@view.size {
-    if rect.has(x, y) { show(x, y) called }
-  }
+  claim every y in 0..@view.size, x in 0..@view.size { is_shown_once_if(rect.has(x, y), x, y) }
 
   right = min(Int(rect.right), @view.size)
   for y in Int(rect.top)..min(Int(rect.bottom), @view.size) {
-    invariant every above in Int(rect.top)..y, x in Int(rect.left)..right { show(x, above) called }
+    invariant every line in 0..@view.size, column in 0..@view.size {
+      is_shown_once_if(rect.has(column, line) and line < y, column, line)
+    }
 
     row = @canvas.row(y, right)
     for x in Int(rect.left)..right {
-      invariant every above in Int(rect.top)..y, column in Int(rect.left)..right {
-        show(column, above) called
+      invariant every line in 0..@view.size, column in 0..@view.size {
+        is_shown_once_if(rect.has(column, line) and (line, column) < (y, x), column, line)
       }
-
-      invariant every left in Int(rect.left)..x { show(left, y) called }
 
       show(x, y, shades.pixel(@style, row.cells[x].shown, row.missing_steps[x] > 0), visit)
     }
   }
+}
+
+// The pixel has been visited once if it's due, and otherwise never.
+spec fn is_shown_once_if(is_due: Bool, x: Int, y: Int) -> Bool {
+  show(x, y).calls.size == if is_due { 1 } else { 0 }
 }
 
 // A claim can't name a closure's calls, so it names this function's.

@@ -23,6 +23,11 @@ spec fn Rect.is_within(self, other: Rect) -> Bool {
   other.left <= @left and other.top <= @top and @right <= other.right and @bottom <= other.bottom
 }
 
+// This is for boxes that aren't empty.
+fn Rect.overlaps(self, other: Rect) -> Bool {
+  @left < other.right and other.left < @right and @top < other.bottom and other.top < @bottom
+}
+
 fn Rect.union(self, other: Rect) -> Rect {
   Rect {
     left: min(@left, other.left),
@@ -97,4 +102,53 @@ pub fn Area.bounds(self) -> Rect? {
   var all = nowhere
   for rect in @bands { all = all.union(rect) }
   if all.is_empty() { none } else { all }
+}
+
+// Cuts an area into boxes that don't overlap. This isn't a method, since users can call those.
+pub fn pieces_of(area: Area) -> List<Rect> {
+  claim every x: Int, y: Int {
+    layers(result, x, y) == if area.has(x, y) { 1 } else { 0 }
+  }
+
+  // Later bands are farther out, and so larger. Those are the boxes to keep whole.
+  var pieces = List<Rect>()
+  pieces.reserve(2 * band_count)
+  for band, rect in area.bands {
+    invariant every x: Int, y: Int {
+      layers(pieces, x, y) == if area.bands[..band].any(done => done.has(x, y)) { 1 } else { 0 }
+    }
+
+    if rect.is_empty() { continue }
+    cut_out(edit pieces, rect)
+    pieces.push(rect)
+  }
+
+  pieces
+}
+
+// How many of the boxes have the pixel.
+pub spec fn layers(rects: [Rect], x: Int, y: Int) -> Int { rects.count(rect => rect.has(x, y)) }
+
+// Replaces each piece that the hole overlaps with what's left above, below and beside the hole.
+fn cut_out(edit pieces: List<Rect>, hole: Rect) {
+  proved require not hole.is_empty()
+  claim every x: Int, y: Int {
+    layers(pieces, x, y) == if hole.has(x, y) { 0 } else { layers(old pieces, x, y) }
+  }
+
+  for index in reverse 0..pieces.size {
+    invariant index <= pieces.size
+    invariant every done in index..pieces.size { not pieces[done].overlaps(hole) }
+    invariant every x: Int, y: Int {
+      hole.has(x, y) or layers(pieces, x, y) == layers(old pieces, x, y)
+    }
+
+    if not pieces[index].overlaps(hole) { continue }
+    piece = pieces.swap_remove(index)
+    (top, bottom) = (max(piece.top, hole.top), min(piece.bottom, hole.bottom))
+    if piece.top < top { pieces.push(Rect { ..piece, bottom: top }) }
+    if piece.left < hole.left { pieces.push(Rect { ..piece, top, bottom, right: hole.left }) }
+    if hole.right < piece.right { pieces.push(Rect { ..piece, top, bottom, left: hole.right }) }
+    if bottom < piece.bottom { pieces.push(Rect { ..piece, top: bottom }) }
+  }
 }

@@ -27,3 +27,19 @@ test "adding areas joins their boxes band by band" {
 
   expect area.bounds() == Rect { left: 0, top: 0, right: 51, bottom: 61 }
 }
+
+test "sixteen bars that cross are cut into pieces that have each pixel once" {
+  var area = Area.empty()
+  for bar in 0..8 {
+    edge = u16(2 * bar + 1)
+    area.include(2 * bar, Rect { left: 0, top: edge, right: 17, bottom: edge + 1 })
+    area.include(2 * bar + 1, Rect { left: edge, top: 0, right: edge + 1, bottom: 17 })
+  }
+
+  pieces = pieces_of(area)
+  for y in 0..17 {
+    for x in 0..17 {
+      expect pieces.count(piece => piece.has(x, y)) == max(x % 2, y % 2)
+    }
+  }
+}
