@@ -95,4 +95,4 @@ The package has three panics of its own: if a float in the geometry isn't a numb
 - **That one spoke's area is small.**
 - **`palette.draw`'s bytes,** that a trail's color dims and a stale sector is striped, `table_bytes`, the simulator and the demo.
 
-The whole painter is also compared with a slow model, on generated calls with up to 162 bearings and pictures 54 pixels wide. test/full_size.stet does that in every pixel at real sizes, through a missing spoke, late and repeated ones, trails, a silence, a restart and a new view, on a screen that's redrawn only in the returned areas. slow/largest.sh looks for holes, lost boats and missed stale marks at the limits.
+The whole painter is also compared with a slow model, on generated calls with up to 162 bearings and pictures 54 pixels wide. test/full_size.stet does that in every pixel at real sizes, through a missing spoke, late and repeated ones, trails, a silence, a restart and a new view, on a screen that's redrawn only in the returned areas. slow/largest.sh looks for holes, lost boats, missed stale marks and repeated visits at the limits.

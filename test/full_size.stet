@@ -50,6 +50,24 @@ fn check(format: Format, view: View) {
   if fresh > 0 {
     fail Broken { rule: "{fresh} pixels are fresh after a silent turn" }
   }
+
+  paint_turn(edit painter, 4, readings)
+  check_restart(edit painter)
+}
+
+// A restart leaves nothing fresh, and its area has each pixel in range just once.
+fn check_restart(edit painter: Painter) {
+  changed = painter.advance(Sweep { turn: 0, bearing: painter.format.bearings / 2 })
+  size = painter.view.size
+  var visits = List.filled(size * size, u8(0))
+  painter.each_pixel(changed, (x, y, _) => { visits[y * size + x] += 1 })
+  for index, count in visits {
+    (x, y) = (index % size, index / size)
+    pixel = painter.pixel(x, y)
+    if not (pixel is :stale and count == 1) and not (pixel is :outside and count <= 1) {
+      fail Broken { rule: "{x}, {y} is {pixel} after a restart, and was visited {count} times" }
+    }
+  }
 }
 
 fn boat_bin(format: Format, bearing: Int) -> Int { bearing * 7919 % format.bins }
