@@ -8,13 +8,15 @@ None.
 2. **No boat is lost.** Where readings share a pixel, the strongest from that turn wins, and an echo stays on the screen until at least a whole turn after its spoke was due, which is when the antenna passes its bearing again. So a late spoke's echo may show only briefly. Starting the count over passes every bearing.
 3. **Water that the radar didn't see is never shown as clear.** A sector with a missing spoke is marked stale.
 4. **An echo is drawn where it is,** wherever the view puts the antenna.
-5. **Redrawing the returned area is enough.** No pixel outside it has changed, and for one spoke it's small.
+5. **Redrawing the returned area is enough.** No pixel outside it has changed, and for a spoke on one bearing it's small. A feed returns what painting the same bearings would.
 6. **A trail fades with each turn and then goes,** and never hides an echo.
-7. **A turn runs from bearing 0 to the last bearing.** Each spoke carries its turn's number, since bearings alone can't tell a late spoke from a lost turn.
+7. **A turn runs from bearing 0 to the last bearing.** Bearings alone can't tell a late spoke from a lost turn, so a painter's spoke carries its turn's number, and a feed's carries its time.
 8. **A stale mark never hides an echo.** If one of a pixel's spokes is missing and another saw a boat, it shows both.
 9. **The radar is never shut out.** After any `advance` that succeeds, the next spoke by that count is accepted.
 10. **Starting the count over never leaves water from before it showing as clear.**
 11. **No pixel is drawn twice.** Reading or drawing an area visits each of its pixels in the picture once, and no other.
+12. **A feed accepts every well-formed spoke,** and its echoes show at once, whatever came before. It never runs out of turns.
+13. **A silent radar's picture goes stale.** Two turn times and the grace after a feed's last spoke, a tick leaves no water showing as clear.
 
 ## Other rules
 - A pixel gets every bin of every spoke whose center line crosses it or runs along its edge. If its center is within range, it also gets the nearest spoke's bins within half a pixel of its distance. So a reading on the edge between two pixels shows in both.
@@ -27,3 +29,9 @@ None.
 - A reading at or below `noise_floor` is clear water. The default is 0, which hides nothing.
 - Turn numbers may start anywhere, and don't wrap around. The count can start over from any of them, the largest included, and any number of times.
 - The returned area may include pixels that didn't change. After a gap it covers the missing sector too.
+- A feed's spoke covers each bearing whose center line is within half the width of its angle, with the clockwise edge and without the other. A width of less than one bearing counts as one. The bearings are painted clockwise, so a spoke across north lies in two turns.
+- A feed's *lead* is the spoke whose angle has got furthest round, counting turns, or the first of equals. The antenna is reckoned to have gone on from its angle and time at one turn per turn time, without rounding.
+- A feed's first spoke may be anywhere. A later one belongs to the turn that puts it nearest to the reckoned place, or the later turn on a tie. If any of its bearings would be too late there, it belongs to the first later turn in which none is.
+- A tick marks missing spokes up to and including the last bearing that was reckoned to be reached one grace ago. It never starts the count over, and does nothing before the first spoke.
+- If a call's time is earlier than the last call's, no time passed between them, and the feed's clock runs on from there. A refused spoke's time doesn't count.
+- A long silence takes a feed no longer to handle than a few turns.
