@@ -9,6 +9,7 @@ pub type StepCount = Int where 1 <= it <= 65_536
 pub type Angle = Int where 0 <= it < 65_536
 
 // These are in milliseconds.
+pub type Time = Int where 0 <= it <= 1 << 53
 pub type TurnTime = Int where 100 <= it <= 60_000
 pub type Grace = Int where 0 <= it <= 60_000
 
@@ -64,4 +65,53 @@ pub fn span_of(settings: FeedSettings, bearings: BearingCount, step: Angle) -> S
     first: (2 * step * bearings - width).floor_div(2 * settings.steps) + 1,
     last: (2 * step * bearings + width) / (2 * settings.steps),
   }
+}
+
+// The spoke that has got furthest round, and how many milliseconds ago it came. Turns are counted
+// from its own.
+pub data Lead { step: Angle, age: Size }
+
+// How long after the last spoke a tick leaves nothing fresh.
+pub fn patience(settings: FeedSettings) -> Int { 2 * settings.turn_time + settings.grace }
+
+pub fn Lead.fits(self, settings: FeedSettings) -> Bool {
+  @step < settings.steps and @age < patience(settings) + settings.turn_time
+}
+
+// Lets time pass. So that its age stays small, an old lead is moved on by whole turns, and this
+// returns how many. That doesn't move the reckoned place, and the next spoke still gets past it.
+pub fn Lead.wait(edit self, settings: FeedSettings, elapsed: Time) -> Size {
+  proved require @fits(settings)
+  claim @fits(settings) and @step == old @step
+  claim @age + result * settings.turn_time == old @age + elapsed
+  claim result == 0 or @age >= patience(settings)
+
+  age = @age + elapsed
+  if age < patience(settings) {
+    @age = age
+    return 0
+  }
+
+  turns = (age - patience(settings)) / settings.turn_time
+  @age = age - turns * settings.turn_time
+  turns
+}
+
+// How far a step of some turn is past the antenna's reckoned place. A turn is steps * turn_time of
+// these units.
+pub spec fn Lead.gap_to(self, settings: FeedSettings, turn: Int, step: Int) -> Int {
+  (turn * settings.steps + step - @step) * settings.turn_time - @age * settings.steps
+}
+
+// The turn that puts a step nearest to the reckoned place, or the later one on a tie.
+pub fn Lead.nearest_turn(self, settings: FeedSettings, step: Angle) -> Int {
+  proved require @fits(settings) and step < settings.steps
+  claim -settings.steps * settings.turn_time
+    < 2 * @gap_to(settings, result, step)
+    <= settings.steps * settings.turn_time
+  claim -1 <= result <= 604
+
+  whole_turn = settings.steps * settings.turn_time
+  behind = (@step - step) * settings.turn_time + @age * settings.steps
+  (2 * behind + whole_turn).floor_div(2 * whole_turn)
 }

@@ -30,3 +30,17 @@ test "spokes that are a width apart leave no bearing out" {
 
   expect last + 1 >= start.first + bearings
 }
+
+test "a spoke half a turn from the reckoned place goes in the later turn" {
+  lead = Lead { step: 315, age: 0 }
+  expect lead.nearest_turn(settings_of(360, 45), 136) == 0
+  expect lead.nearest_turn(settings_of(360, 45), 135) == 1
+  expect Lead { step: 0, age: 0 }.nearest_turn(settings_of(360, 45), 181) == -1
+}
+
+test "an old lead moves on by whole turns" {
+  var lead = Lead { step: 315, age: 0 }
+  expect lead.wait(settings_of(360, 45), 10_999) == 0 and lead.age == 10_999
+  expect lead.wait(settings_of(360, 45), 1) == 1 and lead.age == 7400
+  expect lead.wait(settings_of(360, 45), 3600 << 40) == 1 << 40 and lead.age == 7400
+}
