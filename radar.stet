@@ -8,9 +8,10 @@ import ./core/area { layers, pieces_of }
 import ./core/canvas { Canvas }
 import ./core/geometry
 import ./core/position { Position }
+import ./core/reckoning { Lead, Span, span_of, step_of }
 import ./core/shades
 
-part laws, terms
+part feed, laws, terms
 
 pub type Format = geometry.Format
 pub type View = geometry.View
@@ -18,6 +19,7 @@ pub type Style = shades.Style
 pub type Pixel = shades.Pixel
 pub type Area = area.Area
 pub type Rect = area.Rect
+pub type FeedSettings = reckoning.FeedSettings
 
 // The ranges of the settings. Test a number from outside with `of`, as in Side.of(n).
 pub type BearingCount = geometry.BearingCount
@@ -26,6 +28,11 @@ pub type Side = geometry.Side
 pub type Radius = geometry.Radius
 pub type Offset = geometry.Offset
 pub type TrailTurns = shades.TrailTurns
+pub type StepCount = reckoning.StepCount
+pub type Angle = reckoning.Angle
+pub type TurnTime = reckoning.TurnTime
+pub type Grace = reckoning.Grace
+pub type Time = reckoning.Time
 
 // Where the antenna points. turn goes up by one each time that it comes back to bearing 0.
 pub data Sweep { turn: u32, bearing: Int }

@@ -115,3 +115,13 @@ pub fn Lead.nearest_turn(self, settings: FeedSettings, step: Angle) -> Int {
   behind = (@step - step) * settings.turn_time + @age * settings.steps
   (2 * behind + whole_turn).floor_div(2 * whole_turn)
 }
+
+// The first turn, from this one on, in which none of the span's bearings is before the oldest one
+// that can still be painted.
+pub fn Span.turn_in_time(self, bearings: BearingCount, nearest: Int, oldest: Int) -> Int {
+  proved require -bearings < @first < 2 * bearings and -(1 << 40) < oldest < 1 << 40
+  claim result >= nearest and result * bearings + @first >= oldest
+  claim result == nearest or (result - 1) * bearings + @first < oldest
+
+  max(nearest, (oldest - @first).ceil_div(bearings))
+}

@@ -27,6 +27,9 @@ Area.has
 Area.is_empty
 Area.of
 Area.rects
+Feed.new
+Feed.paint
+Feed.set_view
 Painter.advance
 Painter.each_pixel
 Painter.new

@@ -1,0 +1,113 @@
+// What someone at the screen sees when a feed paints a real radar's spokes.
+import radar { Feed, FeedSettings, Format, Pixel, Style, Time, View }
+
+const usual = FeedSettings { steps: 360, north: 0, width: 45, turn_time: 3600, grace: 200 }
+const quiet = [u8(0); 8]
+
+fn boat(strength: u8) -> [u8; 8] { [0, 0, 0, 0, 0, strength, 0, 0] }
+
+// A boat due north shows at (8, 3). Clockwise, the others are at (12, 4), (13, 8), (12, 12),
+// (8, 13), (4, 12), (3, 8) and (4, 4).
+fn new_feed(settings: FeedSettings = usual) -> Feed {
+  format = Format { bearings: 8, bins: 8 }
+  Feed(format, View { size: 17, radius: 8 }, settings, Style { trail_turns: 4 })
+}
+
+// Paints a turn from this time on, with a boat of this strength due east.
+fn paint_turn(edit feed: Feed, start: Time, strength: u8) {
+  for index in 0..8 {
+    _ = feed.paint(45 * index, start + 450 * index, if index == 2 { boat(strength) } else { quiet })
+  }
+}
+
+// The last spoke was angle 315, at 3150.
+fn after_one_turn() -> Feed {
+  var feed = new_feed()
+  paint_turn(edit feed, 0, 80)
+  feed
+}
+
+fn pixels_of(feed: Feed) -> List<Pixel> {
+  size = feed.painter.view.size
+  List.filled_by(size * size, index => feed.painter.pixel(index % size, index / size))
+}
+
+fn has_stale(feed: Feed) -> Bool {
+  pixels_of(feed).any(pixel => pixel is :stale | :stale_echo(_))
+}
+
+test "a turn of spokes leaves nothing stale, and the next turn leaves a trail" {
+  var feed = after_one_turn()
+  expect not has_stale(feed) and feed.painter.pixel(13, 8) == :echo(80)
+  for index in 0..3 { _ = feed.paint(45 * index, 3600 + 450 * index, quiet) }
+  expect not has_stale(feed) and feed.painter.pixel(13, 8) == :trail(255)
+}
+
+test "a spoke that's a little behind belongs to the same turn" {
+  var feed = after_one_turn()
+  _ = feed.paint(270, 3160, boat(60))
+  expect feed.painter.pixel(3, 8) == :echo(60) and feed.painter.pixel(13, 8) == :echo(80)
+  expect not has_stale(feed)
+}
+
+test "the same angle a turn later leaves a stale gap" {
+  var feed = after_one_turn()
+  _ = feed.paint(270, 6300, boat(60))
+  expect feed.painter.pixel(3, 8) == :echo(60) and feed.painter.pixel(13, 8) == :stale
+}
+
+test "a spoke is late up to half a turn, and at just half it's the next turn's" {
+  var late = after_one_turn(), tied = after_one_turn()
+  _ = late.paint(136, 3150, quiet)
+  expect not has_stale(late)
+  _ = tied.paint(135, 3150, quiet)
+  expect tied.painter.pixel(8, 3) == :stale and tied.painter.pixel(13, 8) == :stale
+}
+
+test "a wide spoke covers its clockwise edge, and not the other" {
+  var feed = new_feed(FeedSettings { ..usual, north: 90, width: 90 })
+  _ = feed.paint(90, 0, boat(60))
+  expect feed.painter.pixel(8, 3) == :echo(60) and feed.painter.pixel(12, 4) == :echo(60)
+  expect feed.painter.pixel(4, 4) == :stale
+}
+
+test "the first spoke may lie across north" {
+  var feed = new_feed(FeedSettings { ..usual, north: 90, width: 90 })
+  _ = feed.paint(80, 0, boat(60))
+  expect feed.painter.pixel(4, 4) == :echo(60) and feed.painter.pixel(8, 3) == :echo(60)
+  expect feed.painter.pixel(12, 4) == :stale
+}
+
+test "thin spokes share their nearest bearing, and the strongest wins" {
+  var feed = new_feed(FeedSettings { ..usual, width: 1 })
+  _ = feed.paint(80, 0, boat(90))
+  _ = feed.paint(100, 200, boat(60))
+  expect feed.painter.pixel(13, 8) == :echo(90) and feed.painter.pixel(12, 4) == :stale
+}
+
+test "a jammed antenna can't keep the picture fresh" {
+  var feed = after_one_turn()
+  for time in 3250..=4850 by 100 { _ = feed.paint(315, time, quiet) }
+  expect feed.painter.pixel(13, 8) == :echo(80)
+  _ = feed.paint(315, 4950, quiet)
+  expect feed.painter.pixel(13, 8) == :stale and feed.painter.pixel(3, 8) == :stale
+  expect feed.painter.pixel(4, 4) == :clear
+}
+
+test "a spoke with a wrong angle or length is refused, and changes nothing" {
+  var feed = after_one_turn()
+  expect feed.paint(360, 99_999, quiet) fails :no_such_angle(360)
+  expect feed.paint(-1, 99_999, quiet) fails :no_such_angle(-1)
+  expect feed.paint(0, 99_999, quiet[..7]) fails :wrong_bin_count(7)
+  expect pixels_of(feed) == pixels_of(after_one_turn())
+  _ = feed.paint(0, 3600, quiet)
+  expect not has_stale(feed)
+}
+
+test "a new view keeps the picture, and the feed carries on" {
+  var feed = after_one_turn()
+  feed.set_view(View { size: 17, radius: 8, offset_x: -2 })
+  expect feed.painter.pixel(11, 8) == :echo(80)
+  paint_turn(edit feed, 3600, 0)
+  expect not has_stale(feed) and feed.painter.pixel(11, 8) == :trail(255)
+}
