@@ -50,6 +50,18 @@ pub fn Feed.paint(edit self, angle: Int, time: Time, readings: [u8]) -> Area fai
   @painter.paint_run(start + span.first, start + span.last, readings)
 }
 
+// Marks the spokes that are overdue by the grace as missing, and returns the area to redraw. Call
+// it from a timer, or a radar that stops sending will leave its last picture looking fresh.
+pub fn Feed.tick(edit self, time: Time) -> Area {
+  @set_time(time)
+  lead = @lead else return Area.empty()
+  bearings = @painter.format.bearings
+  due = lead_turn * bearings + lead.overdue(@settings, bearings) + 1
+
+  // With a long grace this may be turns behind the painter, where advance would start over.
+  @painter.skip_to(Position { turn: due / bearings, bearing: due % bearings })
+}
+
 // Pans, zooms or resizes the picture, as Painter.set_view does.
 pub fn Feed.set_view(edit self, view: View) { @painter.set_view(view) }
 

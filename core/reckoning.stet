@@ -116,6 +116,21 @@ pub fn Lead.nearest_turn(self, settings: FeedSettings, step: Angle) -> Int {
   (2 * behind + whole_turn).floor_div(2 * whole_turn)
 }
 
+// The last bearing that the antenna is reckoned to have reached one grace ago.
+pub fn Lead.overdue(self, settings: FeedSettings, bearings: BearingCount) -> Int {
+  proved require @fits(settings)
+
+  // A turn is steps * turn_time * bearings of these units.
+  spec reached = (@step * settings.turn_time + (@age - settings.grace) * settings.steps) * bearings
+  spec pitch = settings.steps * settings.turn_time
+
+  claim result * pitch <= reached < (result + 1) * pitch
+  claim result < 4 * bearings
+
+  place = @step * settings.turn_time + (@age - settings.grace) * settings.steps
+  (place * bearings).floor_div(settings.steps * settings.turn_time)
+}
+
 // The first turn, from this one on, in which none of the span's bearings is before the oldest one
 // that can still be painted.
 pub fn Span.turn_in_time(self, bearings: BearingCount, nearest: Int, oldest: Int) -> Int {

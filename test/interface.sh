@@ -30,6 +30,7 @@ Area.rects
 Feed.new
 Feed.paint
 Feed.set_view
+Feed.tick
 Painter.advance
 Painter.each_pixel
 Painter.new

@@ -111,3 +111,91 @@ test "a new view keeps the picture, and the feed carries on" {
   paint_turn(edit feed, 3600, 0)
   expect not has_stale(feed) and feed.painter.pixel(11, 8) == :trail(255)
 }
+
+test "a tick marks a spoke missing once its grace is over, and a late spoke fills the gap" {
+  var feed = after_one_turn()
+  expect feed.tick(3799).is_empty()
+  expect feed.tick(3800).has(8, 3)
+  expect feed.painter.pixel(8, 3) == :stale and feed.painter.pixel(13, 8) == :echo(80)
+  _ = feed.paint(0, 3810, quiet)
+  expect not has_stale(feed)
+}
+
+test "a silent radar's whole picture goes stale" {
+  var feed = after_one_turn()
+  _ = feed.tick(6949)
+  expect feed.painter.pixel(4, 4) == :clear
+  _ = feed.tick(6950)
+  expect pixels_of(feed).all(pixel => pixel is :stale | :outside)
+}
+
+test "a tick before the first spoke does nothing" {
+  var feed = new_feed()
+  expect feed.tick(99_999).is_empty()
+  expect pixels_of(feed) == pixels_of(new_feed())
+  paint_turn(edit feed, 100_000, 80)
+  expect pixels_of(feed) == pixels_of(after_one_turn())
+}
+
+test "a grace of many turns doesn't start the count over" {
+  var feed = new_feed(FeedSettings { ..usual, grace: 60_000 })
+  paint_turn(edit feed, 0, 80)
+  expect feed.tick(3150).is_empty() and feed.tick(63_599).is_empty() and not has_stale(feed)
+  _ = feed.tick(63_600)
+  expect feed.painter.pixel(8, 3) == :stale and feed.painter.pixel(13, 8) == :echo(80)
+}
+
+test "a clock that's set back runs on from there, and a refused spoke doesn't set it" {
+  var feed = after_one_turn()
+  expect feed.paint(360, 99_999, quiet) fails :no_such_angle(360)
+  expect feed.paint(0, 99_999, quiet[..7]) fails :wrong_bin_count(7)
+  for time in [0, 649] {
+    _ = feed.tick(time)
+    expect pixels_of(feed) == pixels_of(after_one_turn())
+  }
+
+  _ = feed.tick(650)
+  expect feed.painter.pixel(8, 3) == :stale and feed.painter.pixel(13, 8) == :echo(80)
+}
+
+test "a silence of more turns than a painter can count leaves no trace" {
+  var feed = after_one_turn()
+  _ = feed.tick(9_000_000_000_000_000)
+  paint_turn(edit feed, 9_000_000_000_000_000, 0)
+  expect pixels_of(feed).all(pixel => pixel is :clear | :outside)
+}
+
+// The silences add up to more milliseconds than an Int holds.
+test "the feed never runs out of turns or time" {
+  var feed = after_one_turn()
+  has_spokes = each(false, true)
+  for _ in 0..1100 {
+    _ = feed.tick(0)
+    _ = if has_spokes { feed.paint(0, 1 << 53, boat(60)) } else { feed.tick(1 << 53) }
+    expect feed.painter.pixel(8, 3) == if has_spokes { :echo(60) } else { :stale }
+  }
+
+  paint_turn(edit feed, 0, 80)
+  expect not has_stale(feed) and feed.painter.pixel(13, 8) == :echo(80)
+}
+
+test "the longest trail lasts exactly its turns through a silence" {
+  format = Format { bearings: 8, bins: 8 }
+  (turns, expected) = each((65_000, Pixel.trail(1)), (65_001, Pixel.clear), (1 << 32, Pixel.clear))
+  var feed = Feed(format, View { size: 17, radius: 8 }, usual, Style { trail_turns: 65_000 })
+  paint_turn(edit feed, 0, 80)
+  if each(false, true) { _ = feed.tick(3600 * turns) }
+  paint_turn(edit feed, 3600 * turns, 0)
+  expect feed.painter.pixel(13, 8) == expected
+}
+
+test "a spoke that would be too late goes in the next turn" {
+  var feed = new_feed(FeedSettings { ..usual, width: 180, grace: 0 })
+  _ = feed.paint(0, 0, quiet)
+  _ = feed.tick(1800)
+  _ = feed.paint(10, 1800, quiet)
+  expect feed.painter.pixel(8, 13) == :stale and feed.painter.pixel(3, 8) == :stale
+  _ = feed.paint(200, 1800, boat(60))
+  expect feed.painter.pixel(8, 13) == :echo(60) and feed.painter.pixel(3, 8) == :echo(60)
+  expect not has_stale(feed)
+}
