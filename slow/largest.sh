@@ -3,3 +3,5 @@
 set -e
 stet build test/full_size.stet -o tmp/full_size
 tmp/full_size --largest
+stet build test/real_feed.stet -o tmp/real_feed
+tmp/real_feed --largest
