@@ -1,5 +1,8 @@
 // Times building the tables, painting and drawing. With no arguments it tries some usual radars.
-import radar { Area, BearingCount, BinCount, Format, Painter, Radius, Side, Style, Sweep, View }
+import radar {
+  Area, BearingCount, BinCount, Feed, FeedSettings, Format, Painter, Radius, Side, Style, Sweep,
+  View,
+}
 import random
 import ../palette
 
@@ -38,6 +41,32 @@ fn measure(format: Format, view: View, turns: Int) {
   Console.print("{format.bearings} x {format.bins} into {view.size} pixels, radius {view.radius}:")
   Console.print("  tables of {painter.table_bytes() / 1000} kB in {built}")
   Console.print("  best turn painted in {painting} and drawn in {drawing}")
+  Console.print("  best turn through a feed in {time_feed(painter, spokes, turns)}")
+}
+
+// Paints the same bearings through a feed, with a spoke for each and a tick for each frame.
+fn time_feed(like: Painter, spokes: [List<u8>], turns: Int) -> Duration {
+  steps = like.format.bearings
+  settings = FeedSettings { steps, north: 0, width: 1, turn_time: 2500, grace: 100 }
+  var feed = Feed(like.format, like.view, settings, like.style), best = 1h
+  spokes_per_frame = steps.ceil_div(frames_per_turn)
+  for turn in 0..turns {
+    var areas = List<Area>()
+    before = Clock.monotonic()
+    for first in 0..steps by spokes_per_frame {
+      time = (turn * steps + first) * settings.turn_time / steps
+      var changed = feed.tick(time)
+      for angle in first..min(first + spokes_per_frame, steps) {
+        changed.add(feed.paint(angle, time, spokes[(turn + angle) % spokes.size]))
+      }
+
+      areas.push(changed)
+    }
+
+    best = min(best, Clock.monotonic() - before)
+  }
+
+  best
 }
 
 fn main() -> u8 {
