@@ -26,6 +26,8 @@ pub type Feed {
   // What the clock said at the last call.
   time: Time = 0,
 }
+  claim @painter.next.turn <= lead_turn + 4
+  claim if @lead is some(lead) { lead.fits(@settings) } else { @painter.next == position.start }
 
 // Builds a painter, in which everything within range is stale until its spokes arrive.
 pub fn Feed.new(
@@ -34,25 +36,56 @@ pub fn Feed.new(
   settings: FeedSettings,
   style: Style = Style {},
 ) -> Feed {
+  claim result.painter.format == format and result.painter.view == view
+  claim result.painter.style == style and result.settings == settings
+  claim is_blank(result.painter.spokes, result.painter.is_missing)
+
   Feed { painter: Painter(format, view, style), settings }
 }
 
 // Paints a spoke on each bearing that it covers, and returns the area to redraw. The time is in
 // milliseconds. A spoke that's refused changes nothing.
 pub fn Feed.paint(edit self, angle: Int, time: Time, readings: [u8]) -> Area fails FeedRefusal {
+  claim succeeds
+    == (0 <= angle < (old @settings).steps and readings.size == (old @painter).format.bins)
+  claim if fails { identical(self, old self) }
+  claim if succeeds { @painter.differs_only_in(old @painter, result) }
+
+  // Its echoes show at once, on each bearing that it covers.
+  claim if succeeds {
+    every bearing in 0..@painter.format.bearings {
+      if @covers(angle, bearing) { @painter.shows(bearing, readings) }
+    }
+  }
+
   if not (0 <= angle < @settings.steps) { fail :no_such_angle(angle) }
   if readings.size != @painter.format.bins { fail :wrong_bin_count(readings.size) }
 
   @set_time(time)
   step = step_of(@settings, angle)
   span = span_of(@settings, @painter.format.bearings, step)
-  start = (lead_turn + @place(step, span)) * @painter.format.bearings
-  @painter.paint_run(start + span.first, start + span.last, readings)
+  turn = lead_turn + @place(step, span)
+  start = turn * @painter.format.bearings
+  changed = @painter.paint_run(start + span.first, start + span.last, readings)
+  prove step == (angle - @settings.north).floor_mod(@settings.steps)
+  prove every bearing in 0..@painter.format.bearings {
+    if @covers(angle, bearing) {
+      start + span.first <= @painter.latest(bearing) <= start + span.last
+    }
+  } by {
+    @painter.is_latest(turn - 1, bearing)
+    @painter.is_latest(turn, bearing)
+    @painter.is_latest(turn + 1, bearing)
+  }
+
+  changed
 }
 
 // Marks the spokes that are overdue by the grace as missing, and returns the area to redraw. Call
 // it from a timer, or a radar that stops sending will leave its last picture looking fresh.
 pub fn Feed.tick(edit self, time: Time) -> Area {
+  claim @painter.differs_only_in(old @painter, result)
+
   @set_time(time)
   lead = @lead else return Area.empty()
   bearings = @painter.format.bearings
@@ -63,9 +96,17 @@ pub fn Feed.tick(edit self, time: Time) -> Area {
 }
 
 // Pans, zooms or resizes the picture, as Painter.set_view does.
-pub fn Feed.set_view(edit self, view: View) { @painter.set_view(view) }
+pub fn Feed.set_view(edit self, view: View) {
+  claim @painter.view == view and @painter.next == (old @painter).next
+  claim @painter.spokes == (old @painter).spokes
+  claim @painter.is_missing == (old @painter).is_missing
+
+  @painter.set_view(view)
+}
 
 fn Feed.set_time(edit self, time: Time) {
+  claim @painter.looks_like(old @painter) and @settings == old @settings
+
   elapsed = max(time - @time, 0)
   @time = time
   if edit @lead is some(lead) { @painter.count_back(lead.wait(@settings, elapsed)) }
@@ -73,6 +114,12 @@ fn Feed.set_time(edit self, time: Time) {
 
 // Returns a spoke's turn, counted from the lead's. That's 0 if it has just become the lead.
 fn Feed.place(edit self, step: Angle, span: Span) -> Int {
+  proved require step < @settings.steps
+    and span == span_of(@settings, @painter.format.bearings, step)
+  claim @painter.looks_like(old @painter) and @settings == old @settings
+  claim -1 <= result <= 0
+  claim (lead_turn + result + 1) * @painter.format.bearings + span.first >= @painter.due()
+
   if @lead is some(lead) {
     bearings = @painter.format.bearings
     oldest = @painter.due() - bearings - lead_turn * bearings
@@ -90,13 +137,31 @@ fn Painter.due(self) -> Int { @next.turn * @format.bearings + @next.bearing }
 
 // Takes some turns off the count, and leaves the picture alone. Turn 0 could pass for blank.
 fn Painter.count_back(edit self, turns: Size) {
+  claim @looks_like(old self) and @next.bearing == (old @next).bearing
+  claim @next.turn == max((old @next).turn - turns, min((old @next).turn, 1))
+
   if @next.turn > 0 { @next.turn = max(@next.turn - turns, 1) }
 }
 
 // Paints the same readings as the spokes with the numbers first..=last.
 fn Painter.paint_run(edit self, first: Int, last: Int, readings: [u8]) -> Area {
+  proved require readings.size == @format.bins
+  proved require 0 <= first <= last < min(first + @format.bearings, (1 << 32) * @format.bearings)
+  proved require first + @format.bearings >= @due()
+  claim @due() == max((old self).due(), last + 1) and @differs_only_in(old self, result)
+  claim every bearing in 0..@format.bearings {
+    if first <= @latest(bearing) <= last { @shows(bearing, readings) }
+  }
+
   var changed = Area.empty()
   for number in first..last + 1 {
+    invariant @due()
+      == if number == first { (old self).due() } else { max((old self).due(), number) }
+    invariant @differs_only_in(old self, changed)
+    invariant every bearing in 0..@format.bearings {
+      if first <= @latest(bearing) < number { @has_echoes(bearing, readings) }
+    }
+
     at = Sweep { turn: u32(number / @format.bearings), bearing: number % @format.bearings }
     changed.add(@paint(at, readings) catch _ { never })
   }

@@ -1,4 +1,4 @@
-// The terms that the painter's claims use. Those with `earlier` compare it with an earlier state.
+// The terms that the claims use. Those with `earlier` compare a painter with an earlier state.
 part of radar
 
 // The reading at this bearing and bin is one of the pixel's.
@@ -131,4 +131,41 @@ spec fn Painter.has_seen_nothing(self) -> Bool {
     and every bearing in 0..@next.bearing, shade in @canvas.painted.earlier[bearing] {
       shade == shades.clear
     }
+}
+
+// They differ only in their turns' numbers.
+spec fn Painter.looks_like(self, earlier: Painter) -> Bool {
+  identical(self, Painter { ..earlier, next: Position { ..earlier.next, turn: @next.turn } })
+}
+
+// The number of the last spoke that was due on the bearing.
+spec fn Painter.latest(self, bearing: Int) -> Int {
+  @next.last_pass(bearing) * @format.bearings + bearing
+}
+
+// The bearing isn't missing, and has these readings' echoes or stronger ones.
+spec fn Painter.has_echoes(self, bearing: Int, readings: [u8]) -> Bool {
+  require 0 <= bearing < @format.bearings, readings.size == @format.bins
+
+  not @is_missing[bearing] and every bin, reading in readings {
+    shades.strength_of(@spokes[bearing][bin]) >= @above_noise(reading)
+  }
+}
+
+// Each pixel on the bearing shows its echoes from these readings, or a stronger one.
+spec fn Painter.shows(self, bearing: Int, readings: [u8]) -> Bool {
+  every y in 0..@view.size, x in 0..@view.size, bin in 0..readings.size {
+    if @belongs(bearing, bin, x, y) and readings[bin] > @style.noise_floor {
+      @pixel(x, y).strength() >= readings[bin]
+    }
+  }
+}
+
+// A spoke at this angle covers the bearing, in its own turn or across north.
+spec fn Feed.covers(self, angle: Int, bearing: Int) -> Bool {
+  bearings = @painter.format.bearings
+  step = (angle - @settings.north).floor_mod(@settings.steps)
+  reckoning.covers(@settings, bearings, step, bearing - bearings)
+    or reckoning.covers(@settings, bearings, step, bearing)
+    or reckoning.covers(@settings, bearings, step, bearing + bearings)
 }
