@@ -18,6 +18,9 @@ FeedRefusal is Shown {
   }
 }
 
+// How long it has been since the last spoke, for the proofs.
+spec data Silence { ms: Int }
+
 pub type Feed {
   pub readonly painter: Painter,
   pub readonly settings: FeedSettings,
@@ -25,9 +28,13 @@ pub type Feed {
   lead: Lead? = none,
   // What the clock said at the last call.
   time: Time = 0,
+  silence: ProofOnly<Silence> = proof_only(Silence { ms: 0 }),
 }
   claim @painter.next.turn <= lead_turn + 4
   claim if @lead is some(lead) { lead.fits(@settings) } else { @painter.next == position.start }
+  // Nothing has been painted beyond the lead, which is at least as old as the last spoke.
+  claim if @lead is some(lead) { @painter.is_missing_after(@end_of(0, lead.step)) }
+  claim if @lead is some(lead) { lead.age >= min(@silence.ms, reckoning.patience(@settings)) }
 
 // Builds a painter, in which everything within range is stale until its spokes arrive.
 pub fn Feed.new(
@@ -50,6 +57,9 @@ pub fn Feed.paint(edit self, angle: Int, time: Time, readings: [u8]) -> Area fai
     == (0 <= angle < (old @settings).steps and readings.size == (old @painter).format.bins)
   claim if fails { identical(self, old self) }
   claim if succeeds { @painter.differs_only_in(old @painter, result) }
+  claim if succeeds {
+    @settings == old @settings and @time == time and @silence.ms == 0
+  }
 
   // Its echoes show at once, on each bearing that it covers.
   claim if succeeds {
@@ -62,6 +72,7 @@ pub fn Feed.paint(edit self, angle: Int, time: Time, readings: [u8]) -> Area fai
   if readings.size != @painter.format.bins { fail :wrong_bin_count(readings.size) }
 
   @set_time(time)
+  @silence = proof_only(Silence { ms: 0 })
   step = step_of(@settings, angle)
   span = span_of(@settings, @painter.format.bearings, step)
   turn = lead_turn + @place(step, span)
@@ -85,30 +96,41 @@ pub fn Feed.paint(edit self, angle: Int, time: Time, readings: [u8]) -> Area fai
 // it from a timer, or a radar that stops sending will leave its last picture looking fresh.
 pub fn Feed.tick(edit self, time: Time) -> Area {
   claim @painter.differs_only_in(old @painter, result)
+  claim @has_waited(old self, time)
+
+  // After a long enough silence, no water passes for fresh.
+  claim if @silence.ms >= 2 * @settings.turn_time + @settings.grace {
+    every y in 0..@painter.view.size, x in 0..@painter.view.size {
+      @painter.pixel(x, y) is :outside | :stale | :stale_echo(_)
+    }
+  }
 
   @set_time(time)
   lead = @lead else return Area.empty()
   bearings = @painter.format.bearings
-  due = lead_turn * bearings + lead.overdue(@settings, bearings) + 1
+  changed = @painter.skip_past(lead_turn * bearings + lead.overdue(@settings, bearings))
+  prove if lead.age >= reckoning.patience(@settings) {
+    every bearing in 0..bearings { @painter.is_missing[bearing] }
+  }
 
-  // With a long grace this may be turns behind the painter, where advance would start over.
-  @painter.skip_to(Position { turn: due / bearings, bearing: due % bearings })
+  changed
 }
 
 // Pans, zooms or resizes the picture, as Painter.set_view does.
 pub fn Feed.set_view(edit self, view: View) {
   claim @painter.view == view and @painter.next == (old @painter).next
   claim @painter.spokes == (old @painter).spokes
-  claim @painter.is_missing == (old @painter).is_missing
+  claim @painter.is_missing == (old @painter).is_missing and @has_waited(old self, old @time)
 
   @painter.set_view(view)
 }
 
 fn Feed.set_time(edit self, time: Time) {
-  claim @painter.looks_like(old @painter) and @settings == old @settings
+  claim @painter.looks_like(old @painter) and @has_waited(old self, time)
 
   elapsed = max(time - @time, 0)
   @time = time
+  @silence = proof_only(Silence { ms: @silence.ms + elapsed })
   if edit @lead is some(lead) { @painter.count_back(lead.wait(@settings, elapsed)) }
 }
 
@@ -116,14 +138,16 @@ fn Feed.set_time(edit self, time: Time) {
 fn Feed.place(edit self, step: Angle, span: Span) -> Int {
   proved require step < @settings.steps
     and span == span_of(@settings, @painter.format.bearings, step)
-  claim @painter.looks_like(old @painter) and @settings == old @settings
-  claim -1 <= result <= 0
+  proved require @silence.ms == 0
+  claim @painter.looks_like(old @painter) and @has_waited(old self, old @time)
+  claim @lead is some(lead) and -1 <= result <= 0 and @end_of(result, step) <= @end_of(0, lead.step)
   claim (lead_turn + result + 1) * @painter.format.bearings + span.first >= @painter.due()
 
   if @lead is some(lead) {
     bearings = @painter.format.bearings
     oldest = @painter.due() - bearings - lead_turn * bearings
     turn = span.turn_in_time(bearings, lead.nearest_turn(@settings, step), oldest)
+    proof reckoning.further_spokes_end_further(@settings, bearings, turn, step, lead.step)
     if (turn, step) <= (0, lead.step) { return turn }
     @painter.count_back(turn)
   }
@@ -143,6 +167,23 @@ fn Painter.count_back(edit self, turns: Size) {
   if @next.turn > 0 { @next.turn = max(@next.turn - turns, 1) }
 }
 
+// Marks the spokes that haven't come as missing, up to and including this number. With a long grace
+// that may be turns behind the painter, where advance would start the count over.
+fn Painter.skip_past(edit self, last: Int) -> Area {
+  proved require 0 <= last < (lead_turn + 4) * @format.bearings
+  claim @due() == max((old self).due(), last + 1) and @differs_only_in(old self, result)
+  claim @next.turn <= max((old @next).turn, lead_turn + 4)
+  claim every bearing in 0..@format.bearings {
+    @is_missing[bearing]
+      or (not (old @is_missing)[bearing] and @latest(bearing) == (old self).latest(bearing))
+  }
+
+  claim every bearing in 0..@format.bearings { @latest(bearing) > last - @format.bearings }
+
+  due = last + 1
+  @skip_to(Position { turn: due / @format.bearings, bearing: due % @format.bearings })
+}
+
 // Paints the same readings as the spokes with the numbers first..=last.
 fn Painter.paint_run(edit self, first: Int, last: Int, readings: [u8]) -> Area {
   proved require readings.size == @format.bins
@@ -153,11 +194,21 @@ fn Painter.paint_run(edit self, first: Int, last: Int, readings: [u8]) -> Area {
     if first <= @latest(bearing) <= last { @shows(bearing, readings) }
   }
 
+  claim every end: Int {
+    if (old self).is_missing_after(end) and last <= end { @is_missing_after(end) }
+  }
+
   var changed = Area.empty()
   for number in first..last + 1 {
     invariant @due()
       == if number == first { (old self).due() } else { max((old self).due(), number) }
     invariant @differs_only_in(old self, changed)
+    invariant every bearing in 0..@format.bearings {
+      @is_missing[bearing]
+        or @latest(bearing) <= last
+        or (not (old @is_missing)[bearing] and @latest(bearing) == (old self).latest(bearing))
+    }
+
     invariant every bearing in 0..@format.bearings {
       if first <= @latest(bearing) < number { @has_echoes(bearing, readings) }
     }

@@ -169,3 +169,21 @@ spec fn Feed.covers(self, angle: Int, bearing: Int) -> Bool {
     or reckoning.covers(@settings, bearings, step, bearing)
     or reckoning.covers(@settings, bearings, step, bearing + bearings)
 }
+
+// No spoke with a greater number than this has been painted.
+spec fn Painter.is_missing_after(self, number: Int) -> Bool {
+  every bearing in 0..@format.bearings { @is_missing[bearing] or @latest(bearing) <= number }
+}
+
+// The number of the last bearing that a spoke covers, in a turn that's counted from the lead's.
+spec fn Feed.end_of(self, turn: Int, step: Int) -> Int {
+  bearings = @painter.format.bearings
+  (lead_turn + turn) * bearings + reckoning.last_covered(@settings, bearings, step)
+}
+
+// The clock has gone to this time with no spoke. If it was set back, no time has passed.
+spec fn Feed.has_waited(self, earlier: Feed, time: Int) -> Bool {
+  @settings == earlier.settings
+    and @time == time
+    and @silence.ms == earlier.silence.ms + max(time - earlier.time, 0)
+}

@@ -46,6 +46,10 @@ pub spec fn covers(settings: FeedSettings, bearings: Int, step: Int, bearing: In
   -width < 2 * ahead <= width
 }
 
+pub spec fn last_covered(settings: FeedSettings, bearings: Int, step: Int) -> Int {
+  (2 * step * bearings + max(settings.width * bearings, settings.steps)) / (2 * settings.steps)
+}
+
 // The bearings first..=last.
 pub data Span { first: Int, last: Int }
 
@@ -55,6 +59,8 @@ pub fn span_of(settings: FeedSettings, bearings: BearingCount, step: Angle) -> S
   claim every bearing: Int {
     (result.first <= bearing <= result.last) == covers(settings, bearings, step, bearing)
   }
+
+  claim result.last == last_covered(settings, bearings, step)
 
   // No spoke falls between two bearings, and none is painted twice on one.
   claim result.first <= result.last < result.first + bearings
@@ -127,6 +133,11 @@ pub fn Lead.overdue(self, settings: FeedSettings, bearings: BearingCount) -> Int
   claim result * pitch <= reached < (result + 1) * pitch
   claim result < 4 * bearings
 
+  // In the end, it's a whole turn past the lead's last bearing.
+  claim if @age >= patience(settings) {
+    result >= last_covered(settings, bearings, @step) + bearings
+  }
+
   place = @step * settings.turn_time + (@age - settings.grace) * settings.steps
   (place * bearings).floor_div(settings.steps * settings.turn_time)
 }
@@ -137,6 +148,37 @@ pub fn Span.turn_in_time(self, bearings: BearingCount, nearest: Int, oldest: Int
   proved require -bearings < @first < 2 * bearings and -(1 << 40) < oldest < 1 << 40
   claim result >= nearest and result * bearings + @first >= oldest
   claim result == nearest or (result - 1) * bearings + @first < oldest
+  claim result == nearest or result < 1 << 41
 
   max(nearest, (oldest - @first).ceil_div(bearings))
+}
+
+// A spoke in some turn ends before or after the lead's, as its angle does.
+pub proof fn further_spokes_end_further(
+  settings: FeedSettings,
+  bearings: BearingCount,
+  turn: Int,
+  step: Angle,
+  lead: Angle,
+) {
+  require step < settings.steps, lead < settings.steps
+
+  spec end = turn * bearings + last_covered(settings, bearings, step)
+  spec lead_end = last_covered(settings, bearings, lead)
+
+  claim if (turn, step) <= (0, lead) { end <= lead_end } else { end >= lead_end }
+
+  spec place = turn * settings.steps + step
+  prove (place <= lead) == ((turn, step) <= (0, lead))
+  prove if place <= lead {
+    place * bearings <= lead * bearings
+  } else {
+    place * bearings >= lead * bearings
+  }
+
+  spec width = max(settings.width * bearings, settings.steps)
+  prove 2 * settings.steps * end <= 2 * place * bearings + width < 2 * settings.steps * (end + 1)
+  prove 2 * settings.steps * lead_end
+    <= 2 * lead * bearings + width
+    < 2 * settings.steps * (lead_end + 1)
 }
