@@ -78,7 +78,6 @@ pub fn Feed.paint(edit self, angle: Int, time: Time, readings: [u8]) -> Area fai
   turn = lead_turn + @place(step, span)
   start = turn * @painter.format.bearings
   changed = @painter.paint_run(start + span.first, start + span.last, readings)
-  prove step == (angle - @settings.north).floor_mod(@settings.steps)
   prove every bearing in 0..@painter.format.bearings {
     if @covers(angle, bearing) {
       start + span.first <= @painter.latest(bearing) <= start + span.last
@@ -202,13 +201,6 @@ fn Painter.paint_run(edit self, first: Int, last: Int, readings: [u8]) -> Area {
   for number in first..last + 1 {
     invariant @due()
       == if number == first { (old self).due() } else { max((old self).due(), number) }
-    invariant @differs_only_in(old self, changed)
-    invariant every bearing in 0..@format.bearings {
-      @is_missing[bearing]
-        or @latest(bearing) <= last
-        or (not (old @is_missing)[bearing] and @latest(bearing) == (old self).latest(bearing))
-    }
-
     invariant every bearing in 0..@format.bearings {
       if first <= @latest(bearing) < number { @has_echoes(bearing, readings) }
     }

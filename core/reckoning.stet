@@ -169,16 +169,9 @@ pub proof fn further_spokes_end_further(
   claim if (turn, step) <= (0, lead) { end <= lead_end } else { end >= lead_end }
 
   spec place = turn * settings.steps + step
-  prove (place <= lead) == ((turn, step) <= (0, lead))
   prove if place <= lead {
     place * bearings <= lead * bearings
   } else {
     place * bearings >= lead * bearings
   }
-
-  spec width = max(settings.width * bearings, settings.steps)
-  prove 2 * settings.steps * end <= 2 * place * bearings + width < 2 * settings.steps * (end + 1)
-  prove 2 * settings.steps * lead_end
-    <= 2 * lead * bearings + width
-    < 2 * settings.steps * (lead_end + 1)
 }
