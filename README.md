@@ -4,6 +4,78 @@ A Stet package that paints radar spokes into a square picture. It leaves no hole
 ## Using it
 Add this folder to your program with `stet add FOLDER harbor/radar`. That and your program's first proof each take about half a minute, since they check some of the package's proofs.
 
+A `Feed` takes a real radar's spokes by angle and time. It spreads them over the bearings, counts the turns, and notices when they stop.
+
+```stet
+import harbor/radar { Area, Feed, FeedSettings, Format, Style, View }
+import harbor/radar/palette
+import tasks
+
+data Spoke { angle: Int, readings: List<u8> }
+
+// These stand for your own drivers.
+port Radar { take_spokes() -> List<Spoke> }  // Those that have come since the last call.
+port Screen { show(frame: [u8]) }
+
+fn watch() {
+  format = Format { bearings: 2048, bins: 1024 }
+  view = View { size: 1024, radius: 512 }
+  settings = FeedSettings { steps: 1400, north: 0, width: 1, turn_time: 2500, grace: 100 }
+  var feed = Feed(format, view, settings, Style { trail_turns: 10 })
+  var frame = List.filled(4 * view.size * view.size, u8(0))  // RGBA.
+  palette.draw(feed.painter, feed.painter.whole_area(), edit frame)
+
+  start = Clock.monotonic()
+  loop {
+    spokes = Radar.take_spokes()
+    now = (Clock.monotonic() - start).ms()
+    var changed = Area.empty()
+    for spoke in spokes {
+      area = feed.paint(spoke.angle, now, spoke.readings) catch refusal {
+        Log.line("dropped a spoke: {refusal}")
+        continue
+      }
+
+      changed.add(area)
+    }
+
+    changed.add(feed.tick(now))  // Even if no spoke came.
+    palette.draw(feed.painter, changed, edit frame)
+    Screen.show(frame)
+    if tasks.sleep(16ms) is not :woke { return }
+  }
+}
+```
+
+| Call | What it does |
+|-|-|
+| `Feed(format, view, settings, style)` | Builds the feed and its painter. Everything in range is stale until its spokes arrive. |
+| `paint(angle, time, readings)` | Paints a spoke of one byte for each bin on every bearing that it covers, and returns the area to redraw. It refuses only an angle outside 0 to steps − 1 or the wrong number of readings, and then changes nothing. |
+| `tick(time)` | Marks the spokes that are overdue by the grace as missing, and returns the area to redraw. **Call it on every frame,** or a radar that stops sending leaves its last picture looking fresh. |
+| `painter`, `set_view(view)` | Read, draw, pan and zoom the picture, as with any painter below. |
+
+Time is in whole milliseconds, from 0 to 2^53. **Use one clock for spokes and ticks.** A time that's earlier than the last call's means that the clock was set back, so two clocks that disagree would add their difference again and again.
+
+### A feed's settings
+| Setting | Range | What to give it |
+|-|-|-|
+| `steps` | 1 to 65,536 | How many angles the radar has in a turn. They go clockwise. |
+| `north` | 0 to steps − 1 | The angle that points up. |
+| `width` | 1 to steps | How many steps one spoke covers. |
+| `turn_time` | 100 to 60,000 ms | How long the antenna takes to go round. The reckoning starts afresh from each spoke that gets further round, so a small error doesn't add up. |
+| `grace` | 0 to 60,000 ms | How long a spoke may be overdue before it's marked missing. |
+
+**The width** should be the largest gap between the angles of two spokes in a row, when none is lost. That's 1 for a radar that sends every angle, and 6 for one that sends 1,400 evenly spaced spokes over 8,192 steps. With less, stale slivers show between the spokes. With more, echoes are smeared, and a lost spoke's neighbors cover for it. A width of less than one bearing counts as one bearing.
+
+**The grace** should be a little more than the longest wait between two deliveries from a healthy radar, with the network's delay and your own loop's. For batches that come every 60 ms, 100 will do. With less, a stale wedge flickers ahead of the antenna. With more, a dead radar takes that much longer to show. Two turn times and the grace after the last spoke, a tick leaves no water showing as clear.
+
+### A feed's limits
+- **A spoke that's delayed by over half a turn time counts as a later turn's,** since each goes in the turn that puts it nearest to where the antenna should be. Its echoes show as new, and the bearings that it seems to have skipped go stale. The grace doesn't change that.
+- **An antenna that only crawls isn't noticed.** Each spoke that gets further round starts the reckoning afresh, so the rest of the picture looks fresh however old it is. One that jams on a single angle is noticed, even if it keeps sending.
+
+## Painting by turn number
+If your spokes already have bearings and turn numbers, as the simulator's do, use a `Painter` by itself.
+
 ```stet
 import harbor/radar { Format, Painter, Style, View }
 import harbor/radar/palette
@@ -33,7 +105,7 @@ fn main() {
 |-|-|
 | `Painter(format, view, style)` | Builds the tables. Everything in range is stale until its spokes arrive. |
 | `paint(Sweep { turn, bearing }, readings)` | Paints a spoke of one byte for each bin, marks any that it skipped as missing, and returns the area to redraw. |
-| `advance(Sweep { turn, bearing })` | Marks the spokes that should have come by now as missing, or starts the turn count over. **With a real radar, call it from a timer,** or one that stops sending leaves its last picture looking fresh. |
+| `advance(Sweep { turn, bearing })` | Marks the spokes that should have come by now as missing, or starts the turn count over. **Call it from a timer,** or a radar that stops sending leaves its last picture looking fresh. |
 | `pixel(x, y)`, `each_pixel(area, visit)` | Read the picture. A pixel is `outside`, `clear`, `trail(level)`, `echo(strength)`, `stale` or `stale_echo(strength)`. |
 | `set_view(view)` | Pans, zooms or resizes, and keeps the echoes, trails and stale sectors. Redraw `whole_area()` afterward. |
 | `area.rects()`, `area.bounds()`, `area.add(other)` | An area is up to 16 small boxes along the spoke. Add up those of one frame's spokes, and draw once. |
@@ -66,10 +138,12 @@ A radar can have up to 65,536 bearings and 65,536 bins, and a picture can be 16,
 | 8192 × 4096 | 2048 × 2048 | 23 MB | 1.1 s | 64 ms | 30 ms |
 | 8192 × 4096 | 16,384 × 16,384 | 440 MB | 28 s | 1.2 s | 2.7 s |
 
-core/geometry.stet assigns readings to pixels, core/route.stet packs that into steps of two bytes, and core/cells.stet follows them to paint.
+A turn through a feed takes about as long as painting its bearings directly, with some 0.05 µs more for each spoke. A silence of any length takes no longer to handle than a few turns.
+
+core/geometry.stet assigns readings to pixels, core/route.stet packs that into steps of two bytes, and core/cells.stet follows them to paint. core/reckoning.stet has a feed's arithmetic.
 
 ## What's proved
-These hold for every radar, view and style, after any sequence of calls. A pixel's *readings* are those that core/geometry.stet links to it. The main claims are in radar.stet and laws.stet, and terms.stet defines their words.
+These hold for every radar, view and style, after any sequence of calls. A pixel's *readings* are those that core/geometry.stet links to it. The main claims are in radar.stet, feed.stet and laws.stet, and terms.stet defines their words.
 - **No pixel is left out.** A pixel whose center is within range has some reading, and never reads as `outside`. After a complete turn, painted in order and on time, it isn't stale, and its echo is exactly that turn's strongest reading above the noise floor, or it has none.
 - **No boat is lost.** An accepted spoke's echoes show at once in their pixels, unless a stronger one does. That includes late and repeated spokes, and stale pixels. They stay until the antenna passes that bearing again, a turn after the spoke was due, or the count starts over.
 - **Nothing is made up.** A pixel that isn't stale shows the strongest echo, or else the brightest trail, of its latest readings. Only while the antenna is partway across it can it show a stronger one, which a bearing had before it was last swept. A stale pixel's echo follows the same rule.
@@ -80,12 +154,15 @@ These hold for every radar, view and style, after any sequence of calls. A pixel
 - **Redrawing the returned area is enough.** `paint` and `advance` change no pixel outside it, and a spoke that skips none returns just its own bearing's area. `rects` covers exactly an area, and `each_pixel` visits each of its pixels in the picture once, and no other, with what `pixel` would return. Adding areas gives the smallest box around each pair that it joins, and `bounds` loses no pixel.
 - **`set_view`** keeps each bearing's latest echoes, trails and missing mark, and the rules above hold in the new view.
 - **Refusals.** `paint` refuses a spoke exactly when its bearing or its length is wrong, or the antenna has passed its bearing again. `advance` refuses just a wrong bearing. A refused call changes nothing.
+- **A feed accepts every well-formed spoke,** whatever came before, so it never runs out of turns. It refuses any other, and that changes nothing, not even its time. The spoke's echoes show at once on each bearing whose center line is within half the width of its angle, unless a stronger one does.
+- **A silent radar's picture goes stale.** Two turn times and the grace after a feed's last spoke, a tick leaves every pixel stale or outside, whatever ticks came between and however the clock was set back.
+- **Redrawing a feed's area is enough.** Its `paint` and `tick` change no pixel outside it.
 - **No index or sum in the package goes out of range.**
 
 The proofs stop at the trigonometry. They take the links as they come, and cover only calls that return.
 
 ## What's checked at run time
-Your own calls: that settings are in their ranges, that `pixel` is asked about a pixel in the picture, that `draw` gets a frame of the right size, and that a target's numbers are finite.
+Your own calls: that settings and times are in their ranges, that `pixel` is asked about a pixel in the picture, that `draw` gets a frame of the right size, and that a target's numbers are finite.
 
 The package has three panics of its own: if a float in the geometry isn't a number within 2^53, if `table_bytes` is over 2^56, and if the simulator runs out of its 2^32 turns. The limits should rule out the first two, but that isn't proved.
 
@@ -93,6 +170,7 @@ The package has three panics of its own: if a float in the geometry isn't a numb
 - **That an echo is drawn where it is:** that each reading in view is linked to the pixel under it, and to no far-off one. So it's also only tested that every such reading has a pixel at all. The tests compare the links with plain geometry, on generated radars and views.
 - **That a pixel has the right readings:** the one that covers its center, and with its neighbor, every bin between them. So it's only tested that a ring of echoes has no gap, and that the pixels which go stale are those in the missing sector.
 - **That one spoke's area is small.**
+- **The rest of a feed's picture:** which turn a spoke goes in, that it paints no other bearings, that a tick marks just what's overdue, and that trails age rightly through a silence. A feed is compared with a slow model that paints by turn number, in every pixel and returned area, on generated settings and calls. test/real_feed.stet does that with 65,536 steps and bearings, and plays three turns of a real radar's batches.
 - **`palette.draw`'s bytes,** that a trail's color dims and a stale sector is striped, `table_bytes`, the simulator and the demo.
 
-The whole painter is also compared with a slow model, on generated calls with up to 162 bearings and pictures 54 pixels wide. test/full_size.stet does that in every pixel at real sizes, through a missing spoke, late and repeated ones, trails, a silence, a restart and a new view, on a screen that's redrawn only in the returned areas. slow/largest.sh looks for holes, lost boats, missed stale marks and repeated visits at the limits.
+The whole painter is also compared with a slow model, on generated calls with up to 162 bearings and pictures 54 pixels wide. test/full_size.stet does that in every pixel at real sizes, through a missing spoke, late and repeated ones, trails, a silence, a restart and a new view, on a screen that's redrawn only in the returned areas. slow/largest.sh looks for holes, lost boats, missed stale marks and repeated visits at the limits, and takes a feed through the longest silence there.
