@@ -1,7 +1,7 @@
 # Notes
 
 ## Open questions
-None.
+1. **May a range ring cover an echo or a stale mark?** The ticket draws every pixel on a ring gray. That would hide a boat of one pixel (rule 2), and make unseen water look just like clear water (rule 3). So those rules win, and a ring has a gap at each echo and stale pixel. A ring does cover a trail, as the ticket says, since no rule promises that a trail shows.
 
 ## Rules that must always hold
 1. **No holes.** A complete turn refreshes every pixel within range, each has the reading that covers its center, and an unbroken ring of echoes is drawn unbroken.
@@ -17,6 +17,8 @@ None.
 11. **No pixel is drawn twice.** Reading or drawing an area visits each of its pixels in the picture once, and no other.
 12. **A feed accepts every well-formed spoke,** and its echoes show at once, whatever came before. It never runs out of turns.
 13. **A silent radar's picture goes stale.** Two turn times and the grace after a feed's last spoke, a tick leaves no water showing as clear.
+14. **Each range ring is at its true distance from the antenna,** however the view is panned or zoomed.
+15. **Rings are only a matter of drawing.** They change no pixel's reading and no returned area. Drawing without a spacing gives just the pixels' own colors, and spends no time on rings.
 
 ## Other rules
 - A pixel gets every bin of every spoke whose center line crosses it or runs along its edge. If its center is within range, it also gets the nearest spoke's bins within half a pixel of its distance. So a reading on the edge between two pixels shows in both.
@@ -35,3 +37,4 @@ None.
 - A tick marks missing spokes up to and including the last bearing that was reckoned to be reached one grace ago. It never starts the count over, and does nothing before the first spoke.
 - If a call's time is earlier than the last call's, no time passed between them, and the feed's clock runs on from there. A refused spoke's time doesn't count.
 - A long silence takes a feed no longer to handle than a few turns.
+- There's a ring at each multiple of the spacing, up to and including the number of bins. One at n bins has a radius of n × the view's radius ÷ the bins, without rounding. A pixel is on it if its center is at most that far from the antenna, and more than that less one pixel.
