@@ -99,3 +99,21 @@ pub fn links(format: Format, view: View, bearing: Int) -> List<Link> {
 
   found
 }
+
+// Tries every range ring. It compares squares, since floats would round a tie either way.
+pub fn is_on_a_ring(format: Format, view: View, spacing: Int, x: Int, y: Int) -> Bool {
+  // A pixel is this many units, so that each length is a whole number of them.
+  pixel = 2 * format.bins
+  east = i128(x) * pixel + pixel / 2 - (view.size * pixel / 2 + view.offset_x * pixel)
+  south = i128(y) * pixel + pixel / 2 - (view.size * pixel / 2 + view.offset_y * pixel)
+  square = east * east + south * south
+  var bins = spacing
+  while bins <= format.bins {
+    radius = i128(bins) * view.radius * pixel / format.bins
+    less_one = radius - pixel
+    if square <= radius * radius and (less_one < 0 or square > less_one * less_one) { return true }
+    bins += spacing
+  }
+
+  false
+}
