@@ -5,11 +5,12 @@ pub module
 
 must only panic explicitly
 
-import ./radar { Area, Painter, Pixel }
+import ./radar { Area, Painter, Pixel, RingSpacing }
 
 pub data Color { red: u8, green: u8, blue: u8 }
 
 pub const water: Color = Color { red: 6, green: 22, blue: 48 }
+pub const ring: Color = Color { red: 120, green: 120, blue: 120 }
 
 // Echoes run from green to yellow, and trails from light blue toward the water. Stale sectors are
 // hatched in purple, so that they can be told from water without seeing color.
@@ -28,16 +29,36 @@ pub fn color(pixel: Pixel, x: Int, y: Int) -> Color {
 }
 
 // Redraws an area of a frame, which has the picture's rows from the top, and four bytes for each
-// pixel: red, green, blue and 255.
-pub fn draw(painter: Painter, area: Area, edit frame: [u8]) {
+// pixel: red, green, blue and 255. With a spacing, there's a range ring at each multiple of that
+// many bins. Redraw the whole picture when the spacing changes.
+pub fn draw(painter: Painter, area: Area, edit frame: [u8], spacing: RingSpacing? = none) {
   require frame.size == 4 * painter.view.size * painter.view.size
 
   size = painter.view.size
-  painter.each_pixel(area, (x, y, pixel) => {
-    Color { red, green, blue } = color(pixel, x, y)
-    rgba = u32(red) | u32(green) << 8 | u32(blue) << 16 | 0xff00_0000
-    frame.store_le32(4 * (y * size + x), rgba)
-  })
+  if spacing is some(bins) {
+    painter.each_pixel_with_rings(area, bins, (x, y, pixel, is_on_ring) => {
+      frame.store_le32(4 * (y * size + x), rgba_with_ring(pixel, x, y, is_on_ring))
+    })
+  } else {
+    painter.each_pixel(area, (x, y, pixel) => {
+      frame.store_le32(4 * (y * size + x), rgba(color(pixel, x, y)))
+    })
+  }
+}
+
+// A ring has a gap at each echo and stale pixel. Otherwise it could hide a small boat, and water
+// that the radar didn't see would look just like clear water.
+inline fn rgba_with_ring(pixel: Pixel, x: Int, y: Int, is_on_ring: Bool) -> u32 {
+  match pixel {
+    // Most pixels are clear, and drawing is much faster if they have an arm to themselves.
+    :clear => if is_on_ring { rgba(ring) } else { rgba(water) }
+    :trail(_) if is_on_ring => rgba(ring)
+    else => rgba(color(pixel, x, y))
+  }
+}
+
+fn rgba(color: Color) -> u32 {
+  u32(color.red) | u32(color.green) << 8 | u32(color.blue) << 16 | 0xff00_0000
 }
 
 // Wherever two pixels are, they only share a color if they're of the same kind. So a stale mark

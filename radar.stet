@@ -9,6 +9,7 @@ import ./core/canvas { Canvas }
 import ./core/geometry
 import ./core/position { Position }
 import ./core/reckoning { Lead, Span, span_of, step_of }
+import ./core/rings
 import ./core/shades
 
 part feed, laws, terms
@@ -33,6 +34,7 @@ pub type Angle = reckoning.Angle
 pub type TurnTime = reckoning.TurnTime
 pub type Grace = reckoning.Grace
 pub type Time = reckoning.Time
+pub type RingSpacing = rings.Spacing
 
 // Where the antenna points. turn goes up by one each time that it comes back to bearing 0.
 pub data Sweep { turn: u32, bearing: Int }
@@ -243,6 +245,34 @@ pub inline fn Painter.each_pixel(self, area: Area, visit: fn(Int, Int, Pixel)) {
     }
 
     @each_in_rect(piece, visit)
+  }
+}
+
+// Like each_pixel, but it also tells visit whether the pixel is on a range ring.
+internal inline fn Painter.each_pixel_with_rings(
+  self,
+  area: Area,
+  spacing: RingSpacing,
+  visit: fn(Int, Int, Pixel, Bool),
+) {
+  size = u16(@view.size)
+  var marks = List.filled(size, false)
+  for piece in pieces_of(area) {
+    box = Rect { ..piece, right: min(piece.right, size), bottom: min(piece.bottom, size) }
+    if box.is_empty() { continue }
+
+    // Most of a spoke's boxes lie between two rings.
+    crossing = rings.crossing(@format, @view, spacing, box)
+    if crossing.is_empty() {
+      @each_in_rect(box, (x, y, pixel) => visit(x, y, pixel, false))
+      continue
+    }
+
+    for top in box.top..box.bottom {
+      row = Rect { ..box, top, bottom: top + 1 }
+      rings.mark(crossing, @view, row, edit marks)
+      @each_in_rect(row, (x, y, pixel) => visit(x, y, pixel, marks[x]))
+    }
   }
 }
 

@@ -1,0 +1,176 @@
+// What someone at the screen sees when the picture is drawn with range rings.
+import radar { Area, Feed, FeedSettings, Format, Painter, Rect, RingSpacing, Style, Sweep, View }
+import random
+import ../palette { Color, color, water }
+import ./plain { Few, Small }
+
+const gray = Color { red: 120, green: 120, blue: 120 }
+const little = Format { bearings: 8, bins: 8 }
+const usual = View { size: 17, radius: 8 }
+const quiet: List<u8> = [0, 0, 0, 0, 0, 0, 0, 0]
+
+type Screen { size: Int, frame: List<u8> }
+
+fn blank_screen(size: Int) -> Screen { Screen { size, frame: List.filled(4 * size * size, u8(0)) } }
+
+fn drawn(painter: Painter, spacing: RingSpacing?) -> Screen {
+  var screen = blank_screen(painter.view.size)
+  palette.draw(painter, painter.whole_area(), edit screen.frame, spacing)
+  screen
+}
+
+fn Screen.at(self, x: Int, y: Int) -> Color {
+  at = 4 * (y * @size + x)
+  Color { red: @frame[at], green: @frame[at + 1], blue: @frame[at + 2] }
+}
+
+fn Screen.shows(self, expected: Color, pixels: [(Int, Int)]) -> Bool {
+  pixels.all(((x, y)) => @at(x, y) == expected)
+}
+
+fn Screen.grays_in_row(self, y: Int) -> List<Int> {
+  List.filled_by(@size, x => x).filter(x => @at(x, y) == gray)
+}
+
+fn Screen.gray_count(self) -> Int { List.filled_by(@size, y => @grays_in_row(y).size).sum() }
+
+fn after_a_turn(view: View, format: Format = little, style: Style = Style {}) -> Painter {
+  var painter = Painter(format, view, style)
+  readings = List.filled(format.bins, u8(0))
+  for bearing in 0..format.bearings { _ = painter.paint(Sweep { turn: 0, bearing }, readings) }
+  painter
+}
+
+fn boat_in(bin: Int) -> List<u8> {
+  List.filled_by(8, each => if each == bin { 80 } else { 0 })
+}
+
+test "there's a ring at each multiple of the spacing, and the last is within range" {
+  painter = after_a_turn(usual)
+  screen = drawn(painter, 4)
+  expect screen.gray_count() == 68
+  expect screen.shows(gray, [(12, 8), (8, 4), (11, 10), (16, 8), (8, 0)])
+  expect screen.shows(water, [(8, 8), (11, 8), (13, 8), (11, 11), (15, 8)])
+  expect screen.at(0, 0) == Color { red: 0, green: 0, blue: 0 }
+  expect painter.pixel(12, 8) == :clear
+}
+
+test "there's no ring beyond the last bin" {
+  painter = after_a_turn(usual)
+  screen = drawn(painter, 3)
+  expect screen.gray_count() == 48
+  expect screen.shows(gray, [(11, 8), (14, 8)]) and screen.at(16, 8) == water
+
+  too_wide = drawn(painter, each(9, 65_536))
+  expect too_wide == drawn(painter, none) and too_wide.gray_count() == 0
+}
+
+test "a ring's radius isn't rounded" {
+  screen = drawn(after_a_turn(View { size: 17, radius: 7 }), 3)
+  expect screen.shows(gray, [(10, 8), (13, 8)]) and screen.shows(water, [(11, 8), (14, 8)])
+  expect screen.gray_count() == 40
+}
+
+test "rings follow a pan and a zoom" {
+  var painter = after_a_turn(usual)
+  painter.set_view(View { size: 17, radius: 16, offset_x: -8 })
+  screen = drawn(painter, 4)
+  expect screen.gray_count() == 42
+  expect screen.shows(gray, [(8, 8), (16, 8), (0, 0)]) and screen.shows(water, [(4, 8), (12, 8)])
+}
+
+test "rings are centered on an antenna that's between pixels" {
+  screen = drawn(after_a_turn(View { size: 16, radius: 8 }), 4)
+  expect screen.gray_count() == 72 and screen.grays_in_row(8) == [0, 4, 11, 15]
+}
+
+test "redrawing the returned areas keeps the rings" {
+  var painter = after_a_turn(usual)
+  var screen = drawn(painter, 4)
+  for bearing in 0..3 {
+    changed =
+      painter.paint(Sweep { turn: 1, bearing }, if bearing == 2 { boat_in(5) } else { quiet })
+    palette.draw(painter, changed, edit screen.frame, spacing: 4)
+  }
+
+  expect screen.at(13, 8) == color(:echo(80), 13, 8) and screen.at(12, 8) == gray
+  expect screen == drawn(painter, 4)
+}
+
+test "a real radar has four rings" {
+  set_time_limit(120s)
+  painter = after_a_turn(View { size: 1024, radius: 512 }, Format { bearings: 2048, bins: 1024 })
+  screen = drawn(painter, 256)
+  expect screen.gray_count() == 8064
+  expect screen.grays_in_row(512) == [0, 128, 256, 384, 639, 767, 895, 1023]
+}
+
+test "a feed's painter has the same rings" {
+  settings = FeedSettings { steps: 360, north: 0, width: 45, turn_time: 3600, grace: 200 }
+  var feed = Feed(little, usual, settings)
+  var screen = drawn(feed.painter, 4)
+  for index in 0..8 {
+    changed = feed.paint(45 * index, 450 * index, quiet)
+    palette.draw(feed.painter, changed, edit screen.frame, spacing: 4)
+  }
+
+  expect screen == drawn(after_a_turn(usual), 4)
+}
+
+test "a boat on a ring isn't hidden, and the ring closes over its trail" {
+  var painter = after_a_turn(View { size: 17, radius: 4 }, little, Style { trail_turns: 4 })
+  for turn in [u32(1), 2] {
+    for bearing in 0..8 {
+      readings = if turn == 1 and bearing == 2 { boat_in(3) } else { quiet }
+      _ = painter.paint(Sweep { turn, bearing }, readings)
+    }
+
+    expect painter.pixel(10, 8) == if turn == 1 { :echo(80) } else { :trail(255) }
+    expect drawn(painter, 4).at(10, 8) == if turn == 1 { color(:echo(80), 10, 8) } else { gray }
+  }
+}
+
+test "rings that fill the picture don't hide a dead radar" {
+  var painter = after_a_turn(usual)
+  expect drawn(painter, 1).grays_in_row(8).size == 16
+  _ = painter.advance(Sweep { turn: 1, bearing: 7 })
+  expect drawn(painter, 1) == drawn(painter, none)
+}
+
+test "any area gets the plain rings, and no other pixel is touched" (
+  small: Small,
+  spacing: Few,
+  seed: u32,
+) {
+  (format, view) = (small.format(), small.view())
+  var rng = random.new(seed), painter = after_a_turn(view, format, Style { trail_turns: 2 })
+
+  // Some spokes go missing and some have echoes, so there's every kind of pixel.
+  var area = Area.empty()
+  for number in format.bearings..3 * format.bearings {
+    if rng.below(6) == 0 { continue }
+    readings = List.filled_by(format.bins, _ => if rng.below(9) == 0 { u8(80) } else { 0 })
+    at = Sweep { turn: u32(number / format.bearings), bearing: number % format.bearings }
+    changed = painter.paint(at, readings)
+    if rng.below(4) == 0 { area.add(changed) }
+  }
+
+  // This box may be inside out, or stick out of the picture.
+  edges = List.filled_by(4, _ => if rng.below(8) == 0 { 0xffff } else { u16(rng.below(26)) })
+  box = Area.of(Rect { left: edges[0], top: edges[1], right: edges[2], bottom: edges[3] })
+  asked = each(area, box, painter.whole_area())
+
+  var screen = blank_screen(view.size), expected = List<u8>()
+  palette.draw(painter, asked, edit screen.frame, spacing)
+  for y in 0..view.size {
+    for x in 0..view.size {
+      pixel = painter.pixel(x, y)
+      is_protected = pixel is :echo(_) | :stale | :stale_echo(_)
+      is_gray = plain.is_on_a_ring(format, view, spacing, x, y) and not is_protected
+      Color { red, green, blue } = if is_gray { gray } else { color(pixel, x, y) }
+      expected.extend(if asked.has(x, y) { [red, green, blue, 255] } else { [0, 0, 0, 0] })
+    }
+  }
+
+  expect screen.frame == expected
+}
