@@ -23,7 +23,8 @@ fn watch() {
   settings = FeedSettings { steps: 1400, north: 0, width: 1, turn_time: 2500, grace: 100 }
   var feed = Feed(format, view, settings, Style { trail_turns: 10 })
   var frame = List.filled(4 * view.size * view.size, u8(0))  // RGBA.
-  palette.draw(feed.painter, feed.painter.whole_area(), edit frame)
+  spacing = 256  // A range ring every 256 bins.
+  palette.draw(feed.painter, feed.painter.whole_area(), edit frame, spacing)
 
   start = Clock.monotonic()
   loop {
@@ -40,7 +41,7 @@ fn watch() {
     }
 
     changed.add(feed.tick(now))  // Even if no spoke came.
-    palette.draw(feed.painter, changed, edit frame)
+    palette.draw(feed.painter, changed, edit frame, spacing)
     Screen.show(frame)
     if tasks.sleep(16ms) is not :woke { return }
   }
@@ -125,7 +126,11 @@ If `paint` keeps failing with `too_late`:
 ### Drawing
 `each_pixel` visits each of an area's pixels once, in no set order, and `palette.draw` colors each once. So it's safe to blend them over a chart. The boxes that `rects()` gives may overlap, and those of a wide sector overlap a lot.
 
-The demo saves a picture of a harbor with ships, trails and a stale sector:
+`palette.draw(painter, area, edit frame, spacing)` adds gray **range rings**, one pixel thick and centered on the antenna. The spacing is from 1 to 65,536 bins, and there's a ring at each multiple of it, up to and including the radar's number of bins. Leave it out for no rings. They follow the view, and change neither what a pixel reads as nor the areas that are returned. Redraw `whole_area()` when you change the spacing.
+
+A ring covers clear water and trails. **It has a gap at each echo and stale pixel,** so that it can't hide a boat or a missing spoke.
+
+The demo saves a picture of a harbor with ships, trails, range rings and a stale sector:
 
     stet build demo/main.stet -o tmp/demo && tmp/demo tmp/harbor.bmp
 

@@ -9,6 +9,8 @@ const format = Format { bearings: 2048, bins: 1024 }
 // The antenna is on the quay at the lower left, so that more of the screen is sea.
 const view = View { size: 800, radius: 600, offset_x: -150, offset_y: 170 }
 
+const ring_spacing = 256
+
 fn harbor() -> List<Target> {
   var targets: List<Target> = [
     // A ferry, a tug and a yacht.
@@ -85,14 +87,14 @@ fn main() -> u8 {
   var antenna = Antenna(format, harbor(), noise: 24)
   var painter = Painter(format, view, Style { trail_turns: 20, noise_floor: 24 })
   var frame = List.filled(4 * view.size * view.size, u8(0))
-  palette.draw(painter, painter.whole_area(), edit frame)
+  palette.draw(painter, painter.whole_area(), edit frame, ring_spacing)
   for _ in 0..24 * format.bearings {
     spoke = antenna.next_spoke()
 
     // The cable drops some spokes in the last turn.
     if spoke.at.turn == 23 and 380 <= spoke.at.bearing < 420 { continue }
     changed = painter.paint(spoke.at, spoke.readings)
-    palette.draw(painter, changed, edit frame)
+    palette.draw(painter, changed, edit frame, ring_spacing)
   }
 
   io.save("{path}", bmp(frame, view.size))

@@ -17,3 +17,5 @@ expect_pixel 799 0 "0 0 0"      # Beyond range.
 expect_pixel 400 150 "48 22 6"  # Open water.
 expect_pixel 700 400 "84 40 72" # The sector whose spokes were dropped.
 expect_pixel 503 289 "40 231 245" # The ferry, whose 235 has 10 of noise added.
+expect_pixel 399 569 "120 120 120" # The first ring, 150 pixels east of the antenna.
+expect_pixel 400 569 "48 22 6"     # The water just beyond it.
