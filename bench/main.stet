@@ -17,7 +17,7 @@ fn measure(format: Format, view: View, turns: Int) {
   var rng = random.new(1)
   spokes = List.filled_by(61, _ => List.filled_by(format.bins, _ => u8(rng.below(256))))
   var frame = List.filled(4 * view.size * view.size, u8(0))
-  var painting = 1h, drawing = 1h
+  var painting = 1h, drawing = 1h, with_rings = 1h
   spokes_per_frame = format.bearings.ceil_div(frames_per_turn)
   for turn in 0..turns {
     var areas = List<Area>()
@@ -34,13 +34,21 @@ fn measure(format: Format, view: View, turns: Int) {
 
     painted = Clock.monotonic()
     for area in areas { palette.draw(painter, area, edit frame) }
+    drawn = Clock.monotonic()
+    for area in areas {
+      palette.draw(painter, area, edit frame, format.bins.ceil_div(4))
+    }
+
+    with_rings = min(with_rings, Clock.monotonic() - drawn)
     painting = min(painting, painted - before)
-    drawing = min(drawing, Clock.monotonic() - painted)
+    drawing = min(drawing, drawn - painted)
   }
 
   Console.print("{format.bearings} x {format.bins} into {view.size} pixels, radius {view.radius}:")
   Console.print("  tables of {painter.table_bytes() / 1000} kB in {built}")
-  Console.print("  best turn painted in {painting} and drawn in {drawing}")
+  Console.print(
+    "  best turn painted in {painting} and drawn in {drawing}, or {with_rings} with rings"
+  )
   Console.print("  best turn through a feed in {time_feed(painter, spokes, turns)}")
 }
 

@@ -1,6 +1,8 @@
 // Checks the main rules at real sizes. With --largest it tries the limits, which takes minutes.
 import math { tau }
-import radar { Format, Painter, Pixel, Style, Sweep, View }
+import radar { Format, Painter, Pixel, RingSpacing, Style, Sweep, View }
+import ../palette
+import ../tests/plain
 import ../tests/trial { Trial }
 
 data Broken { rule: Text }
@@ -52,7 +54,25 @@ fn check(format: Format, view: View) {
   }
 
   paint_turn(edit painter, 4, readings)
+  for spacing in [1, 5, 150, format.bins / 4] { check_rings(painter, spacing) }
   check_restart(edit painter)
+}
+
+// On clear water, the gray pixels are those on a ring. Trying every ring on every pixel would take
+// too long, so the more rings there are, the more pixels this skips.
+fn check_rings(painter: Painter, spacing: RingSpacing) {
+  (format, view) = (painter.format, painter.view)
+  pixels = view.size * view.size
+  var frame = List.filled(4 * pixels, u8(0))
+  palette.draw(painter, painter.whole_area(), edit frame, spacing)
+  stride = 1 + 2 * (pixels * (format.bins / spacing) / 50_000_000)
+  for index in 0..pixels by stride {
+    (x, y) = (index % view.size, index / view.size)
+    is_gray = frame.load_le32(4 * index) == 0xff78_7878
+    if is_gray != plain.is_on_a_ring(format, view, spacing, x, y) {
+      fail Broken { rule: "{x}, {y} is wrong with rings {spacing} bins apart" }
+    }
+  }
 }
 
 // A restart leaves nothing fresh, and its area has each pixel in range just once.
