@@ -5,6 +5,7 @@ pub module
 
 must only panic explicitly
 
+import hint
 import ./radar { Area, Painter, Pixel, RingSpacing }
 
 pub data Color { red: u8, green: u8, blue: u8 }
@@ -34,30 +35,38 @@ pub fn color(pixel: Pixel, x: Int, y: Int) -> Color {
 pub fn draw(painter: Painter, area: Area, edit frame: [u8], spacing: RingSpacing? = none) {
   require frame.size == 4 * painter.view.size * painter.view.size
 
+  if spacing is some(bins) { return draw_with_rings(painter, area, edit frame, bins) }
   size = painter.view.size
-  if spacing is some(bins) {
-    painter.each_pixel_with_rings(area, bins, (x, y, pixel, is_on_ring) => {
-      frame.store_le32(4 * (y * size + x), rgba_with_ring(pixel, x, y, is_on_ring))
-    })
-  } else {
-    painter.each_pixel(area, (x, y, pixel) => {
-      frame.store_le32(4 * (y * size + x), rgba(color(pixel, x, y)))
-    })
-  }
+  painter.each_pixel(area, (x, y, pixel) => {
+    Color { red, green, blue } = color(pixel, x, y)
+    rgba = u32(red) | u32(green) << 8 | u32(blue) << 16 | 0xff00_0000
+    frame.store_le32(4 * (y * size + x), rgba)
+  })
+}
+
+fn draw_with_rings(painter: Painter, area: Area, edit frame: [u8], spacing: RingSpacing) {
+  require frame.size == 4 * painter.view.size * painter.view.size
+
+  hint.no_inline()  // Inside draw, this would take registers from the loop that has no rings.
+  size = painter.view.size
+  painter.each_pixel_with_rings(area, spacing, (x, y, pixel, is_on_ring) => {
+    frame.store_le32(4 * (y * size + x), packed_with_ring(pixel, x, y, is_on_ring))
+  })
 }
 
 // A ring has a gap at each echo and stale pixel. Otherwise it could hide a small boat, and water
 // that the radar didn't see would look just like clear water.
-inline fn rgba_with_ring(pixel: Pixel, x: Int, y: Int, is_on_ring: Bool) -> u32 {
+inline fn packed_with_ring(pixel: Pixel, x: Int, y: Int, is_on_ring: Bool) -> u32 {
   match pixel {
     // Most pixels are clear, and drawing is much faster if they have an arm to themselves.
-    :clear => if is_on_ring { rgba(ring) } else { rgba(water) }
-    :trail(_) if is_on_ring => rgba(ring)
-    else => rgba(color(pixel, x, y))
+    :clear => if is_on_ring { packed(ring) } else { packed(water) }
+    :trail(_) if is_on_ring => packed(ring)
+    else => packed(color(pixel, x, y))
   }
 }
 
-fn rgba(color: Color) -> u32 {
+// draw has its own copy of this, since a call makes its loop slower.
+fn packed(color: Color) -> u32 {
   u32(color.red) | u32(color.green) << 8 | u32(color.blue) << 16 | 0xff00_0000
 }
 
