@@ -57,6 +57,9 @@ fn draw_with_rings(painter: Painter, area: Area, edit frame: [u8], spacing: Ring
 // A ring has a gap at each echo and stale pixel. Otherwise it could hide a small boat, and water
 // that the radar didn't see would look just like clear water.
 inline fn packed_with_ring(pixel: Pixel, x: Int, y: Int, is_on_ring: Bool) -> u32 {
+  claim result
+    == packed(if is_on_ring and pixel is :clear | :trail(_) { ring } else { color(pixel, x, y) })
+
   match pixel {
     // Most pixels are clear, and drawing is much faster if they have an arm to themselves.
     :clear => if is_on_ring { packed(ring) } else { packed(water) }
@@ -79,4 +82,20 @@ pub proof fn kinds_look_different(a: Pixel, a_x: Int, a_y: Int, b: Pixel, b_x: I
     :trail(_) => b is :trail(_)
     :stale_echo(_) => b is :stale_echo(_)
   }
+}
+
+// Wherever the rings are, nothing else looks like a boat or like water that the radar didn't see.
+pub proof fn rings_hide_no_danger(
+  a: Pixel,
+  a_x: Int,
+  a_y: Int,
+  a_ring: Bool,
+  b: Pixel,
+  b_x: Int,
+  b_y: Int,
+  b_ring: Bool,
+) {
+  require packed_with_ring(a, a_x, a_y, a_ring) == packed_with_ring(b, b_x, b_y, b_ring)
+  claim if a is :echo(_) | :stale { b == a }
+  claim if a is :stale_echo(_) { b is :stale_echo(_) }
 }

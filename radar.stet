@@ -255,23 +255,45 @@ internal inline fn Painter.each_pixel_with_rings(
   spacing: RingSpacing,
   visit: fn(Int, Int, Pixel, Bool),
 ) {
+  claim before show_ringed(x, y, pixel, is_on_ring, _) {
+    0 <= x < @view.size
+      and 0 <= y < @view.size
+      and area.has(x, y)
+      and pixel == @pixel(x, y)
+      and is_on_ring == rings.is_on_a_ring(@format, @view, spacing, x, y)
+  }
+
+  claim every y in 0..@view.size, x in 0..@view.size {
+    show(x, y).calls.size == if area.has(x, y) { 1 } else { 0 }
+  }
+
   size = u16(@view.size)
   var marks = List.filled(size, false)
-  for piece in pieces_of(area) {
+  pieces = pieces_of(area)
+  for index, piece in pieces {
+    invariant marks.size == size
+    invariant every y in 0..@view.size, x in 0..@view.size {
+      show(x, y).calls.size == layers(pieces[..index], x, y)
+    }
+
     box = Rect { ..piece, right: min(piece.right, size), bottom: min(piece.bottom, size) }
     if box.is_empty() { continue }
 
     // Most of a spoke's boxes lie between two rings.
     crossing = rings.crossing(@format, @view, spacing, box)
     if crossing.is_empty() {
-      @each_in_rect(box, (x, y, pixel) => visit(x, y, pixel, false))
+      @each_in_rect(box, (x, y, pixel) => show_ringed(x, y, pixel, false, visit))
       continue
     }
 
     for top in box.top..box.bottom {
+      invariant every y in 0..@view.size, x in 0..@view.size {
+        show(x, y).calls.size == layers(pieces[..index], x, y) + Int(box.has(x, y) and y < top)
+      }
+
       row = Rect { ..box, top, bottom: top + 1 }
       rings.mark(crossing, @view, row, edit marks)
-      @each_in_rect(row, (x, y, pixel) => visit(x, y, pixel, marks[x]))
+      @each_in_rect(row, (x, y, pixel) => show_ringed(x, y, pixel, marks[x], visit))
     }
   }
 }
@@ -303,6 +325,16 @@ spec fn is_shown_once_if(is_due: Bool, x: Int, y: Int) -> Bool {
 
 // A claim can't name a closure's calls, so it names this function's.
 inline fn show(x: Int, y: Int, pixel: Pixel, visit: fn(Int, Int, Pixel)) { visit(x, y, pixel) }
+
+inline fn show_ringed(
+  x: Int,
+  y: Int,
+  pixel: Pixel,
+  is_on_ring: Bool,
+  visit: fn(Int, Int, Pixel, Bool),
+) {
+  visit(x, y, pixel, is_on_ring)
+}
 
 // About how much memory the tables take.
 pub fn Painter.table_bytes(self) -> Int { @canvas.table_bytes() }
