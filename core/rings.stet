@@ -85,7 +85,6 @@ fn rings_numbered(
 
   var rings = List<Ring>()
   for number in first..last + 1 {
-    invariant are_in_order(rings)
     invariant every ring in rings {
       ring.inner <= inner_edge(format, view, number * spacing)
         and ring.outer <= outer_edge(format, view, number * spacing)
@@ -192,6 +191,7 @@ inline fn extent_of(view: View, box: Rect) -> Extent {
     if box.has(x, y) { extent.near <= square_at(view, x, y) <= extent.far }
   } by {
     if box.has(x, y) {
+      // Across the box, and then down it.
       square_is_between(near_east, east_at(view, x), far_east)
       square_is_between(near_south, south_at(view, y), far_south)
     }

@@ -92,7 +92,6 @@ proof fn close_rings_join(
   edges_are_exact(format, view, count * spacing, x, y)
   if count > 1 {
     close_rings_join(format, view, spacing, count - 1, x, y)
-    rings_grow(format, view, spacing, 1, count)
     rings_grow(format, view, spacing, count - 1, count)
     edge_grows(
       format,
