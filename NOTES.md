@@ -2,6 +2,7 @@
 
 ## Open questions
 1. **May a range ring cover an echo or a stale mark?** The ticket draws every pixel on a ring gray. That would hide a boat of one pixel (rule 2), and make unseen water look just like clear water (rule 3). So those rules win, and a ring has a gap at each echo and stale pixel. A ring does cover a trail, as the ticket says, since no rule promises that a trail shows.
+2. **Do very close rings have to be as fast as none?** The ticket wants drawing with rings to take about as long. It does for rings that are some 50 pixels apart or more, but each ring that a row crosses has a cost, so close ones are slower. README.md has the times.
 
 ## Rules that must always hold
 1. **No holes.** A complete turn refreshes every pixel within range, each has the reading that covers its center, and an unbroken ring of echoes is drawn unbroken.

@@ -143,18 +143,21 @@ A radar can have up to 65,536 bearings and 65,536 bins, and a picture can be 16,
 | 8192 × 4096 | 2048 × 2048 | 23 MB | 1.1 s | 64 ms | 30 ms |
 | 8192 × 4096 | 16,384 × 16,384 | 440 MB | 28 s | 1.2 s | 2.7 s |
 
+Four range rings add up to about 15% to the drawing at those sizes, and drawing without them costs nothing extra. Rings that are close together on the screen cost more. On clear water, drawn a spoke at a time, it takes twice as long if they're 16 pixels apart, and 7 times at 1.5 pixels, which is about the worst. For the whole picture at once, that's 1.2 and 3 times.
+
 A turn through a feed takes about as long as painting its bearings directly, with some 0.05 µs more for each spoke. A silence of any length takes no longer to handle than a few turns.
 
-core/geometry.stet assigns readings to pixels, core/route.stet packs that into steps of two bytes, and core/cells.stet follows them to paint. core/reckoning.stet has a feed's arithmetic.
+core/geometry.stet assigns readings to pixels, core/route.stet packs that into steps of two bytes, and core/cells.stet follows them to paint. core/reckoning.stet has a feed's arithmetic, and core/rings.stet finds the rings.
 
 ## What's proved
-These hold for every radar, view and style, after any sequence of calls. A pixel's *readings* are those that core/geometry.stet links to it. The main claims are in radar.stet, feed.stet and laws.stet, and terms.stet defines their words.
+These hold for every radar, view and style, after any sequence of calls. A pixel's *readings* are those that core/geometry.stet links to it. The main claims are in radar.stet, feed.stet, laws.stet and palette.stet, and terms.stet and core/rings_proofs.stet define their words.
 - **No pixel is left out.** A pixel whose center is within range has some reading, and never reads as `outside`. After a complete turn, painted in order and on time, it isn't stale, and its echo is exactly that turn's strongest reading above the noise floor, or it has none.
 - **No boat is lost.** An accepted spoke's echoes show at once in their pixels, unless a stronger one does. That includes late and repeated spokes, and stale pixels. They stay until the antenna passes that bearing again, a turn after the spoke was due, or the count starts over.
 - **Nothing is made up.** A pixel that isn't stale shows the strongest echo, or else the brightest trail, of its latest readings. Only while the antenna is partway across it can it show a stronger one, which a bearing had before it was last swept. A stale pixel's echo follows the same rule.
 - **Unseen water is never clear.** A bearing is missing at the start, and whenever `paint` skips it or `advance` passes it, until its spoke arrives. A pixel is stale exactly when one of its bearings is missing.
 - **Starting the count over.** `advance` does so exactly when it names a spoke that's too late. Every bearing is then missing and has aged by the one or two passes described above, so every pixel is stale or outside. After any `advance` that succeeds, `paint` accepts a well-formed spoke from that place or any later one.
-- **Colors.** Only a clear pixel gets the water's color, and `palette.color` never gives two kinds of pixel the same one.
+- **Colors.** Only a clear pixel gets the water's color, and `palette.color` never gives two kinds of pixel the same one. Rings never change the color of an echo or a stale pixel, or make another kind of pixel look like one.
+- **Each range ring is at its true distance.** A pixel is found to be on a ring exactly when its center is at most the ring's radius from the antenna, and more than that less a pixel, with no rounding. Every ring lies within range. Drawing with rings reads each of an area's pixels once, and no other. Writing their colors to the frame is only tested.
 - **A reading's trail** starts at full brightness, dims evenly, and lasts exactly `trail_turns` turns, whether spokes arrive or not.
 - **Redrawing the returned area is enough.** `paint` and `advance` change no pixel outside it, and a spoke that skips none returns just its own bearing's area. `rects` covers exactly an area, and `each_pixel` visits each of its pixels in the picture once, and no other, with what `pixel` would return. Adding areas gives the smallest box around each pair that it joins, and `bounds` loses no pixel.
 - **`set_view`** keeps each bearing's latest echoes, trails and missing mark, and the rules above hold in the new view.
@@ -167,7 +170,7 @@ These hold for every radar, view and style, after any sequence of calls. A pixel
 The proofs stop at the trigonometry. They take the links as they come, and cover only calls that return.
 
 ## What's checked at run time
-Your own calls: that settings and times are in their ranges, that `pixel` is asked about a pixel in the picture, that `draw` gets a frame of the right size, and that a target's numbers are finite.
+Your own calls: that settings, times and ring spacings are in their ranges, that `pixel` is asked about a pixel in the picture, that `draw` gets a frame of the right size, and that a target's numbers are finite.
 
 The package has three panics of its own: if a float in the geometry isn't a number within 2^53, if `table_bytes` is over 2^56, and if the simulator runs out of its 2^32 turns. The limits should rule out the first two, but that isn't proved.
 
@@ -176,6 +179,6 @@ The package has three panics of its own: if a float in the geometry isn't a numb
 - **That a pixel has the right readings:** the one that covers its center, and with its neighbor, every bin between them. So it's only tested that a ring of echoes has no gap, and that the pixels which go stale are those in the missing sector.
 - **That one spoke's area is small.**
 - **The rest of a feed's picture:** which turn a spoke goes in, that it paints no other bearings, that a tick marks just what's overdue, and that trails age rightly through a silence. A feed is compared with a slow model that paints by turn number, in every pixel and returned area, on generated settings and calls. test/real_feed.stet does that with 65,536 steps and bearings, and plays three turns of a real radar's batches.
-- **`palette.draw`'s bytes,** that a trail's color dims and a stale sector is striped, `table_bytes`, the simulator and the demo.
+- **`palette.draw`'s bytes,** with and without rings, that a trail's color dims and a stale sector is striped, `table_bytes`, the simulator and the demo.
 
-The whole painter is also compared with a slow model, on generated calls with up to 162 bearings and pictures 54 pixels wide. test/full_size.stet does that in every pixel at real sizes, through a missing spoke, late and repeated ones, trails, a silence, a restart and a new view, on a screen that's redrawn only in the returned areas. slow/largest.sh looks for holes, lost boats, missed stale marks and repeated visits at the limits, and takes a feed through the longest silence there.
+The whole painter is also compared with a slow model, on generated calls with up to 162 bearings and pictures 54 pixels wide. test/full_size.stet does that in every pixel at real sizes, through a missing spoke, late and repeated ones, trails, a silence, a restart and a new view, on a screen that's redrawn only in the returned areas. slow/largest.sh looks for holes, lost boats, missed stale marks, misplaced rings and repeated visits at the limits, and takes a feed through the longest silence there.
