@@ -5,7 +5,6 @@ pub module
 
 must only panic explicitly
 
-import hint
 import ./radar { Area, Painter, Pixel, RingSpacing }
 
 pub data Color { red: u8, green: u8, blue: u8 }
@@ -44,10 +43,10 @@ pub fn draw(painter: Painter, area: Area, edit frame: [u8], spacing: RingSpacing
   })
 }
 
+// Inside draw, this would slow down the loop that has no rings.
 fn draw_with_rings(painter: Painter, area: Area, edit frame: [u8], spacing: RingSpacing) {
   require frame.size == 4 * painter.view.size * painter.view.size
 
-  hint.no_inline()  // Inside draw, this would take registers from the loop that has no rings.
   size = painter.view.size
   painter.each_pixel_with_rings(area, spacing, (x, y, pixel, is_on_ring) => {
     frame.store_le32(4 * (y * size + x), packed_with_ring(pixel, x, y, is_on_ring))
