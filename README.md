@@ -150,24 +150,37 @@ A turn through a feed takes about as long as painting its bearings directly, wit
 core/geometry.stet assigns readings to pixels, core/route.stet packs that into steps of two bytes, and core/cells.stet follows them to paint. core/reckoning.stet has a feed's arithmetic, and core/rings.stet finds the rings.
 
 ## What's proved
-These hold for every radar, view and style, after any sequence of calls. A pixel's *readings* are those that core/geometry.stet links to it. The main claims are in radar.stet, feed.stet, laws.stet and palette.stet, and terms.stet and core/rings_proofs.stet define their words.
-- **No pixel is left out.** A pixel whose center is within range has some reading, and never reads as `outside`. After a complete turn, painted in order and on time, it isn't stale, and its echo is exactly that turn's strongest reading above the noise floor, or it has none.
+These hold for every radar, view and style, after any sequence of calls that return. The main claims are in radar.stet, feed.stet, laws.stet and palette.stet, and terms.stet and core/rings_proofs.stet define their words.
+
+**The proofs stop at the trigonometry.** A pixel's *readings* and *bearings* are those that core/geometry.stet links to it. It's only tested that they're the right ones, and that every reading in view has a pixel.
+
+### A painter
+These are about a `Painter`'s own calls. A feed chooses those calls for you, and less is proved about its choices.
+- **No pixel is left out.** A pixel whose center is within range has some reading, and never reads as `outside`. After a complete turn, painted in order and on time, it isn't stale. Its echo is then that turn's strongest reading above the noise floor, if there is one.
 - **No boat is lost.** An accepted spoke's echoes show at once in their pixels, unless a stronger one does. That includes late and repeated spokes, and stale pixels. They stay until the antenna passes that bearing again, a turn after the spoke was due, or the count starts over.
-- **Nothing is made up.** A pixel that isn't stale shows the strongest echo, or else the brightest trail, of its latest readings. Only while the antenna is partway across it can it show a stronger one, which a bearing had before it was last swept. A stale pixel's echo follows the same rule.
+- **Nothing is made up.** A pixel's echo is the strongest of its latest readings, and its trail is their brightest. The one exception is that it may keep a stronger one from the turn before, until the antenna has passed the last of its bearings. Due north and next to the antenna, that takes nearly a whole turn.
 - **Unseen water is never clear.** A bearing is missing at the start, and whenever `paint` skips it or `advance` passes it, until its spoke arrives. A pixel is stale exactly when one of its bearings is missing.
-- **Starting the count over.** `advance` does so exactly when it names a spoke that's too late. Every bearing is then missing and has aged by the one or two passes described above, so every pixel is stale or outside. After any `advance` that succeeds, `paint` accepts a well-formed spoke from that place or any later one.
-- **Colors.** Only a clear pixel gets the water's color, and `palette.color` never gives two kinds of pixel the same one. Rings never change the color of an echo or a stale pixel, or make another kind of pixel look like one.
-- **Each range ring is at its true distance.** A pixel is found to be on a ring exactly when its center is at most the ring's radius from the antenna, and more than that less a pixel, with no rounding. Every ring lies within range. Drawing with rings reads each of an area's pixels once, and no other. Writing their colors to the frame is only tested.
-- **A reading's trail** starts at full brightness, dims evenly, and lasts exactly `trail_turns` turns, whether spokes arrive or not.
-- **Redrawing the returned area is enough.** `paint` and `advance` change no pixel outside it, and a spoke that skips none returns just its own bearing's area. `rects` covers exactly an area, and `each_pixel` visits each of its pixels in the picture once, and no other, with what `pixel` would return. Adding areas gives the smallest box around each pair that it joins, and `bounds` loses no pixel.
-- **`set_view`** keeps each bearing's latest echoes, trails and missing mark, and the rules above hold in the new view.
+- **Starting the count over.** `advance` does so exactly when it names a spoke that's too late. Every pixel is then stale or outside, and echoes and trails have aged by the one or two passes described above. After any `advance` that succeeds, `paint` accepts a well-formed spoke from that place or any later one.
+- **A trail** starts at full brightness, dims evenly, and lasts exactly `trail_turns` turns. It goes on fading while a stale mark hides it.
+- **Redrawing the returned area is enough.** `paint` and `advance` change no pixel outside it, and a spoke that skips none returns just its own bearing's area. Adding areas or taking their `bounds` loses no pixel, and `rects` covers exactly an area. `each_pixel` visits each of its pixels in the picture once, and no other, with what `pixel` would return.
+- **`set_view`** keeps each bearing's latest echoes, trails and missing mark, and these rules hold in the new view.
 - **Refusals.** `paint` refuses a spoke exactly when its bearing or its length is wrong, or the antenna has passed its bearing again. `advance` refuses just a wrong bearing. A refused call changes nothing.
-- **A feed accepts every well-formed spoke,** whatever came before, so it never runs out of turns. It refuses any other, and that changes nothing, not even its time. The spoke's echoes show at once on each bearing whose center line is within half the width of its angle, unless a stronger one does.
-- **A silent radar's picture goes stale.** Two turn times and the grace after a feed's last spoke, a tick leaves every pixel stale or outside, whatever ticks came between and however the clock was set back.
-- **Redrawing a feed's area is enough.** Its `paint` and `tick` change no pixel outside it.
+
+### A feed
+- **It accepts every well-formed spoke,** whatever came before, so it never runs out of turns. It refuses any other, and that changes nothing, not even its time.
+- **A spoke's echoes show at once** on each bearing that it covers, unless a stronger one does.
+- **A silent radar's picture goes stale.** Two turn times and the grace after the last spoke, a tick leaves every pixel stale or outside, whatever ticks came between. If the clock is set back between two calls, the time between them doesn't count.
+- **Redrawing the returned area is enough,** after `paint` or `tick`.
+- **`set_view`** keeps what a painter's does.
+
+The rest is only tested for a feed: that a boat stays for its turn, that no echo is made up, that trails last their turns, and that a bearing is stale just while its spoke is missing. A lost spoke leaves no stale mark if other spokes cover its bearings, as they may when the radar sends more spokes in a turn than there are bearings.
+
+### Drawing, and the whole package
+- **Colors.** Only a clear pixel gets the water's color, and `palette.color` never gives two kinds of pixel the same one. Rings never change the color of an echo or a stale pixel, or make another kind of pixel look like one.
+- **Each range ring is at its true distance.** A pixel counts as on a ring exactly when its center is at most the ring's radius from the antenna, and more than that radius less one pixel, with no rounding. Every ring lies within range. Drawing with rings reads each of an area's pixels once, and no other.
 - **No index or sum in the package goes out of range.**
 
-The proofs stop at the trigonometry. They take the links as they come, and cover only calls that return.
+That `palette.draw` writes those colors and rings to the right places in the frame is only tested.
 
 ## What's checked at run time
 Your own calls: that settings, times and ring spacings are in their ranges, that `pixel` is asked about a pixel in the picture, that `draw` gets a frame of the right size, and that a target's numbers are finite.
@@ -178,7 +191,7 @@ The package has three panics of its own: if a float in the geometry isn't a numb
 - **That an echo is drawn where it is:** that each reading in view is linked to the pixel under it, and to no far-off one. So it's also only tested that every such reading has a pixel at all. The tests compare the links with plain geometry, on generated radars and views.
 - **That a pixel has the right readings:** the one that covers its center, and with its neighbor, every bin between them. So it's only tested that a ring of echoes has no gap, and that the pixels which go stale are those in the missing sector.
 - **That one spoke's area is small.**
-- **The rest of a feed's picture:** which turn a spoke goes in, that it paints no other bearings, that a tick marks just what's overdue, and that trails age rightly through a silence. A feed is compared with a slow model that paints by turn number, in every pixel and returned area, on generated settings and calls. test/real_feed.stet does that with 65,536 steps and bearings, and plays three turns of a real radar's batches.
+- **The rest of a feed's picture:** which turn a spoke goes in, that it paints just its own readings on just its own bearings and ends their stale marks, that a tick marks just what's overdue, and that echoes and trails age rightly. A feed is compared with a slow model that paints by turn number, in every pixel and returned area, on generated settings and calls. test/real_feed.stet does that with 65,536 steps and bearings, and plays three turns of a real radar's batches.
 - **`palette.draw`'s bytes,** with and without rings, that a trail's color dims and a stale sector is striped, `table_bytes`, the simulator and the demo.
 
 The whole painter is also compared with a slow model, on generated calls with up to 162 bearings and pictures 54 pixels wide. test/full_size.stet does that in every pixel at real sizes, through a missing spoke, late and repeated ones, trails, a silence, a restart and a new view, on a screen that's redrawn only in the returned areas. slow/largest.sh looks for holes, lost boats, missed stale marks, misplaced rings and repeated visits at the limits, and takes a feed through the longest silence there.
