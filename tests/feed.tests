@@ -199,3 +199,53 @@ test "a spoke that would be too late goes in the next turn" {
   expect feed.painter.pixel(8, 13) == :echo(60) and feed.painter.pixel(3, 8) == :echo(60)
   expect not has_stale(feed)
 }
+
+// Four steps are nearest to each bearing. Steps 6 to 9 are due east.
+const fine = FeedSettings { steps: 32, north: 0, width: 1, turn_time: 3200, grace: 200 }
+
+// Sends quiet spokes, which are numbered on through the turns and come one step apart.
+fn send_fine(edit feed: Feed, first: Int, last: Int, lost: [Int] = []) {
+  for number in first..=last {
+    if not lost.has(number) { _ = feed.paint(number % 32, 100 * number, quiet) }
+  }
+}
+
+test "a lost spoke's bearing is stale until its step is seen, though other spokes cover it" {
+  var feed = new_feed(fine)
+  send_fine(edit feed, 0, 43, lost: [40])
+  expect feed.painter.pixel(13, 8) == :stale
+  expect feed.painter.pixel(12, 4) == :clear and feed.painter.pixel(12, 12) == :clear
+  send_fine(edit feed, 44, 71)
+  expect feed.painter.pixel(13, 8) == :stale
+  send_fine(edit feed, 72, 72)
+  expect not has_stale(feed)
+}
+
+test "a lost spoke that's halfway between two bearings marks the clockwise one" {
+  var feed = new_feed(fine)
+  send_fine(edit feed, 0, 43, lost: [42])
+  expect feed.painter.pixel(12, 12) == :stale and feed.painter.pixel(13, 8) == :clear
+}
+
+test "a boat beside lost spokes is a stale echo until all of them have come" {
+  var feed = new_feed(fine)
+  send_fine(edit feed, 0, 38)
+  _ = feed.paint(9, 4100, boat(80))
+  send_fine(edit feed, 42, 43)
+  expect feed.painter.pixel(13, 8) == :stale_echo(80)
+  _ = feed.paint(7, 4300, quiet)
+  expect feed.painter.pixel(13, 8) == :stale_echo(80)
+  _ = feed.paint(8, 4300, quiet)
+  expect feed.painter.pixel(13, 8) == :echo(80) and not has_stale(feed)
+}
+
+test "every other spoke is only enough if they're two steps wide" {
+  var thin = new_feed(fine), wide = new_feed(FeedSettings { ..fine, width: 2 })
+  for number in 0..=62 by 2 {
+    send_fine(edit thin, number, number)
+    send_fine(edit wide, number, number)
+  }
+
+  expect pixels_of(thin).all(pixel => pixel is :stale | :outside)
+  expect not has_stale(wide)
+}
