@@ -9,7 +9,7 @@ pub fn compare(format: Format, view: View, settings: FeedSettings, calls: Int, s
   var rng = random.new(seed)
   style = Style { trail_turns: if rng.below(8) == 0 { 65_000 } else { rng.below(5) } }
   var feed = Feed(format, view, settings, style)
-  var model = FeedModel { painter: Painter(format, view, style), settings }
+  var model = FeedModel(format, view, settings, style)
   var screen = pixels_of(feed.painter)
   var angle = rng.below(settings.steps)
   var time = if rng.below(4) == 0 { (1 << 53) - (1 << 44) } else { 0 }
@@ -28,9 +28,7 @@ pub fn compare(format: Format, view: View, settings: FeedSettings, calls: Int, s
     }
 
     if changed.rects() != expected.rects() { fail Mismatch { call, rule: "the area" } }
-    if pixels_of(feed.painter) != pixels_of(model.painter) {
-      fail Mismatch { call, rule: "the picture" }
-    }
+    if pixels_of(feed.painter) != model.pixels() { fail Mismatch { call, rule: "the picture" } }
 
     feed.painter.each_pixel(changed, (x, y, pixel) => { screen[y * view.size + x] = pixel })
     if screen != pixels_of(feed.painter) { fail Mismatch { call, rule: "the redrawn screen" } }

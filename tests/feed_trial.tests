@@ -13,3 +13,30 @@ test "the feed paints what its model does, and returns the same areas" (seed: u3
   format = Format { bearings: 1 + rng.below(12), bins: 1 + rng.below(4) }
   expect compare(format, View { size: 9, radius: 4 }, settings, 80, seed) succeeds
 }
+
+// This asks what someone at the screen would, and doesn't use the model.
+test "a boat that only a lost spoke would have seen is never shown as clear water" (seed: u32) {
+  var rng = random.new(seed)
+  steps = 4 + rng.below(60)
+  (format, view) =
+    (Format { bearings: 1 + rng.below(2 * steps), bins: 4 }, View { size: 9, radius: 4 })
+  settings = FeedSettings {
+    steps,
+    north: rng.below(steps),
+    width: 1,
+    turn_time: 100 * steps,
+    grace: 0,
+  }
+
+  lost = steps + rng.below(steps)
+  var feed = Feed(format, view, settings), whole = Feed(format, view, settings)
+  for number in 0..lost + steps {
+    readings = List.filled(4, if number == lost { u8(80) } else { 0 })
+    _ = whole.paint(number % steps, 100 * number, readings)
+    if number == lost { continue }
+    _ = feed.paint(number % steps, 100 * number, readings)
+    whole.painter.each_pixel(whole.painter.whole_area(), (x, y, pixel) => {
+      if pixel is :echo(_) { expect feed.painter.pixel(x, y) is :stale }
+    })
+  }
+}
