@@ -66,7 +66,9 @@ Time is in whole milliseconds, from 0 to 2^53. **Use one clock for spokes and ti
 | `turn_time` | 100 to 60,000 ms | How long the antenna takes to go round. The reckoning starts afresh from each spoke that gets further round, so a small error doesn't add up. |
 | `grace` | 0 to 60,000 ms | How long a spoke may be overdue before it's marked missing. |
 
-**The width** should be the largest gap between the angles of two spokes in a row, when none is lost. That's 1 for a radar that sends every angle, and 6 for one that sends 1,400 evenly spaced spokes over 8,192 steps. With less, stale slivers show between the spokes. With more, echoes are smeared, and a lost spoke's neighbors cover for it. A width of less than one bearing counts as one bearing.
+**The width** should be the largest gap between the angles of two spokes in a row, when none is lost. That's 1 for a radar that sends every angle, and 6 for one that sends 1,400 evenly spaced spokes over 8,192 steps. With less, stale slivers show between the spokes. With more, echoes are smeared, and a lost spoke's neighbors cover for it. A spoke that's narrower than a bearing is still painted on a whole one.
+
+**A lost spoke leaves a stale mark, even if other spokes share its bearing.** The steps that no spoke covered as the antenna went by are *unseen*, and the bearing nearest to each is missing until some spoke covers that step. Echoes on that bearing still show, as stale echoes.
 
 **The grace** should be a little more than the longest wait between two deliveries from a healthy radar, with the network's delay and your own loop's. For batches that come every 60 ms, 100 will do. With less, a stale wedge flickers ahead of the antenna. With more, a dead radar takes that much longer to show. Two turn times and the grace after the last spoke, a tick leaves no water showing as clear.
 
@@ -147,7 +149,7 @@ Four range rings add up to about 15% to the drawing at those sizes, and drawing 
 
 A turn through a feed takes about as long as painting its bearings directly, with some 0.05 µs more for each spoke. A silence of any length takes no longer to handle than a few turns.
 
-core/geometry.stet assigns readings to pixels, core/route.stet packs that into steps of two bytes, and core/cells.stet follows them to paint. core/reckoning.stet has a feed's arithmetic, and core/rings.stet finds the rings.
+core/geometry.stet assigns readings to pixels, core/route.stet packs that into steps of two bytes, and core/cells.stet follows them to paint. core/reckoning.stet has a feed's arithmetic, core/unseen.stet keeps its unseen steps, and core/rings.stet finds the rings.
 
 ## What's proved
 These hold for every radar, view and style, after any sequence of calls that return. The main claims are in radar.stet, feed.stet, laws.stet and palette.stet, and terms.stet and core/rings_proofs.stet define their words.
@@ -173,7 +175,7 @@ These are about a `Painter`'s own calls. A feed chooses those calls for you, and
 - **Redrawing the returned area is enough,** after `paint` or `tick`.
 - **`set_view`** keeps what a painter's does.
 
-The rest is only tested for a feed: that a boat stays for its turn, that no echo is made up, that trails last their turns, and that a bearing is stale just while its spoke is missing. A lost spoke leaves no stale mark if other spokes cover its bearings, as they may when the radar sends more spokes in a turn than there are bearings.
+The rest is only tested for a feed: that a boat stays for its turn, that no echo is made up, that trails last their turns, and that a bearing is stale just while its spoke is missing.
 
 ### Drawing, and the whole package
 - **Colors.** Only a clear pixel gets the water's color, and `palette.color` never gives two kinds of pixel the same one. Rings never change the color of an echo or a stale pixel, or make another kind of pixel look like one.

@@ -21,9 +21,23 @@ FeedRefusal is Shown {
 // How long it has been since the last spoke, for the proofs.
 spec data Silence { ms: Int }
 
+// The two reasons for a bearing to be missing. Either can end while the other goes on.
+data Losses {
+  // For each bearing, whether no spoke has covered it since the antenna last came round to it.
+  is_skipped: List<Bool>,
+  unseen: Unseen,
+} where is_skipped.size == unseen.bearings
+
+fn Losses.has(self, bearing: Int) -> Bool {
+  require 0 <= bearing < @is_skipped.size
+
+  @is_skipped[bearing] or @unseen.is_near(bearing)
+}
+
 pub type Feed {
   pub readonly painter: Painter,
   pub readonly settings: FeedSettings,
+  losses: Losses,
   // There's none until the first spoke.
   lead: Lead? = none,
   // What the clock said at the last call.
@@ -47,7 +61,12 @@ pub fn Feed.new(
   claim result.painter.style == style and result.settings == settings
   claim is_blank(result.painter.spokes, result.painter.is_missing)
 
-  Feed { painter: Painter(format, view, style), settings }
+  losses = Losses {
+    is_skipped: List.filled(format.bearings, true),
+    unseen: Unseen(settings.steps, format.bearings),
+  }
+
+  Feed { painter: Painter(format, view, style), settings, losses }
 }
 
 // Paints a spoke on each bearing that it covers, and returns the area to redraw. The time is in
@@ -73,22 +92,7 @@ pub fn Feed.paint(edit self, angle: Int, time: Time, readings: [u8]) -> Area fai
 
   @set_time(time)
   @silence = proof_only(Silence { ms: 0 })
-  step = step_of(@settings, angle)
-  span = span_of(@settings, @painter.format.bearings, step)
-  turn = lead_turn + @place(step, span)
-  start = turn * @painter.format.bearings
-  changed = @painter.paint_run(start + span.first, start + span.last, readings)
-  prove every bearing in 0..@painter.format.bearings {
-    if @covers(angle, bearing) {
-      start + span.first <= @painter.latest(bearing) <= start + span.last
-    }
-  } by {
-    @painter.is_latest(turn - 1, bearing)
-    @painter.is_latest(turn, bearing)
-    @painter.is_latest(turn + 1, bearing)
-  }
-
-  changed
+  @accept(step_of(@settings, angle), readings)
 }
 
 // Marks the spokes that are overdue by the grace as missing, and returns the area to redraw. Call
@@ -107,7 +111,8 @@ pub fn Feed.tick(edit self, time: Time) -> Area {
   @set_time(time)
   lead = @lead else return Area.empty()
   bearings = @painter.format.bearings
-  changed = @painter.skip_past(lead_turn * bearings + lead.overdue(@settings, bearings))
+  overdue = lead_turn * bearings + lead.overdue(@settings, bearings)
+  changed = @painter.skip_past(edit @losses, overdue)
   prove if lead.age >= reckoning.patience(@settings) {
     every bearing in 0..bearings { @painter.is_missing[bearing] }
   }
@@ -133,26 +138,37 @@ fn Feed.set_time(edit self, time: Time) {
   if edit @lead is some(lead) { @painter.count_back(lead.wait(@settings, elapsed)) }
 }
 
-// Returns a spoke's turn, counted from the lead's. That's 0 if it has just become the lead.
-fn Feed.place(edit self, step: Angle, span: Span) -> Int {
-  proved require step < @settings.steps
-    and span == span_of(@settings, @painter.format.bearings, step)
+// Paints a well-formed spoke that has just come.
+fn Feed.accept(edit self, step: Angle, readings: [u8]) -> Area {
+  proved require step < @settings.steps and readings.size == @painter.format.bins
   proved require @silence.ms == 0
-  claim @painter.looks_like(old @painter) and @has_waited(old self, old @time)
-  claim @lead is some(lead) and -1 <= result <= 0 and @end_of(result, step) <= @end_of(0, lead.step)
-  claim (lead_turn + result + 1) * @painter.format.bearings + span.first >= @painter.due()
 
+  span = span_of(@settings, @painter.format.bearings, step)
+  var turn = 0, changed = Area.empty()
   if @lead is some(lead) {
-    bearings = @painter.format.bearings
-    oldest = @painter.due() - bearings - lead_turn * bearings
-    turn = span.turn_in_time(bearings, lead.nearest_turn(@settings, step), oldest)
-    proof reckoning.further_spokes_end_further(@settings, bearings, turn, step, lead.step)
-    if (turn, step) <= (0, lead.step) { return turn }
-    @painter.count_back(turn)
+    turn = @turn_of(lead, step, span)
+    if (turn, step) > (0, lead.step) {
+      changed = @painter.set_unseen(edit @losses, lead.steps_before(@settings, turn, step), true)
+      @painter.count_back(turn)
+      @lead = Lead { step, age: 0 }
+      turn = 0
+    }
+
+    changed.add(@painter.set_unseen(edit @losses, steps_of(@settings, step), false))
+  } else {
+    @lead = Lead { step, age: 0 }
   }
 
-  @lead = Lead { step, age: 0 }
-  0
+  start = (lead_turn + turn) * @painter.format.bearings
+  changed.add(@painter.paint_run(edit @losses, start + span.first, start + span.last, readings))
+  changed
+}
+
+// The turn that a spoke belongs to, counted from the lead's.
+fn Feed.turn_of(self, lead: Lead, step: Angle, span: Span) -> Int {
+  bearings = @painter.format.bearings
+  oldest = @painter.due() - bearings - lead_turn * bearings
+  span.turn_in_time(bearings, lead.nearest_turn(@settings, step), oldest)
 }
 
 // The number of the spoke that's due next. A feed numbers them on from the start of turn 0.
@@ -168,7 +184,7 @@ fn Painter.count_back(edit self, turns: Size) {
 
 // Marks the spokes that haven't come as missing, up to and including this number. With a long grace
 // that may be turns behind the painter, where advance would start the count over.
-fn Painter.skip_past(edit self, last: Int) -> Area {
+fn Painter.skip_past(edit self, edit losses: Losses, last: Int) -> Area {
   proved require 0 <= last < (lead_turn + 4) * @format.bearings
   claim @due() == max((old self).due(), last + 1) and @differs_only_in(old self, result)
   claim @next.turn <= max((old @next).turn, lead_turn + 4)
@@ -180,11 +196,21 @@ fn Painter.skip_past(edit self, last: Int) -> Area {
   claim every bearing in 0..@format.bearings { @latest(bearing) > last - @format.bearings }
 
   due = last + 1
+  for number in max(@due(), due - @format.bearings)..due {
+    losses.is_skipped[number % @format.bearings] = true
+  }
+
   @skip_to(Position { turn: due / @format.bearings, bearing: due % @format.bearings })
 }
 
 // Paints the same readings as the spokes with the numbers first..=last.
-fn Painter.paint_run(edit self, first: Int, last: Int, readings: [u8]) -> Area {
+fn Painter.paint_run(
+  edit self,
+  edit losses: Losses,
+  first: Int,
+  last: Int,
+  readings: [u8],
+) -> Area {
   proved require readings.size == @format.bins
   proved require 0 <= first <= last < min(first + @format.bearings, (1 << 32) * @format.bearings)
   proved require first + @format.bearings >= @due()
@@ -197,7 +223,7 @@ fn Painter.paint_run(edit self, first: Int, last: Int, readings: [u8]) -> Area {
     if (old self).is_missing_after(end) and last <= end { @is_missing_after(end) }
   }
 
-  var changed = Area.empty()
+  var changed = if first > @due() { @skip_past(edit losses, first - 1) } else { Area.empty() }
   for number in first..last + 1 {
     invariant @due()
       == if number == first { (old self).due() } else { max((old self).due(), number) }
@@ -207,6 +233,20 @@ fn Painter.paint_run(edit self, first: Int, last: Int, readings: [u8]) -> Area {
 
     at = Sweep { turn: u32(number / @format.bearings), bearing: number % @format.bearings }
     changed.add(@paint(at, readings) catch _ { never })
+    losses.is_skipped[at.bearing] = false
+    @set_missing(at.bearing, losses.has(at.bearing))
+  }
+
+  changed
+}
+
+// Makes a span of steps unseen or seen, and marks or unmarks the bearings that are nearest to them.
+fn Painter.set_unseen(edit self, edit losses: Losses, steps: Span, is_unseen: Bool) -> Area {
+  var changed = Area.empty()
+  for bearing in losses.unseen.set(steps, is_unseen) {
+    if @is_missing[bearing] == losses.has(bearing) { continue }
+    @set_missing(bearing, losses.has(bearing))
+    changed.add(@canvas.area(bearing))
   }
 
   changed

@@ -8,9 +8,10 @@ import ./core/area { layers, pieces_of }
 import ./core/canvas { Canvas }
 import ./core/geometry
 import ./core/position { Position }
-import ./core/reckoning { Lead, Span, span_of, step_of }
+import ./core/reckoning { Lead, Span, span_of, step_of, steps_of }
 import ./core/rings
 import ./core/shades
+import ./core/unseen { Unseen }
 
 part feed, laws, terms
 

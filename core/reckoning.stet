@@ -50,7 +50,7 @@ pub spec fn last_covered(settings: FeedSettings, bearings: Int, step: Int) -> In
   (2 * step * bearings + max(settings.width * bearings, settings.steps)) / (2 * settings.steps)
 }
 
-// The bearings first..=last.
+// The bearings or the steps first..=last.
 pub data Span { first: Int, last: Int }
 
 // The bearings that a spoke covers, numbered from the start of its own turn.
@@ -71,6 +71,16 @@ pub fn span_of(settings: FeedSettings, bearings: BearingCount, step: Angle) -> S
     first: (2 * step * bearings - width).floor_div(2 * settings.steps) + 1,
     last: (2 * step * bearings + width) / (2 * settings.steps),
   }
+}
+
+// The steps that a spoke covers, numbered from the start of its own turn.
+pub fn steps_of(settings: FeedSettings, step: Angle) -> Span {
+  claim every other: Int {
+    (result.first <= other <= result.last)
+      == (-settings.width < 2 * (other - step) <= settings.width)
+  }
+
+  Span { first: step - (settings.width - 1) / 2, last: step + settings.width / 2 }
 }
 
 // The spoke that has got furthest round, and how many milliseconds ago it came. Turns are counted
@@ -120,6 +130,16 @@ pub fn Lead.nearest_turn(self, settings: FeedSettings, step: Angle) -> Int {
   whole_turn = settings.steps * settings.turn_time
   behind = (@step - step) * settings.turn_time + @age * settings.steps
   (2 * behind + whole_turn).floor_div(2 * whole_turn)
+}
+
+// The steps between the lead and a spoke that's further round, which neither covers. They're
+// numbered from the start of that spoke's turn, and go back no more than once round.
+pub fn Lead.steps_before(self, settings: FeedSettings, turn: Int, step: Angle) -> Span {
+  proved require 0 <= turn < 1 << 41
+
+  covered = steps_of(settings, step)
+  lead_last = steps_of(settings, @step).last - turn * settings.steps
+  Span { first: max(lead_last, covered.last - settings.steps) + 1, last: covered.first - 1 }
 }
 
 // The last bearing that the antenna is reckoned to have reached one grace ago.

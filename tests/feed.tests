@@ -82,7 +82,7 @@ test "thin spokes share their nearest bearing, and the strongest wins" {
   var feed = new_feed(FeedSettings { ..usual, width: 1 })
   _ = feed.paint(80, 0, boat(90))
   _ = feed.paint(100, 200, boat(60))
-  expect feed.painter.pixel(13, 8) == :echo(90) and feed.painter.pixel(12, 4) == :stale
+  expect feed.painter.pixel(13, 8) == :stale_echo(90) and feed.painter.pixel(12, 4) == :stale
 }
 
 test "a jammed antenna can't keep the picture fresh" {
@@ -197,6 +197,10 @@ test "a spoke that would be too late goes in the next turn" {
   expect feed.painter.pixel(8, 13) == :stale and feed.painter.pixel(3, 8) == :stale
   _ = feed.paint(200, 1800, boat(60))
   expect feed.painter.pixel(8, 13) == :echo(60) and feed.painter.pixel(3, 8) == :echo(60)
+
+  // Only steps 101 to 110 are unseen.
+  expect feed.painter.pixel(13, 8) == :stale
+  _ = feed.paint(110, 1800, quiet)
   expect not has_stale(feed)
 }
 

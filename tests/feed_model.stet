@@ -119,7 +119,8 @@ fn FeedModel.covers_step(self, place: Int, step: Int) -> Bool {
 // Whether each bearing counts as missing.
 fn FeedModel.missing(self) -> List<Bool> {
   (steps, bearings) = (@settings.steps, @painter.format.bearings)
-  var is_missing = @last_painted.map(last => last is none or last is some(n) and n <= @furthest - bearings)
+  var is_missing =
+    @last_painted.map(last => last is none or last is some(n) and n <= @furthest - bearings)
   for step, is_unseen in @is_unseen {
     if not is_unseen { continue }
     before = step * bearings / steps
