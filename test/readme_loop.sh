@@ -1,0 +1,83 @@
+#!/bin/sh
+# Runs README.md's first example, just as it's written there, with fake drivers and a fake clock.
+set -e
+mkdir -p tmp
+folder=$(mktemp -d tmp/readme_loop.XXXXXX)
+trap 'rm -r "$folder"' EXIT
+
+awk '/^```stet/ { is_inside = 1; next } /^```/ { exit } is_inside' README.md |
+  sed 's|harbor/radar/palette|../../palette|; s|harbor/radar|radar|' > "$folder/example.stet"
+
+cat > "$folder/example.tests" <<'END'
+import math { tau }
+import ../../palette { Color, color }
+
+// A healthy radar sees 35 moored boats, so after its first turn every frame should be the same.
+// The loop is held up once, after it shows a frame.
+shared type Harbor {
+  pause_from: Int,
+  pause_until: Int,
+  ms: Int = 0,
+  next_spoke: Int = 0,
+  first_frame: List<u8> = [],
+  // When the frames that differ from that one were shown.
+  wrong_frames: List<Int> = [],
+}
+
+Harbor is Radar {
+  fn take_spokes(edit self) -> List<Spoke> {
+    var spokes = List<Spoke>()
+    while 25 * @next_spoke / 14 < @ms {
+      angle = @next_spoke % 1400
+      var readings = List.filled(1024, u8(0))
+      if angle % 40 == 20 { readings[800] = 200 }
+      spokes.push(Spoke { angle, readings })
+      @next_spoke += 1
+    }
+
+    spokes
+  }
+}
+
+Harbor is Screen {
+  fn show(edit self, frame: [u8]) {
+    if @ms >= 3000 and @first_frame.is_empty() { @first_frame = copy frame }
+    if @ms >= 3000 and frame != @first_frame { @wrong_frames.push(@ms) }
+    @ms = if @pause_from <= @ms < @pause_until { @pause_until } else { @ms + 20 }
+  }
+}
+
+Harbor is Clock {
+  fn now(edit self) -> Moment { Moment.from_ms(@ms) }
+  fn monotonic(edit self) -> MonotonicTime { MonotonicTime.distant_past() + Duration.from_ms(@ms) }
+  fn monotonic_micros(edit self) -> Int { 1000 * @ms }
+}
+
+fn color_at(frame: [u8], x: Int, y: Int) -> Color {
+  at = 4 * (1024 * y + x)
+  Color { red: frame[at], green: frame[at + 1], blue: frame[at + 2] }
+}
+
+fn expect_every_boat_and_nothing_stale(frame: [u8]) {
+  for y in 0..1024 {
+    for x in 0..1024 { expect color_at(frame, x, y) != color(:stale, x, y) }
+  }
+
+  for angle in 20..1400 by 40 {
+    turned = tau * F64(angle) / 1400.0
+    x = (512.0 + 400.25 * turned.sin()).to_int_clamped(1, 1022)
+    y = (512.0 - 400.25 * turned.cos()).to_int_clamped(1, 1022)
+    around = List.filled_by(9, at => color_at(frame, x - 1 + at % 3, y - 1 + at / 3))
+    expect around.has(color(:echo(200), x, y))
+  }
+}
+
+test "a zoom's pause loses no boat" with Radar, Screen, Clock = Harbor { pause_from: 5000, pause_until: 6500 } {
+  set_time_limit(120s)
+  _ = tasks.within(5s, () => watch())
+  expect_every_boat_and_nothing_stale(Screen.first_frame)
+  expect Screen.ms > 7000 and Screen.wrong_frames.is_empty()
+}
+END
+
+stet test "$folder/example.tests"
