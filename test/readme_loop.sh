@@ -12,16 +12,24 @@ cat > "$folder/example.tests" <<'END'
 import math { tau }
 import ../../palette { Color, color }
 
+type Call = clock | radar | screen
+
+// The loop is held up once, just after a call of this kind.
+data Pause { after: Call, from: Int, until: Int }
+
 // A healthy radar sees 35 moored boats, so after its first turn every frame should be the same.
-// The loop is held up once, after it shows a frame.
 shared type Harbor {
-  pause_from: Int,
-  pause_until: Int,
+  pause: Pause,
   ms: Int = 0,
   next_spoke: Int = 0,
   first_frame: List<u8> = [],
   // When the frames that differ from that one were shown.
   wrong_frames: List<Int> = [],
+}
+
+fn Harbor.pass_time(edit self, call: Call, ms: Int) {
+  is_paused = call == @pause.after and @pause.from <= @ms < @pause.until
+  @ms = if is_paused { @pause.until } else { @ms + ms }
 }
 
 Harbor is Radar {
@@ -35,6 +43,7 @@ Harbor is Radar {
       @next_spoke += 1
     }
 
+    @pass_time(:radar, 5)
     spokes
   }
 }
@@ -43,14 +52,23 @@ Harbor is Screen {
   fn show(edit self, frame: [u8]) {
     if @ms >= 3000 and @first_frame.is_empty() { @first_frame = copy frame }
     if @ms >= 3000 and frame != @first_frame { @wrong_frames.push(@ms) }
-    @ms = if @pause_from <= @ms < @pause_until { @pause_until } else { @ms + 20 }
+    @pass_time(:screen, 10)
   }
 }
 
 Harbor is Clock {
   fn now(edit self) -> Moment { Moment.from_ms(@ms) }
-  fn monotonic(edit self) -> MonotonicTime { MonotonicTime.distant_past() + Duration.from_ms(@ms) }
-  fn monotonic_micros(edit self) -> Int { 1000 * @ms }
+  fn monotonic(edit self) -> MonotonicTime {
+    MonotonicTime.distant_past() + Duration.from_ms(@read_clock())
+  }
+
+  fn monotonic_micros(edit self) -> Int { 1000 * @read_clock() }
+}
+
+fn Harbor.read_clock(edit self) -> Int {
+  ms = @ms
+  @pass_time(:clock, 5)
+  ms
 }
 
 fn color_at(frame: [u8], x: Int, y: Int) -> Color {
@@ -72,11 +90,15 @@ fn expect_every_boat_and_nothing_stale(frame: [u8]) {
   }
 }
 
-test "a zoom's pause loses no boat" with Radar, Screen, Clock = Harbor { pause_from: 5000, pause_until: 6500 } {
+// The pauses outlast the grace, half a turn, a turn and several turns.
+test "no pause, anywhere in the loop, loses a boat or leaves anything stale" {
   set_time_limit(120s)
-  _ = tasks.within(5s, () => watch())
-  expect_every_boat_and_nothing_stale(Screen.first_frame)
-  expect Screen.ms > 7000 and Screen.wrong_frames.is_empty()
+  pause = Pause { after: each(Call.all), from: 5000, until: each(5300, 6500, 8000, 14_000) }
+  with Radar, Screen, Clock = Harbor { pause } {
+    _ = tasks.within(5s, () => watch())
+    expect_every_boat_and_nothing_stale(Screen.first_frame)
+    expect Screen.ms > pause.until + 500 and Screen.wrong_frames.is_empty()
+  }
 }
 END
 
