@@ -7,11 +7,14 @@ Add this folder to your program with `stet add FOLDER harbor/radar`. That and yo
 A `Feed` takes a real radar's spokes by angle and time. It spreads them over the bearings, counts the turns, and notices when they stop.
 
 ```stet
-import harbor/radar { Area, Feed, FeedSettings, Format, Style, View }
+import harbor/radar { Area, Feed, FeedSettings, Format, Style, Time, View }
 import harbor/radar/palette
 import tasks
 
-data Spoke { angle: Int, readings: List<u8> }
+fn now() -> Time { Clock.monotonic_micros() / 1000 }
+
+// Your driver notes now() as each spoke arrives, even while the loop below is busy.
+data Spoke { angle: Int, arrived: Time, readings: List<u8> }
 
 // These stand for your own drivers.
 port Radar { take_spokes() -> List<Spoke> }  // Those that have come since the last call.
@@ -26,13 +29,12 @@ fn watch() {
   spacing = 256  // A range ring every 256 bins.
   palette.draw(feed.painter, feed.painter.whole_area(), edit frame, spacing)
 
-  start = Clock.monotonic()
   loop {
-    spokes = Radar.take_spokes()
-    now = (Clock.monotonic() - start).ms()
-    var changed = Area.empty()
-    for spoke in spokes {
-      area = feed.paint(spoke.angle, now, spoke.readings) catch refusal {
+    // The clock is read first, so that no spoke from before the tick's time is still waiting.
+    var time = now(), changed = Area.empty()
+    for spoke in Radar.take_spokes() {
+      time = max(time, spoke.arrived)
+      area = feed.paint(spoke.angle, spoke.arrived, spoke.readings) catch refusal {
         Log.line("dropped a spoke: {refusal}")
         continue
       }
@@ -40,7 +42,7 @@ fn watch() {
       changed.add(area)
     }
 
-    changed.add(feed.tick(now))  // Even if no spoke came.
+    changed.add(feed.tick(time))  // Even if no spoke came.
     palette.draw(feed.painter, changed, edit frame, spacing)
     Screen.show(frame)
     if tasks.sleep(16ms) is not :woke { return }
@@ -55,7 +57,7 @@ fn watch() {
 | `tick(time)` | Marks the spokes that are overdue by the grace as missing, and returns the area to redraw. **Call it on every frame,** or a radar that stops sending leaves its last picture looking fresh. |
 | `painter`, `set_view(view)` | Read, draw, pan and zoom the picture, as with any painter below. |
 
-Time is in whole milliseconds, from 0 to 2^53. **Use one clock for spokes and ticks.** A time that's earlier than the last call's means that the clock was set back, so two clocks that disagree would add their difference again and again.
+Time is in whole milliseconds, from 0 to 2^53. **Use one clock for spokes and ticks.** A time that's earlier than the last call's means that the clock was set back, so two clocks that disagree would add their difference again and again. For the same reason, a tick's time should be no earlier than the spokes that you've painted, and no later than those that are still waiting.
 
 ### A feed's settings
 | Setting | Range | What to give it |
@@ -70,10 +72,11 @@ Time is in whole milliseconds, from 0 to 2^53. **Use one clock for spokes and ti
 
 **A lost spoke leaves a stale mark, even if other spokes share its bearing.** The steps that no spoke covered as the antenna went by are *unseen*, and the bearing nearest to each is missing until some spoke covers that step. Echoes on that bearing still show, as stale echoes.
 
-**The grace** should be a little more than the longest wait between two deliveries from a healthy radar, with the network's delay and your own loop's. For batches that come every 60 ms, 100 will do. With less, a stale wedge flickers ahead of the antenna. With more, a dead radar takes that much longer to show. Two turn times and the grace after the last spoke, a tick leaves no water showing as clear.
+**The grace** should be a little more than the longest wait between two deliveries from a healthy radar, with the network's delay. For batches that come every 60 ms, 100 will do. With less, a stale wedge flickers ahead of the antenna. With more, a dead radar takes that much longer to show. Two turn times and the grace after the last spoke, a tick leaves no water showing as clear.
 
 ### A feed's limits
-- **A spoke that's delayed by over half a turn time counts as a later turn's,** since each goes in the turn that puts it nearest to where the antenna should be. Its echoes show as new, and the bearings that it seems to have skipped go stale. The grace doesn't change that.
+- **A spoke that's delayed by over half a turn time counts as a later turn's,** since each goes in the turn that puts it nearest to where the antenna should be. Its echoes show as new, and the bearings that it seems to have skipped go stale and lose their boats. The grace doesn't change that.
+- **So give each spoke the time when it arrived, and not the time when you got to it.** On a large radar `set_view` takes over a second, and spokes wait meanwhile. With the time after that pause, they'd look delayed, and up to half of the boats would vanish though no spoke was lost. With their own times, a pause of any length does no harm. Note the time where a pause can't hold it up, as on the driver's own thread.
 - **An antenna that only crawls isn't noticed.** Each spoke that gets further round starts the reckoning afresh, so the rest of the picture looks fresh however old it is. One that jams on a single angle is noticed, even if it keeps sending.
 
 ## Painting by turn number

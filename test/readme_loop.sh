@@ -39,7 +39,7 @@ Harbor is Radar {
       angle = @next_spoke % 1400
       var readings = List.filled(1024, u8(0))
       if angle % 40 == 20 { readings[800] = 200 }
-      spokes.push(Spoke { angle, readings })
+      spokes.push(Spoke { angle, arrived: 25 * @next_spoke / 14, readings })
       @next_spoke += 1
     }
 
