@@ -1,4 +1,5 @@
 // What someone at the screen sees when a feed paints a real radar's spokes.
+import math { tau }
 import radar { Feed, FeedSettings, Format, Pixel, Style, Time, View }
 
 const usual = FeedSettings { steps: 360, north: 0, width: 45, turn_time: 3600, grace: 200 }
@@ -252,4 +253,64 @@ test "every other spoke is only enough if they're two steps wide" {
 
   expect pixels_of(thin).all(pixel => pixel is :stale | :outside)
   expect not has_stale(wide)
+}
+
+test "a lone jump shows its echoes, and wipes nothing out" {
+  var feed = after_one_turn()
+  _ = feed.paint(135, 3150, boat(60))
+  expect feed.painter.pixel(12, 12) == :echo(60) and feed.painter.pixel(13, 8) == :echo(80)
+  expect not has_stale(feed)
+  _ = feed.paint(0, 3600, quiet)
+  _ = feed.paint(135, 3600, quiet)
+  expect feed.painter.pixel(13, 8) == :echo(80) and not has_stale(feed)
+}
+
+test "a spoke jumps only if it's ahead by more than the width and the grace" {
+  var jumped = after_one_turn(), believed = after_one_turn()
+  _ = jumped.paint(21, 3150, quiet)
+  expect not has_stale(jumped)
+  _ = believed.paint(20, 3150, quiet)
+  expect believed.painter.pixel(8, 3) == :stale
+}
+
+test "a second jump in a row is believed, whatever ticks and refused spokes come between" {
+  var feed = after_one_turn()
+  _ = feed.paint(90, 3150, quiet)
+  expect feed.painter.pixel(13, 8) == :echo(80)
+  if each(false, true) {
+    _ = feed.tick(3300)
+    expect feed.paint(360, 3400, quiet) fails :no_such_angle(360)
+    expect feed.paint(340, 3400, quiet[..7]) fails :wrong_bin_count(7)
+  }
+
+  _ = feed.paint(135, 3600, quiet)
+  expect [(8, 3), (12, 4), (13, 8)].all(((x, y)) => feed.painter.pixel(x, y) == :stale)
+  expect feed.painter.pixel(12, 12) == :clear
+
+  // So is a third, though the second was believed.
+  _ = feed.paint(270, 3600, quiet)
+  expect feed.painter.pixel(8, 13) == :stale
+}
+
+test "one wrong angle among a real radar's spokes loses none of its boats" {
+  set_time_limit(120s)
+  (format, view) = (Format { bearings: 2048, bins: 1024 }, View { size: 1024, radius: 512 })
+  settings = FeedSettings { steps: 1400, north: 0, width: 1, turn_time: 2500, grace: 100 }
+  var feed = Feed(format, view, settings, Style { trail_turns: 10 })
+  var readings = List.filled(format.bins, u8(0))
+  for number in 0..2900 {
+    readings[800] = if number % 40 == 20 { 200 } else { 0 }
+    _ = feed.paint(number % 1400, 25 * number / 14, readings)
+  }
+
+  _ = feed.paint(790, 5178, List.filled(format.bins, u8(0)))
+  expect not has_stale(feed)
+  for angle in 20..1400 by 40 {
+    turned = tau * F64(angle) / 1400.0
+    x = (512.0 + 400.25 * turned.sin()).to_int_clamped(1, 1022)
+    y = (512.0 - 400.25 * turned.cos()).to_int_clamped(1, 1022)
+    expect List
+      .filled_by(9, at => feed.painter.pixel(x - 1 + at % 3, y - 1 + at / 3))
+      .has(:echo(200))
+  }
 }
