@@ -13,6 +13,7 @@ pub type FeedModel {
   settings: FeedSettings,
   is_unseen: List<Bool>,
   spokes: List<Placed> = [],
+  last_jumped: Bool = false,
   last_time: Int = 0,
   now: i128 = 0,
   // The furthest bearing that the painter has got to, numbered on from turn 0.
@@ -44,6 +45,9 @@ pub fn FeedModel.paint(edit self, angle: Int, time: Int, readings: [u8]) -> Area
   steps = @settings.steps
   step = (angle - @settings.north).floor_mod(steps)
   var turn = if @spokes.is_empty() { 1000 } else { @nearest_turn(step) }
+  jumps = not @spokes.is_empty() and @jumps(turn * steps + step)
+  if jumps and not @last_jumped { turn -= 1 }
+  @last_jumped = jumps
   while @covered(turn, step).any(number => number <= @furthest - @painter.format.bearings) {
     turn += 1
   }
@@ -149,6 +153,11 @@ fn FeedModel.lead(self) -> Placed? {
 fn FeedModel.reckoned(self, time: i128) -> i128 {
   lead = @lead() else panic("there's no spoke to reckon from")
   i128(lead.place) * @settings.turn_time + (time - lead.time) * @settings.steps
+}
+
+// The place is further on than the antenna will be after one grace, by more than the width.
+fn FeedModel.jumps(self, place: Int) -> Bool {
+  i128(place - @settings.width) * @settings.turn_time > @reckoned(@now + @settings.grace)
 }
 
 fn FeedModel.nearest_turn(self, step: Int) -> Int {

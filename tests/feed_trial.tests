@@ -40,3 +40,38 @@ test "a boat that only a lost spoke would have seen is never shown as clear wate
     })
   }
 }
+
+test "lone wrong angles, behind or well ahead, leave a healthy radar's picture as it was" (
+  seed: u32,
+) {
+  var rng = random.new(seed)
+  (width, spokes) = (1 + rng.below(4), 12 + rng.below(20))
+  steps = width * spokes
+  (format, view) =
+    (Format { bearings: 4 + rng.below(2 * spokes), bins: 4 }, View { size: 9, radius: 4 })
+  settings = FeedSettings {
+    steps,
+    north: rng.below(steps),
+    width,
+    turn_time: 10 * steps,
+    grace: rng.below(30 * width),
+  }
+
+  var feed = Feed(format, view, settings), healthy = Feed(format, view, settings)
+
+  // README.md says that a smaller error is believed.
+  least = max(width + settings.grace / 10 + 1, steps.ceil_div(format.bearings))
+  for number in 0..3 * spokes {
+    (angle, time) = (width * number % steps, 10 * width * number)
+    readings = List.filled_by(4, _ => if rng.below(4) == 0 { u8(80) } else { 0 })
+    _ = healthy.paint(angle, time, readings)
+    _ = feed.paint(angle, time, readings)
+    if number >= spokes and rng.below(3) == 0 {
+      _ = feed.paint((angle + least + rng.below(steps - least)) % steps, time, [0, 0, 0, 0])
+    }
+
+    _ = healthy.tick(time)
+    _ = feed.tick(time)
+    expect pixels_of(feed.painter) == pixels_of(healthy.painter)
+  }
+}
