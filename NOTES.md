@@ -20,6 +20,7 @@
 13. **A silent radar's picture goes stale.** Two turn times and the grace after a feed's last spoke, a tick leaves no water showing as clear.
 14. **Each range ring is at its true distance from the antenna,** however the view is panned or zoomed.
 15. **Rings are only a matter of drawing.** They change no pixel's reading and no returned area. Drawing without a spacing gives just the pixels' own colors, and spends no time on rings.
+16. **A lone jump that lands behind the lead removes no echo and makes nothing stale.**
 
 ## Other rules
 - A pixel gets every bin of every spoke whose center line crosses it or runs along its edge. If its center is within range, it also gets the nearest spoke's bins within half a pixel of its distance. So a reading on the edge between two pixels shows in both.
@@ -34,7 +35,8 @@
 - The returned area may include pixels that didn't change. After a gap it covers the missing sector too.
 - A feed's spoke covers each bearing whose center line is within half the width of its angle, with the clockwise edge and without the other. A width of less than one bearing counts as one. The bearings are painted clockwise, so a spoke across north lies in two turns.
 - A feed's *lead* is the spoke whose angle has got furthest round, counting turns, or the first of equals. The antenna is reckoned to have gone on from its angle and time at one turn per turn time, without rounding.
-- A feed's first spoke may be anywhere. A later one belongs to the turn that puts it nearest to the reckoned place, or the later turn on a tie. If any of its bearings would be too late there, it belongs to the first later turn in which none is.
+- A feed's first spoke may be anywhere. A later one belongs to the turn that puts it nearest to the reckoned place, or the later turn on a tie. If it's a jump that isn't believed, it belongs to the turn before that. If any of its bearings would then be too late, it belongs to the first later turn in which none is.
+- A spoke *jumps* if, in its nearest turn, it's ahead of the reckoned place by more than the width plus what the antenna turns in one grace, without rounding. A feed's first spoke never jumps. A jump is believed only if the last accepted spoke jumped too, whether or not that one was believed. Ticks and refused spokes between them don't matter.
 - A feed's spoke covers the *steps* within half its width of its angle, with the clockwise edge and without the other. When it takes over as the lead, each step between the old lead and it, counting turns, that neither covers becomes *unseen*. So the old lead's own steps do if the antenna has passed them again. A step stays unseen until any spoke covers it, in whatever turn. None is unseen in a new feed, and a tick makes none.
 - A feed's bearing is missing while it's the nearest to an unseen step (the clockwise one on a tie), even if other spokes cover it, and its echoes then show as stale echoes. It's also missing from when a spoke skips it or a tick passes it, until a spoke covers it.
 - A tick marks missing spokes up to and including the last bearing that was reckoned to be reached one grace ago. It never starts the count over, and does nothing before the first spoke.

@@ -72,11 +72,12 @@ Time is in whole milliseconds, from 0 to 2^53. **Use one clock for spokes and ti
 
 **A lost spoke leaves a stale mark, even if other spokes share its bearing.** The steps that no spoke covered as the antenna went by are *unseen*, and the bearing nearest to each is missing until some spoke covers that step. Echoes on that bearing still show, as stale echoes.
 
-**The grace** should be a little more than the longest wait between two deliveries from a healthy radar, with the network's delay. For batches that come every 60 ms, 100 will do. With less, a stale wedge flickers ahead of the antenna. With more, a dead radar takes that much longer to show. Two turn times and the grace after the last spoke, a tick leaves no water showing as clear.
+**The grace** should be a little more than the longest wait between two deliveries from a healthy radar, with the network's delay. For batches that come every 60 ms, 100 will do. With less, a stale wedge flickers ahead of the antenna. With more, a dead radar takes that much longer to show, and a larger error in an angle is believed. Two turn times and the grace after the last spoke, a tick leaves no water showing as clear.
 
 ### A feed's limits
 - **A spoke that's delayed by over half a turn time counts as a later turn's,** since each goes in the turn that puts it nearest to where the antenna should be. Its echoes show as new, and the bearings that it seems to have skipped go stale and lose their boats. The grace doesn't change that.
 - **So give each spoke the time when it arrived, and not the time when you got to it.** On a large radar `set_view` takes over a second, and spokes wait meanwhile. With the time after that pause, they'd look delayed, and up to half of the boats would vanish though no spoke was lost. With their own times, a pause of any length does no harm. Note the time where a pause can't hold it up, as on the driver's own thread.
+- **A small error in an angle, or two wrong angles in a row, is believed.** A spoke *jumps* if it's ahead of where the antenna should be by more than the width plus what the antenna turns in one grace. That's 57 steps in the example. A lone jump counts as a late spoke of the turn before, so its echoes show at the angle that it gave, and nothing is wiped out. A smaller error is believed, and so is a jump that directly follows another. The bearings that it skips then go stale and lose their boats until their spokes come, which after two jumps can be half of the sea. A lone jump is also believed if it's too late for the turn before, as it is on a bearing that the antenna has already reached.
 - **An antenna that only crawls isn't noticed.** Each spoke that gets further round starts the reckoning afresh, so the rest of the picture looks fresh however old it is. One that jams on a single angle is noticed, even if it keeps sending.
 
 ## Painting by turn number

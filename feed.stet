@@ -40,6 +40,8 @@ pub type Feed {
   losses: Losses,
   // There's none until the first spoke.
   lead: Lead? = none,
+  // Whether the last spoke jumped, believed or not.
+  has_jumped: Bool = false,
   // What the clock said at the last call.
   time: Time = 0,
   silence: ProofOnly<Silence> = proof_only(Silence { ms: 0 }),
@@ -146,7 +148,7 @@ fn Feed.accept(edit self, step: Angle, readings: [u8]) -> Area {
   span = span_of(@settings, @painter.format.bearings, step)
   var turn = 0, changed = Area.empty()
   if @lead is some(lead) {
-    turn = @turn_of(lead, step, span)
+    (turn, @has_jumped) = @place(lead, step, span)
     if (turn, step) > (0, lead.step) {
       changed = @painter.set_unseen(edit @losses, lead.steps_before(@settings, turn, step), true)
       @painter.count_back(turn)
@@ -164,11 +166,16 @@ fn Feed.accept(edit self, step: Angle, readings: [u8]) -> Area {
   changed
 }
 
-// The turn that a spoke belongs to, counted from the lead's.
-fn Feed.turn_of(self, lead: Lead, step: Angle, span: Span) -> Int {
+// The turn that a spoke belongs to, counted from the lead's, and whether it jumps.
+fn Feed.place(self, lead: Lead, step: Angle, span: Span) -> (Int, Bool) {
+  nearest = lead.nearest_turn(@settings, step)
+  jumps = lead.is_jump(@settings, nearest, step)
+
+  // A lone jump is probably a wrong angle. In the turn before, it only adds to what's there.
+  likely = if jumps and not @has_jumped { nearest - 1 } else { nearest }
   bearings = @painter.format.bearings
   oldest = @painter.due() - bearings - lead_turn * bearings
-  span.turn_in_time(bearings, lead.nearest_turn(@settings, step), oldest)
+  (span.turn_in_time(bearings, likely, oldest), jumps)
 }
 
 // The number of the spoke that's due next. A feed numbers them on from the start of turn 0.

@@ -132,6 +132,18 @@ pub fn Lead.nearest_turn(self, settings: FeedSettings, step: Angle) -> Int {
   (2 * behind + whole_turn).floor_div(2 * whole_turn)
 }
 
+// Whether a step, in its nearest turn, is ahead of the reckoned place by more than the width and
+// what the antenna turns in one grace.
+pub fn Lead.is_jump(self, settings: FeedSettings, nearest: Int, step: Angle) -> Bool {
+  proved require @fits(settings) and -1 <= nearest <= 604
+  claim result
+    == (@gap_to(settings, nearest, step)
+      > settings.width * settings.turn_time + settings.grace * settings.steps)
+
+  beyond_width = nearest * settings.steps + step - @step - settings.width
+  beyond_width * settings.turn_time > (@age + settings.grace) * settings.steps
+}
+
 // The steps between the lead and a spoke that's further round, which neither covers. They're
 // numbered from the start of that spoke's turn, and go back no more than once round.
 pub fn Lead.steps_before(self, settings: FeedSettings, turn: Int, step: Angle) -> Span {

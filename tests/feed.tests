@@ -58,7 +58,10 @@ test "the same angle a turn later leaves a stale gap" {
 }
 
 test "a spoke is late up to half a turn, and at just half it's the next turn's" {
-  var late = after_one_turn(), tied = after_one_turn()
+  // After one jump, another is believed.
+  var late = after_one_turn()
+  _ = late.paint(90, 3150, quiet)
+  var tied = copy late
   _ = late.paint(136, 3150, quiet)
   expect not has_stale(late)
   _ = tied.paint(135, 3150, quiet)
@@ -88,9 +91,9 @@ test "thin spokes share their nearest bearing, and the strongest wins" {
 
 test "a jammed antenna can't keep the picture fresh" {
   var feed = after_one_turn()
-  for time in 3250..=4850 by 100 { _ = feed.paint(315, time, quiet) }
+  for time in 3250..=4950 by 100 { _ = feed.paint(315, time, quiet) }
   expect feed.painter.pixel(13, 8) == :echo(80)
-  _ = feed.paint(315, 4950, quiet)
+  _ = feed.paint(315, 5050, quiet)
   expect feed.painter.pixel(13, 8) == :stale and feed.painter.pixel(3, 8) == :stale
   expect feed.painter.pixel(4, 4) == :clear
 }
