@@ -130,6 +130,19 @@ test "a boat on a ring isn't hidden, and the ring closes over its trail" {
   }
 }
 
+test "a ring has a gap at the trail of a boat of one reading" {
+  var painter = Painter(little, usual, Style { trail_turns: 4 })
+  for turn in [u32(0), 1] {
+    for bearing in 0..8 {
+      readings = if turn == 0 and bearing == 2 { boat_in(5) } else { quiet }
+      _ = painter.paint(Sweep { turn, bearing }, readings)
+    }
+  }
+
+  screen = drawn(painter, 5)
+  expect screen.at(13, 8) == color(:trail(255), 13, 8) and screen.at(8, 3) == gray
+}
+
 test "rings that fill the picture don't hide a dead radar" {
   var painter = after_a_turn(usual)
   expect drawn(painter, 1).grays_in_row(8).size == 16
