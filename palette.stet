@@ -83,7 +83,8 @@ pub proof fn kinds_look_different(a: Pixel, a_x: Int, a_y: Int, b: Pixel, b_x: I
   }
 }
 
-// Wherever the rings are, nothing else looks like a boat or like water that the radar didn't see.
+// Wherever the rings are, nothing else looks like a boat, its trail or water that the radar didn't
+// see.
 pub proof fn rings_hide_no_danger(
   a: Pixel,
   a_x: Int,
@@ -97,4 +98,5 @@ pub proof fn rings_hide_no_danger(
   require packed_with_ring(a, a_x, a_y, a_ring) == packed_with_ring(b, b_x, b_y, b_ring)
   claim if a is :echo(_) | :stale { b == a }
   claim if a is :stale_echo(_) { b is :stale_echo(_) }
+  claim if a is :trail(_) { b is :trail(_) }
 }

@@ -178,8 +178,7 @@ test "any area gets the plain rings, and no other pixel is touched" (
   for y in 0..view.size {
     for x in 0..view.size {
       pixel = painter.pixel(x, y)
-      is_protected = pixel is :echo(_) | :stale | :stale_echo(_)
-      is_gray = plain.is_on_a_ring(format, view, spacing, x, y) and not is_protected
+      is_gray = plain.is_on_a_ring(format, view, spacing, x, y) and pixel is :clear
       Color { red, green, blue } = if is_gray { gray } else { color(pixel, x, y) }
       expected.extend(if asked.has(x, y) { [red, green, blue, 255] } else { [0, 0, 0, 0] })
     }
