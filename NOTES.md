@@ -1,8 +1,7 @@
 # Notes
 
 ## Open questions
-1. **May a range ring cover an echo or a stale mark?** The ticket draws every pixel on a ring gray. That would hide a boat of one pixel (rule 2), and make unseen water look just like clear water (rule 3). So those rules win, and a ring has a gap at each echo and stale pixel. A ring does cover a trail, as the ticket says, since no rule promises that a trail shows.
-2. **Do very close rings have to be as fast as none?** The ticket wants drawing with rings to take about as long. It does for rings that are some 50 pixels apart or more, but each ring that a row crosses has a cost, so close ones are slower. README.md has the times.
+None.
 
 ## Rules that must always hold
 1. **No holes.** A complete turn refreshes every pixel within range, each has the reading that covers its center, and an unbroken ring of echoes is drawn unbroken.
@@ -19,7 +18,7 @@
 12. **A feed accepts every well-formed spoke,** and its echoes show at once, whatever came before. It never runs out of turns.
 13. **A silent radar's picture goes stale.** Two turn times and the grace after a feed's last spoke, a tick leaves no water showing as clear.
 14. **Each range ring is at its true distance from the antenna,** however the view is panned or zoomed.
-15. **Rings are only a matter of drawing.** They change no pixel's reading and no returned area. Drawing without a spacing gives just the pixels' own colors, and spends no time on rings.
+15. **Rings are only a matter of drawing.** They cover only clear water, and change no pixel's reading and no returned area. Drawing without a spacing gives just the pixels' own colors, and spends no time on rings.
 16. **A lone jump that lands behind the lead removes no echo and makes nothing stale.**
 
 ## Other rules

@@ -134,7 +134,7 @@ If `paint` keeps failing with `too_late`:
 
 `palette.draw(painter, area, edit frame, spacing)` adds gray **range rings**, one pixel thick and centered on the antenna. The spacing is from 1 to 65,536 bins, and there's a ring at each multiple of it, up to and including the radar's number of bins. Leave it out for no rings. They follow the view, and change neither what a pixel reads as nor the areas that are returned. Redraw `whole_area()` when you change the spacing.
 
-A ring covers clear water and trails. **It has a gap at each echo and stale pixel,** so that it can't hide a boat or a missing spoke.
+**A ring covers only clear water.** It has a gap at each echo, trail and stale pixel, so that it can't hide a boat or a missing spoke.
 
 The demo saves a picture of a harbor with ships, trails, range rings and a stale sector:
 
@@ -182,7 +182,7 @@ These are about a `Painter`'s own calls. A feed chooses those calls for you, and
 The rest is only tested for a feed: that a boat stays for its turn, that no echo is made up, that trails last their turns, and that a bearing is stale just while its spoke is missing.
 
 ### Drawing, and the whole package
-- **Colors.** Only a clear pixel gets the water's color, and `palette.color` never gives two kinds of pixel the same one. Rings never change the color of an echo or a stale pixel, or make another kind of pixel look like one.
+- **Colors.** Only a clear pixel gets the water's color, and `palette.color` never gives two kinds of pixel the same one. Rings never change the color of an echo, a trail or a stale pixel, or make another kind of pixel look like one.
 - **Each range ring is at its true distance.** A pixel counts as on a ring exactly when its center is at most the ring's radius from the antenna, and more than that radius less one pixel, with no rounding. Every ring lies within range. Drawing with rings reads each of an area's pixels once, and no other.
 - **No index or sum in the package goes out of range.**
 

@@ -53,16 +53,14 @@ fn draw_with_rings(painter: Painter, area: Area, edit frame: [u8], spacing: Ring
   })
 }
 
-// A ring has a gap at each echo and stale pixel. Otherwise it could hide a small boat, and water
-// that the radar didn't see would look just like clear water.
+// A ring covers only clear water. Otherwise it could hide a small boat or its trail, and water that
+// the radar didn't see would look just like clear water.
 inline fn packed_with_ring(pixel: Pixel, x: Int, y: Int, is_on_ring: Bool) -> u32 {
-  claim result
-    == packed(if is_on_ring and pixel is :clear | :trail(_) { ring } else { color(pixel, x, y) })
+  claim result == packed(if is_on_ring and pixel is :clear { ring } else { color(pixel, x, y) })
 
   match pixel {
     // Most pixels are clear, and drawing is much faster if they have an arm to themselves.
     :clear => if is_on_ring { packed(ring) } else { packed(water) }
-    :trail(_) if is_on_ring => packed(ring)
     else => packed(color(pixel, x, y))
   }
 }

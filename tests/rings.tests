@@ -117,7 +117,7 @@ test "a feed's painter has the same rings" {
   expect screen == drawn(after_a_turn(usual), 4)
 }
 
-test "a boat on a ring isn't hidden, and the ring closes over its trail" {
+test "a boat on a ring isn't hidden, and nor is its trail" {
   var painter = after_a_turn(View { size: 17, radius: 4 }, little, Style { trail_turns: 4 })
   for turn in [u32(1), 2] {
     for bearing in 0..8 {
@@ -126,7 +126,7 @@ test "a boat on a ring isn't hidden, and the ring closes over its trail" {
     }
 
     expect painter.pixel(10, 8) == if turn == 1 { :echo(80) } else { :trail(255) }
-    expect drawn(painter, 4).at(10, 8) == if turn == 1 { color(:echo(80), 10, 8) } else { gray }
+    expect drawn(painter, 4).at(10, 8) == color(painter.pixel(10, 8), 10, 8)
   }
 }
 
