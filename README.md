@@ -129,6 +129,10 @@ If `paint` keeps failing with `too_late`:
 
 **A timer that falls a whole turn behind the spokes makes the picture stale,** since that looks just like a restart. So keep it in step with the radar. While it's behind by less than a turn, `advance` does nothing.
 
+**A timer that's ahead by less than a turn hides boats, and nothing is refused.** The painter can't tell that from late spokes, so it takes each echo away a turn after the timer said that it was due. With a timer that's 1,843 of 2,048 bearings ahead, a boat shows a tenth of the time.
+- **The signs** are a stale sector that goes round just ahead of the spokes although they keep coming, and boats that vanish inside it. It's as wide as the timer is ahead. `too_late` never comes, so don't wait for it. Compare your timer with each spoke's turn and bearing instead.
+- **To recover,** set the timer back to the latest spoke's turn and bearing, and go on calling `advance`. The picture is whole again within a turn. Setting it from each spoke that gets further round keeps it from drifting ahead.
+
 ### Drawing
 `each_pixel` visits each of an area's pixels once, in no set order, and `palette.draw` colors each once. So it's safe to blend them over a chart. The boxes that `rects()` gives may overlap, and those of a wide sector overlap a lot.
 
