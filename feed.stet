@@ -150,13 +150,16 @@ fn Feed.accept(edit self, step: Angle, readings: [u8]) -> Area {
   if @lead is some(lead) {
     (turn, @has_jumped) = @place(lead, step, span)
     if (turn, step) > (0, lead.step) {
-      changed = @painter.set_unseen(edit @losses, lead.steps_before(@settings, turn, step), true)
+      missed = lead.steps_before(@settings, turn, step)
+      if missed.first <= missed.last { changed = @painter.set_unseen(edit @losses, missed, true) }
       @painter.count_back(turn)
       @lead = Lead { step, age: 0 }
       turn = 0
     }
 
-    changed.add(@painter.set_unseen(edit @losses, steps_of(@settings, step), false))
+    if not @losses.unseen.is_empty() {
+      changed.add(@painter.set_unseen(edit @losses, steps_of(@settings, step), false))
+    }
   } else {
     @lead = Lead { step, age: 0 }
   }

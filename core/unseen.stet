@@ -22,7 +22,10 @@ pub type Unseen {
   pub readonly bearings: BearingCount,
   // Bearing 0 has both the first and the last, one for each side of north.
   sectors: List<Sector>,
+  // How many of them have an unseen step.
+  sectors_in_use: Size = 0,
 } where sectors.size == bearings + 1
+  claim @sectors_in_use == @sectors.count(sector => sector.unseen_count > 0)
 
 // Starts with no step unseen.
 pub fn Unseen.new(steps: StepCount, bearings: BearingCount) -> Unseen {
@@ -34,6 +37,8 @@ pub fn Unseen.new(steps: StepCount, bearings: BearingCount) -> Unseen {
   Unseen { steps, bearings, sectors }
 }
 
+pub fn Unseen.is_empty(self) -> Bool { @sectors_in_use == 0 }
+
 // Whether this is the nearest bearing to some unseen step.
 pub fn Unseen.is_near(self, bearing: Int) -> Bool {
   require 0 <= bearing < @bearings
@@ -42,7 +47,7 @@ pub fn Unseen.is_near(self, bearing: Int) -> Bool {
 }
 
 // Makes a span of steps unseen or seen. It may reach into the turn before or after. Returns the
-// bearings for which is_near may have changed, and there are none while no spoke is lost.
+// bearings for which is_near may have changed.
 pub fn Unseen.set(edit self, span: Span, is_unseen: Bool) -> List<Int> {
   proved require -@steps <= span.first <= 2 * @steps and -@steps <= span.last < 2 * @steps
 
@@ -56,7 +61,9 @@ pub fn Unseen.set(edit self, span: Span, is_unseen: Bool) -> List<Int> {
       was_seen = sector.unseen_count == 0
       if was_seen and not is_unseen { continue }
       sector.set(first, last, is_unseen)
-      if was_seen != (sector.unseen_count == 0) { changed.push(bearing % @bearings) }
+      if was_seen == (sector.unseen_count == 0) { continue }
+      if was_seen { @sectors_in_use += 1 } else { @sectors_in_use -= 1 }
+      changed.push(bearing % @bearings)
     }
   }
 
