@@ -47,9 +47,16 @@ pub type Feed {
   silence: ProofOnly<Silence> = proof_only(Silence { ms: 0 }),
 }
   claim @painter.next.turn <= lead_turn + 4
-  claim if @lead is some(lead) { lead.fits(@settings) } else { @painter.next == position.start }
+  claim @painter.marks(@losses) and @losses.unseen.steps == @settings.steps
+  claim if @lead is some(lead) {
+    lead.fits(@settings) and @painter.next != position.start
+  } else {
+    @painter.next == position.start
+      and @losses.unseen.is_empty()
+      and every is_skipped in @losses.is_skipped { is_skipped }
+  }
   // Nothing has been painted beyond the lead, which is at least as old as the last spoke.
-  claim if @lead is some(lead) { @painter.is_missing_after(@end_of(0, lead.step)) }
+  claim if @lead is some(lead) { @painter.has_skipped_after(@losses, @end_of(0, lead.step)) }
   claim if @lead is some(lead) { lead.age >= min(@silence.ms, reckoning.patience(@settings)) }
 
 // Builds a painter, in which everything within range is stale until its spokes arrive.
@@ -101,7 +108,7 @@ pub fn Feed.paint(edit self, angle: Int, time: Time, readings: [u8]) -> Area fai
 // it from a timer, or a radar that stops sending will leave its last picture looking fresh.
 pub fn Feed.tick(edit self, time: Time) -> Area {
   claim @painter.differs_only_in(old @painter, result)
-  claim @has_waited(old self, time)
+  claim @has_waited(old self, time) and identical(@losses.unseen, old @losses.unseen)
 
   // After a long enough silence, no water passes for fresh.
   claim if @silence.ms >= 2 * @settings.turn_time + @settings.grace {
@@ -127,12 +134,14 @@ pub fn Feed.set_view(edit self, view: View) {
   claim @painter.view == view and @painter.next == (old @painter).next
   claim @painter.spokes == (old @painter).spokes
   claim @painter.is_missing == (old @painter).is_missing and @has_waited(old self, old @time)
+  claim identical(@losses, old @losses)
 
   @painter.set_view(view)
 }
 
 fn Feed.set_time(edit self, time: Time) {
   claim @painter.looks_like(old @painter) and @has_waited(old self, time)
+  claim identical(@losses, old @losses)
 
   elapsed = max(time - @time, 0)
   @time = time
@@ -144,11 +153,30 @@ fn Feed.set_time(edit self, time: Time) {
 fn Feed.accept(edit self, step: Angle, readings: [u8]) -> Area {
   proved require step < @settings.steps and readings.size == @painter.format.bins
   proved require @silence.ms == 0
+  claim @painter.differs_only_in(old @painter, result) and @has_waited(old self, old @time)
+  claim every bearing in 0..@painter.format.bearings {
+    if span_of(@settings, @painter.format.bearings, step)
+        .has_in_some_turn(@painter.format.bearings, bearing) {
+      @painter.shows(bearing, readings)
+    }
+  }
+
+  // A step is unseen from when a new lead skips it until a spoke covers it.
+  claim every other in 0..@settings.steps {
+    @losses.unseen.has(other)
+      == (not reckoning.covers_step(@settings, step, other)
+        and ((old @losses).unseen.has(other)
+          or (old @lead is some(lead)
+            and lead.skips(@settings, (old self).place(lead, step).0, step, other))))
+  }
 
   span = span_of(@settings, @painter.format.bearings, step)
   var turn = 0, changed = Area.empty()
   if @lead is some(lead) {
-    (turn, @has_jumped) = @place(lead, step, span)
+    (turn, @has_jumped) = @place(lead, step)
+    proof reckoning.further_spokes_end_further(
+      @settings, @painter.format.bearings, turn, step, lead.step,
+    )
     if (turn, step) > (0, lead.step) {
       missed = lead.steps_before(@settings, turn, step)
       if missed.first <= missed.last { changed = @painter.set_unseen(edit @losses, missed, true) }
@@ -166,11 +194,27 @@ fn Feed.accept(edit self, step: Angle, readings: [u8]) -> Area {
 
   start = (lead_turn + turn) * @painter.format.bearings
   changed.add(@painter.paint_run(edit @losses, start + span.first, start + span.last, readings))
+  prove every bearing in 0..@painter.format.bearings {
+    if span.has_in_some_turn(@painter.format.bearings, bearing) {
+      start + span.first <= @painter.latest(bearing) <= start + span.last
+    }
+  } by {
+    @painter.is_latest(lead_turn + turn - 1, bearing)
+    @painter.is_latest(lead_turn + turn, bearing)
+    @painter.is_latest(lead_turn + turn + 1, bearing)
+  }
+
   changed
 }
 
 // The turn that a spoke belongs to, counted from the lead's, and whether it jumps.
-fn Feed.place(self, lead: Lead, step: Angle, span: Span) -> (Int, Bool) {
+fn Feed.place(self, lead: Lead, step: Angle) -> (Int, Bool) {
+  proved require lead.fits(@settings) and step < @settings.steps
+  claim -1 <= result.0 < 1 << 41
+  claim (lead_turn + result.0 + 1) * @painter.format.bearings
+      + span_of(@settings, @painter.format.bearings, step).first
+    >= @painter.due()
+
   nearest = lead.nearest_turn(@settings, step)
   jumps = lead.is_jump(@settings, nearest, step)
 
@@ -178,7 +222,7 @@ fn Feed.place(self, lead: Lead, step: Angle, span: Span) -> (Int, Bool) {
   likely = if jumps and not @has_jumped { nearest - 1 } else { nearest }
   bearings = @painter.format.bearings
   oldest = @painter.due() - bearings - lead_turn * bearings
-  (span.turn_in_time(bearings, likely, oldest), jumps)
+  (span_of(@settings, bearings, step).turn_in_time(bearings, likely, oldest), jumps)
 }
 
 // The number of the spoke that's due next. A feed numbers them on from the start of turn 0.
@@ -195,22 +239,32 @@ fn Painter.count_back(edit self, turns: Size) {
 // Marks the spokes that haven't come as missing, up to and including this number. With a long grace
 // that may be turns behind the painter, where advance would start the count over.
 fn Painter.skip_past(edit self, edit losses: Losses, last: Int) -> Area {
-  proved require 0 <= last < (lead_turn + 4) * @format.bearings
+  proved require 0 <= last < (lead_turn + 4) * @format.bearings and @marks(losses)
   claim @due() == max((old self).due(), last + 1) and @differs_only_in(old self, result)
   claim @next.turn <= max((old @next).turn, lead_turn + 4)
+  claim @marks(losses) and identical(losses.unseen, old losses.unseen)
   claim every bearing in 0..@format.bearings {
-    @is_missing[bearing]
-      or (not (old @is_missing)[bearing] and @latest(bearing) == (old self).latest(bearing))
+    losses.is_skipped[bearing]
+      == ((old losses).is_skipped[bearing] or @latest(bearing) != (old self).latest(bearing))
   }
 
   claim every bearing in 0..@format.bearings { @latest(bearing) > last - @format.bearings }
 
-  due = last + 1
-  for number in max(@due(), due - @format.bearings)..due {
+  (was_due, due) = (@due(), last + 1)
+  changed = @skip_to(Position { turn: due / @format.bearings, bearing: due % @format.bearings })
+  first = max(was_due, due - @format.bearings)
+  for number in first..due {
+    invariant losses.is_skipped.size == @format.bearings
+    invariant every bearing in 0..@format.bearings {
+      losses.is_skipped[bearing]
+        == ((old losses).is_skipped[bearing] or first <= @latest(bearing) < number)
+    }
+
+    proof @is_latest(number / @format.bearings, number % @format.bearings)
     losses.is_skipped[number % @format.bearings] = true
   }
 
-  @skip_to(Position { turn: due / @format.bearings, bearing: due % @format.bearings })
+  changed
 }
 
 // Paints the same readings as the spokes with the numbers first..=last.
@@ -221,39 +275,93 @@ fn Painter.paint_run(
   last: Int,
   readings: [u8],
 ) -> Area {
-  proved require readings.size == @format.bins
-  proved require 0 <= first <= last < min(first + @format.bearings, (1 << 32) * @format.bearings)
+  proved require readings.size == @format.bins and @marks(losses)
+  proved require 0
+    <= first
+    <= last
+    < min(first + @format.bearings, (lead_turn + 4) * @format.bearings)
   proved require first + @format.bearings >= @due()
   claim @due() == max((old self).due(), last + 1) and @differs_only_in(old self, result)
+  claim @marks(losses) and identical(losses.unseen, old losses.unseen)
   claim every bearing in 0..@format.bearings {
     if first <= @latest(bearing) <= last { @shows(bearing, readings) }
   }
 
   claim every end: Int {
-    if (old self).is_missing_after(end) and last <= end { @is_missing_after(end) }
+    if (old self).has_skipped_after(old losses, end) and last <= end {
+      @has_skipped_after(losses, end)
+    }
   }
 
   var changed = if first > @due() { @skip_past(edit losses, first - 1) } else { Area.empty() }
   for number in first..last + 1 {
-    invariant @due()
-      == if number == first { (old self).due() } else { max((old self).due(), number) }
+    invariant @due() == max((old self).due(), number) and @differs_only_in(old self, changed)
+    invariant @marks(losses) and identical(losses.unseen, old losses.unseen)
     invariant every bearing in 0..@format.bearings {
       if first <= @latest(bearing) < number { @has_echoes(bearing, readings) }
     }
 
-    at = Sweep { turn: u32(number / @format.bearings), bearing: number % @format.bearings }
-    changed.add(@paint(at, readings) catch _ { never })
-    losses.is_skipped[at.bearing] = false
-    @set_missing(at.bearing, losses.has(at.bearing))
+    invariant every end: Int {
+      if (old self).has_skipped_after(old losses, end) and last <= end {
+        @has_skipped_after(losses, end)
+      }
+    }
+
+    changed.add(@paint_one(edit losses, number, readings))
   }
 
   changed
 }
 
+// Paints the spoke that's due, or one that isn't too late.
+fn Painter.paint_one(edit self, edit losses: Losses, number: Size, readings: [u8]) -> Area {
+  spec bearing = number % (old @format).bearings
+
+  proved require readings.size == @format.bins and @marks(losses)
+  proved require @due() - @format.bearings <= number <= @due()
+    and number < (1 << 32) * @format.bearings
+  claim @due() == max((old self).due(), number + 1) and @differs_only_in(old self, result)
+  claim @marks(losses) and identical(losses.unseen, old losses.unseen)
+  claim losses.is_skipped == (old losses).is_skipped.with_item_at(bearing, false)
+  claim @latest(bearing) == number and @has_echoes(bearing, readings)
+  claim every other in 0..@format.bearings {
+    other == bearing
+      or (@latest(other) == (old self).latest(other)
+        and @latest(other) != number
+        and @spokes[other] == (old @spokes)[other])
+  }
+
+  at = Sweep { turn: u32(number / @format.bearings), bearing: number % @format.bearings }
+  changed = @paint(at, readings) catch _ { never }
+  losses.is_skipped[at.bearing] = false
+  @set_missing(at.bearing, losses.has(at.bearing))
+  changed
+}
+
 // Makes a span of steps unseen or seen, and marks or unmarks the bearings that are nearest to them.
-fn Painter.set_unseen(edit self, edit losses: Losses, steps: Span, is_unseen: Bool) -> Area {
+fn Painter.set_unseen(edit self, edit losses: Losses, span: Span, is_unseen: Bool) -> Area {
+  spec steps = (old losses).unseen.steps
+
+  proved require @marks(losses) and @next != position.start
+  proved require -steps <= span.first <= 2 * steps and -steps <= span.last < 2 * steps
+  claim @marks(losses)
+    and losses.is_skipped == old losses.is_skipped
+    and losses.unseen.steps == steps
+  claim @next == old @next and @differs_only_in(old self, result)
+  claim every step in 0..steps {
+    losses.unseen.has(step)
+      == if span.has_in_some_turn(steps, step) { is_unseen } else { (old losses).unseen.has(step) }
+  }
+
   var changed = Area.empty()
-  for bearing in losses.unseen.set(steps, is_unseen) {
+  bearings = losses.unseen.set(span, is_unseen)
+  for done, bearing in bearings {
+    invariant @next == old @next and @differs_only_in(old self, changed)
+    invariant every each in 0..@format.bearings {
+      @is_missing[each] == losses.has(each)
+        or any at in done..bearings.size { bearings[at] == each }
+    }
+
     if @is_missing[bearing] == losses.has(bearing) { continue }
     @set_missing(bearing, losses.has(bearing))
     changed.add(@canvas.area(bearing))

@@ -41,6 +41,14 @@ fn Painter.advance_and_paint(edit self, to: Sweep, spoke: Sweep, readings: [u8])
   _ = @paint(spoke, readings)
 }
 
+// Whatever else covers it, the bearing nearest to an unseen step never shows as clear water.
+pub proof fn unseen_water_is_stale(feed: Feed, step: Int, bearing: Int, x: Int, y: Int) {
+  require feed.losses.unseen.has(step) and feed.losses.unseen.is_nearest(bearing, step)
+  require 0 <= x < feed.painter.view.size, 0 <= y < feed.painter.view.size
+  require geometry.sees(feed.painter.format, feed.painter.view, bearing, x, y)
+  claim feed.painter.pixel(x, y) is :stale | :stale_echo(_)
+}
+
 // This is the strongest of the pixel's readings, or 0 if none is above the noise floor.
 spec fn Painter.is_strongest(self, strength: Int, spokes: [List<u8>], x: Int, y: Int) -> Bool {
   is_its_own = any bearing in 0..spokes.size, bin in 0..spokes[bearing].size {

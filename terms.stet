@@ -143,11 +143,11 @@ spec fn Painter.latest(self, bearing: Int) -> Int {
   @next.last_pass(bearing) * @format.bearings + bearing
 }
 
-// The bearing isn't missing, and has these readings' echoes or stronger ones.
+// The bearing has these readings' echoes or stronger ones.
 spec fn Painter.has_echoes(self, bearing: Int, readings: [u8]) -> Bool {
   require 0 <= bearing < @format.bearings, readings.size == @format.bins
 
-  not @is_missing[bearing] and every bin, reading in readings {
+  every bin, reading in readings {
     shades.strength_of(@spokes[bearing][bin]) >= @above_noise(reading)
   }
 }
@@ -170,9 +170,17 @@ spec fn Feed.covers(self, angle: Int, bearing: Int) -> Bool {
     or reckoning.covers(@settings, bearings, step, bearing + bearings)
 }
 
+// A bearing is missing just if it's lost.
+spec fn Painter.marks(self, losses: Losses) -> Bool {
+  losses.is_skipped.size == @format.bearings
+    and every bearing in 0..@format.bearings { @is_missing[bearing] == losses.has(bearing) }
+}
+
 // No spoke with a greater number than this has been painted.
-spec fn Painter.is_missing_after(self, number: Int) -> Bool {
-  every bearing in 0..@format.bearings { @is_missing[bearing] or @latest(bearing) <= number }
+spec fn Painter.has_skipped_after(self, losses: Losses, number: Int) -> Bool {
+  require losses.is_skipped.size == @format.bearings
+
+  every bearing in 0..@format.bearings { losses.is_skipped[bearing] or @latest(bearing) <= number }
 }
 
 // The number of the last bearing that a spoke covers, in a turn that's counted from the lead's.

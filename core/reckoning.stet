@@ -53,6 +53,13 @@ pub spec fn last_covered(settings: FeedSettings, bearings: Int, step: Int) -> In
 // The bearings or the steps first..=last.
 pub data Span { first: Int, last: Int }
 
+// It has this number of turn 0, or the same one of the turn before or after.
+pub spec fn Span.has_in_some_turn(self, per_turn: Int, number: Int) -> Bool {
+  @first <= number - per_turn <= @last
+    or @first <= number <= @last
+    or @first <= number + per_turn <= @last
+}
+
 // The bearings that a spoke covers, numbered from the start of its own turn.
 pub fn span_of(settings: FeedSettings, bearings: BearingCount, step: Angle) -> Span {
   require step < settings.steps
@@ -73,11 +80,18 @@ pub fn span_of(settings: FeedSettings, bearings: BearingCount, step: Angle) -> S
   }
 }
 
+// The other step is within half a spoke's width of this one, in its own turn or across north. Of
+// the two edges, only the clockwise one counts.
+pub spec fn covers_step(settings: FeedSettings, step: Int, other: Int) -> Bool {
+  -settings.width < 2 * (other - settings.steps - step) <= settings.width
+    or -settings.width < 2 * (other - step) <= settings.width
+    or -settings.width < 2 * (other + settings.steps - step) <= settings.width
+}
+
 // The steps that a spoke covers, numbered from the start of its own turn.
 pub fn steps_of(settings: FeedSettings, step: Angle) -> Span {
   claim every other: Int {
-    (result.first <= other <= result.last)
-      == (-settings.width < 2 * (other - step) <= settings.width)
+    result.has_in_some_turn(settings.steps, other) == covers_step(settings, step, other)
   }
 
   Span { first: step - (settings.width - 1) / 2, last: step + settings.width / 2 }
@@ -144,10 +158,22 @@ pub fn Lead.is_jump(self, settings: FeedSettings, nearest: Int, step: Angle) -> 
   beyond_width * settings.turn_time > (@age + settings.grace) * settings.steps
 }
 
+// A spoke at this step doesn't cover the other one, and the antenna last passed that on its way
+// there from the lead, beyond those that the lead covers.
+pub spec fn Lead.skips(self, settings: FeedSettings, turn: Int, step: Int, other: Int) -> Bool {
+  passed = (if other < step { turn } else { turn - 1 }) * settings.steps + other
+  not covers_step(settings, step, other) and 2 * (passed - @step) > settings.width
+}
+
 // The steps between the lead and a spoke that's further round, which neither covers. They're
 // numbered from the start of that spoke's turn, and go back no more than once round.
 pub fn Lead.steps_before(self, settings: FeedSettings, turn: Int, step: Angle) -> Span {
-  proved require 0 <= turn < 1 << 41
+  proved require @fits(settings) and step < settings.steps and 0 <= turn < 1 << 41
+  claim -settings.steps < result.first <= 2 * settings.steps
+    and -settings.steps <= result.last < settings.steps
+  claim every other in 0..settings.steps {
+    result.has_in_some_turn(settings.steps, other) == @skips(settings, turn, step, other)
+  }
 
   covered = steps_of(settings, step)
   lead_last = steps_of(settings, @step).last - turn * settings.steps

@@ -5,7 +5,7 @@ import ./reckoning { Angle, Span, StepCount }
 
 // The bearing whose center line is nearest to a step, or the clockwise one on a tie. Just before
 // north, that's bearing 0 of the next turn, whose number is the count of bearings.
-pub fn nearest_bearing(steps: StepCount, bearings: BearingCount, step: Int) -> Int {
+fn nearest_bearing(steps: StepCount, bearings: BearingCount, step: Int) -> Int {
   proved require 0 <= step < steps
   claim -steps < 2 * (result * steps - step * bearings) <= steps
   claim 0 <= result <= bearings
@@ -17,6 +17,10 @@ pub fn nearest_bearing(steps: StepCount, bearings: BearingCount, step: Int) -> I
 type Sector { first: Size, is_unseen: List<Bool>, unseen_count: Size }
   claim @unseen_count == @is_unseen.count(is_unseen => is_unseen)
 
+spec fn Sector.holds(self, step: Int) -> Bool { @first <= step < @first + @is_unseen.size }
+
+spec fn Sector.has(self, step: Int) -> Bool { @holds(step) and @is_unseen[step - @first] }
+
 pub type Unseen {
   pub readonly steps: StepCount,
   pub readonly bearings: BearingCount,
@@ -26,9 +30,29 @@ pub type Unseen {
   sectors_in_use: Size = 0,
 } where sectors.size == bearings + 1
   claim @sectors_in_use == @sectors.count(sector => sector.unseen_count > 0)
+  claim every sector in @sectors { sector.first + sector.is_unseen.size <= @steps }
+  claim every bearing, sector in @sectors {
+    every step in 0..@steps {
+      sector.holds(step) == (nearest_bearing(@steps, @bearings, step) == bearing)
+    }
+  }
+
+// The step is unseen.
+pub spec fn Unseen.has(self, step: Int) -> Bool {
+  0 <= step < @steps and @sectors[nearest_bearing(@steps, @bearings, step)].has(step)
+}
+
+pub spec fn Unseen.is_nearest(self, bearing: Int, step: Int) -> Bool {
+  require 0 <= step < @steps
+
+  nearest = nearest_bearing(@steps, @bearings, step)
+  bearing == if nearest == @bearings { 0 } else { nearest }
+}
 
 // Starts with no step unseen.
 pub fn Unseen.new(steps: StepCount, bearings: BearingCount) -> Unseen {
+  claim result.steps == steps and result.bearings == bearings and result.is_empty()
+
   sectors = List.filled_by(bearings + 1, bearing => {
     (first, end) = (first_step(steps, bearings, bearing), first_step(steps, bearings, bearing + 1))
     Sector { first, is_unseen: List.filled(end - first, false), unseen_count: 0 }
@@ -37,41 +61,116 @@ pub fn Unseen.new(steps: StepCount, bearings: BearingCount) -> Unseen {
   Unseen { steps, bearings, sectors }
 }
 
-pub fn Unseen.is_empty(self) -> Bool { @sectors_in_use == 0 }
+pub fn Unseen.is_empty(self) -> Bool {
+  claim if result {
+    every step in 0..@steps { not @has(step) }
+  }
+
+  @sectors_in_use == 0
+}
 
 // Whether this is the nearest bearing to some unseen step.
 pub fn Unseen.is_near(self, bearing: Int) -> Bool {
   require 0 <= bearing < @bearings
+  claim result == any step in 0..@steps { @has(step) and @is_nearest(bearing, step) }
 
+  proof @count_has_its_step(bearing)
+  proof @count_has_its_step(@bearings)
   @sectors[bearing].unseen_count > 0 or (bearing == 0 and @sectors[@bearings].unseen_count > 0)
+}
+
+proof fn Unseen.count_has_its_step(self, bearing: Int) {
+  require 0 <= bearing <= @bearings
+
+  spec sector = @sectors[bearing]
+
+  claim if sector.unseen_count > 0 {
+    any step in 0..@steps {
+      @has(step) and nearest_bearing(@steps, @bearings, step) == bearing
+    }
+  }
+
+  if sector.is_unseen.find(true) is some(at) {
+    prove nearest_bearing(@steps, @bearings, sector.first + at) == bearing
+      and @has(sector.first + at)
+  }
 }
 
 // Makes a span of steps unseen or seen. It may reach into the turn before or after. Returns the
 // bearings for which is_near may have changed.
 pub fn Unseen.set(edit self, span: Span, is_unseen: Bool) -> List<Int> {
   proved require -@steps <= span.first <= 2 * @steps and -@steps <= span.last < 2 * @steps
-
-  var changed = List<Int>()
-  for turn in -1..2 {
-    (first, last) = (max(span.first - turn * @steps, 0), min(span.last - turn * @steps, @steps - 1))
-    if first > last { continue }
-    end = nearest_bearing(@steps, @bearings, last) + 1
-    for bearing in nearest_bearing(@steps, @bearings, first)..end {
-      edit sector = @sectors[bearing]
-      was_seen = sector.unseen_count == 0
-      if was_seen and not is_unseen { continue }
-      sector.set(first, last, is_unseen)
-      if was_seen == (sector.unseen_count == 0) { continue }
-      if was_seen { @sectors_in_use += 1 } else { @sectors_in_use -= 1 }
-      changed.push(bearing % @bearings)
-    }
+  claim every step in 0..@steps {
+    @has(step) == if span.has_in_some_turn(@steps, step) { is_unseen } else { (old self).has(step) }
   }
 
+  claim @differs_only_near(old self, result)
+
+  var changed = List<Int>()
+  @set_within_turn(span.first + @steps, span.last + @steps, is_unseen, edit changed)
+  @set_within_turn(span.first, span.last, is_unseen, edit changed)
+  @set_within_turn(span.first - @steps, span.last - @steps, is_unseen, edit changed)
   changed
+}
+
+pub spec fn Unseen.differs_only_near(self, earlier: Unseen, bearings: [Int]) -> Bool {
+  @steps == earlier.steps
+    and @bearings == earlier.bearings
+    and (every bearing in bearings { 0 <= bearing < @bearings })
+    and every bearing in 0..@bearings {
+      @is_near(bearing) == earlier.is_near(bearing) or bearings.has(bearing)
+    }
+}
+
+// Sets those of the steps from..=to that are in turn 0.
+fn Unseen.set_within_turn(edit self, from: Int, to: Int, is_unseen: Bool, edit changed: List<Int>) {
+  claim every step in 0..@steps {
+    @has(step) == if from <= step <= to { is_unseen } else { (old self).has(step) }
+  }
+
+  claim every earlier: Unseen {
+    if (old self).differs_only_near(earlier, old changed) { @differs_only_near(earlier, changed) }
+  }
+
+  (first, last) = (max(from, 0), min(to, @steps - 1))
+  if first > last { return }
+  start = nearest_bearing(@steps, @bearings, first)
+  prove every step in first..=last {
+    start <= nearest_bearing(@steps, @bearings, step) <= nearest_bearing(@steps, @bearings, last)
+  }
+
+  for bearing in start..nearest_bearing(@steps, @bearings, last) + 1 {
+    invariant every done, sector in @sectors {
+      sector.first == (old @sectors)[done].first
+        and sector.is_unseen.size == (old @sectors)[done].is_unseen.size
+    }
+
+    invariant every step in 0..@steps {
+      @sectors[nearest_bearing(@steps, @bearings, step)].has(step)
+        == if first <= step <= last and nearest_bearing(@steps, @bearings, step) < bearing {
+          is_unseen
+        } else {
+          (old self).has(step)
+        }
+    }
+
+    edit sector = @sectors[bearing]
+    was_seen = sector.unseen_count == 0
+    if was_seen and not is_unseen { continue }
+    sector.set(first, last, is_unseen)
+    if was_seen == (sector.unseen_count == 0) { continue }
+    if was_seen { @sectors_in_use += 1 } else { @sectors_in_use -= 1 }
+    changed.push(if bearing == @bearings { 0 } else { bearing })
+  }
 }
 
 // Sets those of the steps first..=last that are its own.
 fn Sector.set(edit self, first: Angle, last: Angle, is_unseen: Bool) {
+  claim @first == old @first and @is_unseen.size == (old @is_unseen).size
+  claim every at in 0..@is_unseen.size {
+    @is_unseen[at] == if first <= @first + at <= last { is_unseen } else { (old @is_unseen)[at] }
+  }
+
   for at in max(first - @first, 0)..min(last + 1 - @first, @is_unseen.size) {
     if @is_unseen[at] == is_unseen { continue }
     @is_unseen[at] = is_unseen
@@ -82,6 +181,10 @@ fn Sector.set(edit self, first: Angle, last: Angle, is_unseen: Bool) {
 // The first step that's nearest to this bearing or a later one, or the count of steps if none is.
 fn first_step(steps: StepCount, bearings: BearingCount, bearing: Int) -> Size {
   proved require 0 <= bearing <= bearings + 1
+  claim result <= steps
+  claim every step in 0..steps {
+    (result <= step) == (bearing <= nearest_bearing(steps, bearings, step))
+  }
 
   ((2 * bearing - 1) * steps).ceil_div(2 * bearings).clamp(0, steps)
 }
