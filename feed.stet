@@ -58,6 +58,10 @@ pub type Feed {
   // Nothing has been painted beyond the lead, which is at least as old as the last spoke.
   claim if @lead is some(lead) { @painter.has_skipped_after(@losses, @end_of(0, lead.step)) }
   claim if @lead is some(lead) { lead.age >= min(@silence.ms, reckoning.patience(@settings)) }
+  // The lead has been painted, unless it's so old that it has been moved on by whole turns.
+  claim if @lead is some(lead) and lead.age < reckoning.patience(@settings) {
+    @painter.due() > @end_of(0, lead.step)
+  }
 
 // Builds a painter, in which everything within range is stale until its spokes arrive.
 pub fn Feed.new(
@@ -161,6 +165,13 @@ fn Feed.accept(edit self, step: Angle, readings: [u8]) -> Area {
     }
   }
 
+  // One that lands behind the lead, as a lone jump may, removes no echo and makes nothing stale.
+  claim if old @lead is some(lead) and ((old self).place(lead, step).0, step) <= (0, lead.step) {
+    every y in 0..@painter.view.size, x in 0..@painter.view.size {
+      @painter.pixel(x, y).is_no_loss_from((old @painter).pixel(x, y))
+    }
+  }
+
   // A step is unseen from when a new lead skips it until a spoke covers it.
   claim every other in 0..@settings.steps {
     @losses.unseen.has(other)
@@ -211,6 +222,7 @@ fn Feed.accept(edit self, step: Angle, readings: [u8]) -> Area {
 fn Feed.place(self, lead: Lead, step: Angle) -> (Int, Bool) {
   proved require lead.fits(@settings) and step < @settings.steps
   claim -1 <= result.0 < 1 << 41
+  claim if lead.age >= reckoning.patience(@settings) { (result.0, step) > (0, lead.step) }
   claim (lead_turn + result.0 + 1) * @painter.format.bearings
       + span_of(@settings, @painter.format.bearings, step).first
     >= @painter.due()
@@ -293,10 +305,13 @@ fn Painter.paint_run(
     }
   }
 
+  claim if last < (old self).due() { @has_only_gained(old self) }
+
   var changed = if first > @due() { @skip_past(edit losses, first - 1) } else { Area.empty() }
   for number in first..last + 1 {
     invariant @due() == max((old self).due(), number) and @differs_only_in(old self, changed)
     invariant @marks(losses) and identical(losses.unseen, old losses.unseen)
+    invariant if last < (old self).due() { @has_only_gained(old self) }
     invariant every bearing in 0..@format.bearings {
       if first <= @latest(bearing) < number { @has_echoes(bearing, readings) }
     }
@@ -323,6 +338,7 @@ fn Painter.paint_one(edit self, edit losses: Losses, number: Size, readings: [u8
   claim @due() == max((old self).due(), number + 1) and @differs_only_in(old self, result)
   claim @marks(losses) and identical(losses.unseen, old losses.unseen)
   claim losses.is_skipped == (old losses).is_skipped.with_item_at(bearing, false)
+  claim if number < (old self).due() { @has_only_gained(old self) }
   claim @latest(bearing) == number and @has_echoes(bearing, readings)
   claim every other in 0..@format.bearings {
     other == bearing
@@ -348,6 +364,7 @@ fn Painter.set_unseen(edit self, edit losses: Losses, span: Span, is_unseen: Boo
     and losses.is_skipped == old losses.is_skipped
     and losses.unseen.steps == steps
   claim @next == old @next and @differs_only_in(old self, result)
+  claim is_unseen or @has_only_gained(old self)
   claim every step in 0..steps {
     losses.unseen.has(step)
       == if span.has_in_some_turn(steps, step) { is_unseen } else { (old losses).unseen.has(step) }
@@ -357,6 +374,7 @@ fn Painter.set_unseen(edit self, edit losses: Losses, span: Span, is_unseen: Boo
   bearings = losses.unseen.set(span, is_unseen)
   for done, bearing in bearings {
     invariant @next == old @next and @differs_only_in(old self, changed)
+    invariant @canvas.is_as_bright_as(old @canvas)
     invariant every each in 0..@format.bearings {
       @is_missing[each] == losses.has(each)
         or any at in done..bearings.size { bearings[at] == each }

@@ -123,6 +123,9 @@ pub fn Painter.paint(edit self, at: Sweep, readings: [u8]) -> Area fails Refusal
     }
   }
 
+  // A late or repeated spoke takes nothing away.
+  claim if succeeds and at.turn == (old @next).last_pass(at.bearing) { @has_only_gained(old self) }
+
   // The area covers every change. If no spoke was skipped, it's just this bearing's.
   claim if succeeds { @differs_only_in(old self, result) }
   claim if succeeds and (Int(at.turn), at.bearing) <= ((old @next).turn, (old @next).bearing) {
@@ -363,7 +366,7 @@ fn Painter.touch_up(edit self, bearing: Int, readings: [u8]) {
   proved require readings.size == @format.bins and 0 <= bearing < @format.bearings
   proved require @next != position.start
   claim @next == old @next and @has_taken(old self, bearing, readings)
-  claim @differs_only_in(old self, @canvas.area(bearing))
+  claim @differs_only_in(old self, @canvas.area(bearing)) and @has_only_gained(old self)
 
   shades.merge(@style, edit @spokes[bearing], readings)
   @canvas.touch_up(bearing, @spokes[bearing], bearing < @next.bearing)
@@ -454,7 +457,7 @@ fn Painter.skip_one(edit self, turns: Int) {
 fn Painter.set_missing(edit self, bearing: Int, is_missing: Bool) {
   proved require 0 <= bearing < @format.bearings and @next != position.start
   claim @is_missing == (old @is_missing).with_item_at(bearing, is_missing)
-  claim @differs_only_in(old self, @canvas.area(bearing))
+  claim @differs_only_in(old self, @canvas.area(bearing)) and @canvas.is_as_bright_as(old @canvas)
 
   if @is_missing[bearing] == is_missing { return }
   @is_missing[bearing] = is_missing

@@ -42,6 +42,15 @@ spec fn Painter.keeps_echoes_of(self, earlier: Painter) -> Bool {
   }
 }
 
+// No pixel's shade has fallen, and no bearing has gone missing.
+spec fn Painter.has_only_gained(self, earlier: Painter) -> Bool {
+  @has_settings_of(earlier)
+    and @canvas.is_as_bright_as(earlier.canvas)
+    and every bearing in 0..@format.bearings {
+      not @is_missing[bearing] or earlier.is_missing[bearing]
+    }
+}
+
 // The antenna has passed this spoke's bearing in a later turn.
 spec fn Painter.is_too_late(self, at: Sweep) -> Bool {
   (Int(at.turn) + 1, at.bearing) < (@next.turn, @next.bearing)

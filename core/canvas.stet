@@ -64,6 +64,12 @@ pub spec fn Canvas.differs_only_in(self, other: Canvas, area: Area) -> Bool {
   }
 }
 
+// No pixel has a lower shade than it has in the other.
+pub spec fn Canvas.is_as_bright_as(self, other: Canvas) -> Bool {
+  @view == other.view
+    and every y in 0..@view.size, x in 0..@view.size { @shade(x, y) >= other.shade(x, y) }
+}
+
 // Starts with nothing painted, and no spoke marked missing.
 pub fn Canvas.new(format: Format, view: View) -> Canvas {
   claim result.format == format and result.view == view and result.painted.next_bearing == 0
@@ -128,6 +134,7 @@ pub fn Canvas.touch_up(edit self, bearing: Int, spoke: [u16], is_this_turn: Bool
   proved require every bin, shade in spoke { shade >= was.latest[bearing][bin] }
   claim @painted == Painted { ..was, latest: was.latest.with_item_at(bearing, spoke) }
   claim @differs_only_in(old self, @area(bearing))
+  claim @is_as_bright_as(old self)
 
   spec before = @cells
   route = @routes.by_bearing[bearing]
@@ -149,6 +156,7 @@ pub fn Canvas.set_missing(edit self, bearing: Int, is_missing: Bool) {
   proved require 0 <= bearing < @format.bearings and was.is_missing[bearing] != is_missing
   claim @painted == Painted { ..was, is_missing: was.is_missing.with_item_at(bearing, is_missing) }
   claim @differs_only_in(old self, @area(bearing))
+  claim @is_as_bright_as(old self)
 
   route = @routes.by_bearing[bearing]
   spec marks = was.is_missing.with_item_at(bearing, is_missing)

@@ -26,6 +26,12 @@ pub spec fn Pixel.strength(self) -> Int {
   if self is :echo(strength) | :stale_echo(strength) { strength } else { 0 }
 }
 
+// Its echo is no weaker than the earlier one's, and it's only stale if that was.
+pub spec fn Pixel.is_no_loss_from(self, earlier: Pixel) -> Bool {
+  @strength() >= earlier.strength()
+    and (self is not (:stale | :stale_echo(_)) or earlier is :stale | :stale_echo(_))
+}
+
 pub data Style {
   // How many turns a trail lasts after its echo has gone.
   trail_turns: TrailTurns = 0,
