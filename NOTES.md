@@ -1,7 +1,7 @@
 # Notes
 
 ## Open questions
-None.
+1. **Should a jump that isn't believed end a stale mark?** The ticket has a step stay unseen until *any* spoke covers it, and has such a jump painted like a late spoke. So it does: if its angle was wrong and falls in a stale sector, the bearings that it covers show its readings as fresh until the antenna gets there. Any spoke with a wrong angle has that effect, since a feed can't tell that it's wrong.
 
 ## Rules that must always hold
 1. **No holes.** A complete turn refreshes every pixel within range, each has the reading that covers its center, and an unbroken ring of echoes is drawn unbroken.

@@ -77,7 +77,7 @@ Time is in whole milliseconds, from 0 to 2^53. **Use one clock for spokes and ti
 ### A feed's limits
 - **A spoke that's delayed by over half a turn time counts as a later turn's,** since each goes in the turn that puts it nearest to where the antenna should be. Its echoes show as new, and the bearings that it seems to have skipped go stale and lose their boats. The grace doesn't change that.
 - **So give each spoke the time when it arrived, and not the time when you got to it.** On a large radar `set_view` takes over a second, and spokes wait meanwhile. With the time after that pause, they'd look delayed, and up to half of the boats would vanish though no spoke was lost. With their own times, a pause of any length does no harm. Note the time where a pause can't hold it up, as on the driver's own thread.
-- **A small error in an angle, or two wrong angles in a row, is believed.** A spoke *jumps* if it's ahead of where the antenna should be by more than the width plus what the antenna turns in one grace. That's 57 steps in the example. A lone jump counts as a late spoke of the turn before, so its echoes show at the angle that it gave, and nothing is wiped out. A smaller error is believed, and so is a jump that directly follows another. The bearings that it skips then go stale and lose their boats until their spokes come, which after two jumps can be half of the sea. A lone jump is also believed if it's too late for the turn before, as it is on a bearing that the antenna has already reached.
+- **A small error in an angle, or two wrong angles in a row, is believed.** A spoke *jumps* if it's ahead of where the antenna should be by more than the width plus what the antenna turns in one grace. That's 57 steps in the example. A lone jump counts as a late spoke of the turn before, so nothing is wiped out. It's still painted at the angle that it gave, where its echoes show until the antenna gets there, and it ends a stale mark as any spoke would. A smaller error is believed, and so is a jump that directly follows another. The bearings that it skips then go stale and lose their boats until their spokes come, which after two jumps can be half of the sea. A lone jump is also believed if it's too late for the turn before, as it is on a bearing that the antenna has already reached.
 - **An antenna that only crawls isn't noticed.** Each spoke that gets further round starts the reckoning afresh, so the rest of the picture looks fresh however old it is. One that jams on a single angle is noticed, even if it keeps sending.
 
 ## Painting by turn number
@@ -155,12 +155,12 @@ A radar can have up to 65,536 bearings and 65,536 bins, and a picture can be 16,
 
 Four range rings add up to about 15% to the drawing at those sizes, and drawing without them costs nothing extra. Rings that are close together on the screen cost more. On clear water, drawn a spoke at a time, it takes twice as long if they're 16 pixels apart, and 7 times at 1.5 pixels, which is about the worst. For the whole picture at once, that's 1.2 and 3 times.
 
-A turn through a feed takes about as long as painting its bearings directly, with some 0.05 µs more for each spoke. A silence of any length takes no longer to handle than a few turns.
+A turn through a feed takes about as long as painting its bearings directly, with up to 0.1 µs more for each spoke. A silence of any length takes no longer to handle than a few turns.
 
 core/geometry.stet assigns readings to pixels, core/route.stet packs that into steps of two bytes, and core/cells.stet follows them to paint. core/reckoning.stet has a feed's arithmetic, core/unseen.stet keeps its unseen steps, and core/rings.stet finds the rings.
 
 ## What's proved
-These hold for every radar, view and style, after any sequence of calls that return. The main claims are in radar.stet, feed.stet, laws.stet and palette.stet, and terms.stet and core/rings_proofs.stet define their words.
+These hold for every radar, view and style, after any sequence of calls that return. The main claims are in radar.stet, feed.stet, laws.stet and palette.stet. terms.stet, core/reckoning.stet, core/unseen.stet and core/rings_proofs.stet define their words.
 
 **The proofs stop at the trigonometry.** A pixel's *readings* and *bearings* are those that core/geometry.stet links to it. It's only tested that they're the right ones, and that every reading in view has a pixel.
 
@@ -179,11 +179,13 @@ These are about a `Painter`'s own calls. A feed chooses those calls for you, and
 ### A feed
 - **It accepts every well-formed spoke,** whatever came before, so it never runs out of turns. It refuses any other, and that changes nothing, not even its time.
 - **A spoke's echoes show at once** on each bearing that it covers, unless a stronger one does.
+- **The bearing nearest to an unseen step is never clear water.** All of its pixels are stale. A step becomes unseen just when a spoke gets further round than any before it and leaves that step uncovered on the way, and it stays so until a spoke covers it.
+- **A spoke that lands behind the furthest one removes no echo and makes nothing stale.** That includes a lone jump that lands there.
 - **A silent radar's picture goes stale.** Two turn times and the grace after the last spoke, a tick leaves every pixel stale or outside, whatever ticks came between. If the clock is set back between two calls, the time between them doesn't count.
 - **Redrawing the returned area is enough,** after `paint` or `tick`.
 - **`set_view`** keeps what a painter's does.
 
-The rest is only tested for a feed: that a boat stays for its turn, that no echo is made up, that trails last their turns, and that a bearing is stale just while its spoke is missing.
+The rest is only tested for a feed: which turn a spoke goes in, and so where it lands and whether a jump is believed, that a boat stays for its turn, that no echo is made up, that trails last their turns, and that a bearing is stale only while its spoke is missing or it's nearest to an unseen step.
 
 ### Drawing, and the whole package
 - **Colors.** Only a clear pixel gets the water's color, and `palette.color` never gives two kinds of pixel the same one. Rings never change the color of an echo, a trail or a stale pixel, or make another kind of pixel look like one.
@@ -201,7 +203,8 @@ The package has three panics of its own: if a float in the geometry isn't a numb
 - **That an echo is drawn where it is:** that each reading in view is linked to the pixel under it, and to no far-off one. So it's also only tested that every such reading has a pixel at all. The tests compare the links with plain geometry, on generated radars and views.
 - **That a pixel has the right readings:** the one that covers its center, and with its neighbor, every bin between them. So it's only tested that a ring of echoes has no gap, and that the pixels which go stale are those in the missing sector.
 - **That one spoke's area is small.**
-- **The rest of a feed's picture:** which turn a spoke goes in, that it paints just its own readings on just its own bearings and ends their stale marks, that a tick marks just what's overdue, and that echoes and trails age rightly. A feed is compared with a slow model that paints by turn number, in every pixel and returned area, on generated settings and calls. test/real_feed.stet does that with 65,536 steps and bearings, and plays three turns of a real radar's batches.
+- **The rest of a feed's picture:** which turn a spoke goes in, which jumps are believed, that it paints just its own readings on just its own bearings and ends their stale marks, that a tick marks just what's overdue, and that echoes and trails age rightly. A feed is compared with a slow model that paints by turn number, in every pixel and returned area, on generated settings and calls. test/real_feed.stet does that with 65,536 steps and bearings, and plays three turns of a real radar's batches. Other tests give generated radars a lost spoke or wrong angles, and compare their pictures with a healthy one's.
+- **The first example's loop.** test/readme_loop.sh runs it as it's written here, through pauses of up to 9 s.
 - **`palette.draw`'s bytes,** with and without rings, that a trail's color dims and a stale sector is striped, `table_bytes`, the simulator and the demo.
 
 The whole painter is also compared with a slow model, on generated calls with up to 162 bearings and pictures 54 pixels wide. test/full_size.stet does that in every pixel at real sizes, through a missing spoke, late and repeated ones, trails, a silence, a restart and a new view, on a screen that's redrawn only in the returned areas. slow/largest.sh looks for holes, lost boats, missed stale marks, misplaced rings and repeated visits at the limits, and takes a feed through the longest silence there.

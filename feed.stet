@@ -73,6 +73,7 @@ pub fn Feed.new(
   claim result.painter.format == format and result.painter.view == view
   claim result.painter.style == style and result.settings == settings
   claim is_blank(result.painter.spokes, result.painter.is_missing)
+  claim result.losses.unseen.is_empty()
 
   losses = Losses {
     is_skipped: List.filled(format.bearings, true),
@@ -97,6 +98,16 @@ pub fn Feed.paint(edit self, angle: Int, time: Time, readings: [u8]) -> Area fai
   claim if succeeds {
     every bearing in 0..@painter.format.bearings {
       if @covers(angle, bearing) { @painter.shows(bearing, readings) }
+    }
+  }
+
+  // An unseen step stays so just until a spoke covers it.
+  claim if succeeds {
+    every step in 0..@settings.steps {
+      if (old @losses).unseen.has(step) {
+        @losses.unseen.has(step)
+          != reckoning.covers_step(@settings, step_of(@settings, angle), step)
+      }
     }
   }
 
