@@ -221,6 +221,7 @@ fn Feed.accept(edit self, step: Angle, readings: [u8]) -> Area {
       start + span.first <= @painter.latest(bearing) <= start + span.last
     }
   } by {
+    // A spoke across north reaches into the turn before or after.
     @painter.is_latest(lead_turn + turn - 1, bearing)
     @painter.is_latest(lead_turn + turn, bearing)
     @painter.is_latest(lead_turn + turn + 1, bearing)
@@ -321,16 +322,9 @@ fn Painter.paint_run(
   var changed = if first > @due() { @skip_past(edit losses, first - 1) } else { Area.empty() }
   for number in first..last + 1 {
     invariant @due() == max((old self).due(), number) and @differs_only_in(old self, changed)
-    invariant @marks(losses) and identical(losses.unseen, old losses.unseen)
     invariant if last < (old self).due() { @has_only_gained(old self) }
     invariant every bearing in 0..@format.bearings {
       if first <= @latest(bearing) < number { @has_echoes(bearing, readings) }
-    }
-
-    invariant every end: Int {
-      if (old self).has_skipped_after(old losses, end) and last <= end {
-        @has_skipped_after(losses, end)
-      }
     }
 
     changed.add(@paint_one(edit losses, number, readings))
@@ -385,7 +379,6 @@ fn Painter.set_unseen(edit self, edit losses: Losses, span: Span, is_unseen: Boo
   bearings = losses.unseen.set(span, is_unseen)
   for done, bearing in bearings {
     invariant @next == old @next and @differs_only_in(old self, changed)
-    invariant @canvas.is_as_bright_as(old @canvas)
     invariant every each in 0..@format.bearings {
       @is_missing[each] == losses.has(each)
         or any at in done..bearings.size { bearings[at] == each }

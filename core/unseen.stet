@@ -140,11 +140,6 @@ fn Unseen.set_within_turn(edit self, from: Int, to: Int, is_unseen: Bool, edit c
   }
 
   for bearing in start..nearest_bearing(@steps, @bearings, last) + 1 {
-    invariant every done, sector in @sectors {
-      sector.first == (old @sectors)[done].first
-        and sector.is_unseen.size == (old @sectors)[done].is_unseen.size
-    }
-
     invariant every step in 0..@steps {
       @sectors[nearest_bearing(@steps, @bearings, step)].has(step)
         == if first <= step <= last and nearest_bearing(@steps, @bearings, step) < bearing {
