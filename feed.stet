@@ -300,10 +300,8 @@ fn Painter.paint_run(
   readings: [u8],
 ) -> Area {
   proved require readings.size == @format.bins and @marks(losses)
-  proved require 0
-    <= first
-    <= last
-    < min(first + @format.bearings, (lead_turn + 4) * @format.bearings)
+  proved require 0 <= first <= last < first + @format.bearings
+  proved require last < (lead_turn + 4) * @format.bearings
   proved require first + @format.bearings >= @due()
   claim @due() == max((old self).due(), last + 1) and @differs_only_in(old self, result)
   claim @marks(losses) and identical(losses.unseen, old losses.unseen)
