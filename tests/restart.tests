@@ -1,5 +1,6 @@
 // What someone at the screen sees when the turn count starts over.
 import radar { Format, Painter, Pixel, Style, Sweep, View }
+import ./little_radar
 
 const quiet = [u8(0); 8]
 
@@ -68,6 +69,21 @@ test "the timer brings the count back after a wild turn number" {
   _ = painter.advance(at(501, 5))
   expect painter.paint(at(501, 6), boat(60)) succeeds
   expect painter.pixel(3, 8) == :echo(60) and painter.pixel(13, 8) == :stale
+}
+
+// README.md gives this limit.
+test "a wild turn number erases trails for good" {
+  var painter = after_turn(0)
+  little_radar.paint_turn(edit painter, 1, quiet)
+  expect painter.pixel(13, 8) == :trail(255)
+  is_wild = each(false, true)
+  if is_wild {
+    _ = painter.paint(at(70_000, 0), quiet)
+    _ = painter.advance(at(2, 0))
+  }
+
+  little_radar.paint_turn(edit painter, 2, quiet)
+  expect painter.pixel(13, 8) == if is_wild { :clear } else { :trail(192) }
 }
 
 test "a trail ages each time that the count starts over" {

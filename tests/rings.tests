@@ -2,6 +2,7 @@
 import radar { Area, Feed, FeedSettings, Format, Painter, Rect, RingSpacing, Style, Sweep, View }
 import random
 import ../palette { Color, color, water }
+import ./little_radar { fine, new_feed, send_fine }
 import ./plain { Few, Small }
 
 const gray = Color { red: 120, green: 120, blue: 120 }
@@ -115,6 +116,19 @@ test "a feed's painter has the same rings" {
   }
 
   expect screen == drawn(after_a_turn(usual), 4)
+}
+
+test "a ring has a gap at a feed's lost spoke, until the spoke comes and its area is redrawn" {
+  var feed = new_feed(fine)
+  send_fine(edit feed, 0, 43, lost: [40], boats: [41])
+  var screen = drawn(feed.painter, 4)
+  expect screen.at(8, 4) == gray and screen.at(12, 8) == color(:stale, 12, 8)
+  expect screen.at(13, 8) == color(:stale_echo(80), 13, 8)
+
+  changed = feed.paint(8, 4300, quiet)
+  palette.draw(feed.painter, changed, edit screen.frame, spacing: 4)
+  expect screen.at(12, 8) == gray and screen.at(13, 8) == color(:echo(80), 13, 8)
+  expect screen == drawn(feed.painter, 4)
 }
 
 test "a boat on a ring isn't hidden, and nor is its trail" {
