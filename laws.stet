@@ -43,7 +43,7 @@ fn Painter.advance_and_paint(edit self, to: Sweep, spoke: Sweep, readings: [u8])
 
 // Whatever else covers it, the bearing nearest to an unseen step never shows as clear water.
 pub proof fn unseen_water_is_stale(feed: Feed, step: Int, bearing: Int, x: Int, y: Int) {
-  require feed.losses.unseen.has(step) and feed.losses.unseen.is_nearest(bearing, step)
+  require feed.unseen.has(step) and feed.unseen.is_nearest(bearing, step)
   require 0 <= x < feed.painter.view.size, 0 <= y < feed.painter.view.size
   require geometry.sees(feed.painter.format, feed.painter.view, bearing, x, y)
   claim feed.painter.pixel(x, y) is :stale | :stale_echo(_)

@@ -63,13 +63,17 @@ pub type Painter {
   // For each bearing, its shade in each bin. Trails fade here, where a spoke's bins are side by
   // side.
   spokes: List<List<u16>>,
-  // For each bearing, whether its latest spoke is missing.
+  // For each bearing, whether no spoke has covered it since the antenna last came round to it.
+  is_skipped: List<Bool>,
+  // For each bearing, whether its pixels are stale. It is if it was skipped, and also if it's
+  // partial, which is when a feed has had some of the spokes that share it and has lost others.
   is_missing: List<Bool>,
   // The spoke that's due next. All those before it have been swept, whether they arrived or not.
   next: Position,
 }
   where canvas.view.size == view.size,
     spokes.size == format.bearings,
+    is_skipped.size == format.bearings,
     is_missing.size == format.bearings,
     next.bearing < format.bearings
   // The canvas is up to date.
@@ -80,7 +84,10 @@ pub type Painter {
   claim every bearing in 0..@next.bearing, shade in @canvas.painted.earlier[bearing] {
     shades.is_valid(@style, shade)
   }
-  claim if @next == position.start { is_blank(@spokes, @is_missing) }
+  claim every bearing in 0..@format.bearings { @is_missing[bearing] or not @is_skipped[bearing] }
+  claim if @next == position.start {
+    is_blank(@spokes, @is_missing) and not @is_skipped.has(false)
+  }
   // No call loses an echo before the antenna passes its bearing again, a turn after it was due.
   // advance can renumber the turns, so its own claims count its passes.
   claim every pub method except [advance] { @keeps_echoes_of(old self) }
@@ -94,8 +101,9 @@ pub fn Painter.new(format: Format, view: View, style: Style = Style {}) -> Paint
   var canvas = Canvas(format, view)
   spokes = List.filled_by(format.bearings, _ => List.filled(format.bins, shades.clear))
   is_missing = List.filled(format.bearings, true)
+  is_skipped = List.filled(format.bearings, true)
   fill(edit canvas, spokes, is_missing, 0)
-  Painter { format, view, style, canvas, spokes, is_missing, next: position.start }
+  Painter { format, view, style, canvas, spokes, is_skipped, is_missing, next: position.start }
 }
 
 // Paints a spoke, which has a strength for each bin, and returns the area to redraw. Any spokes
@@ -110,7 +118,9 @@ pub fn Painter.paint(edit self, at: Sweep, readings: [u8]) -> Area fails Refusal
 
   // The spoke's readings join what's left of its bearing's, and any other bearing just ages.
   claim if succeeds {
-    @has_reached(old self, at) and @has_taken(old self, at.bearing, readings)
+    @has_reached(old self, at.turn, at.bearing)
+      and @has_taken(old self, at.bearing, readings)
+      and not @is_missing[at.bearing]
   }
 
   // Each of its echoes shows at once, and counts as its own turn's, however late it came.
@@ -134,19 +144,8 @@ pub fn Painter.paint(edit self, at: Sweep, readings: [u8]) -> Area fails Refusal
 
   @check_bearing(at.bearing)
   if readings.size != @format.bins { fail :wrong_bin_count(readings.size) }
-  last_pass = @next.last_pass(at.bearing)
-  if at.turn < last_pass { fail :too_late }
-
-  var changed = @canvas.area(at.bearing)
-  if at.turn == last_pass {
-    @touch_up(at.bearing, readings)
-  } else {
-    due = Position { turn: at.turn, bearing: at.bearing }
-    if due != @next { changed.add(@skip_to(due)) }
-    @sweep(readings)
-  }
-
-  changed
+  if at.turn < @next.last_pass(at.bearing) { fail :too_late }
+  @paint_at(Position { turn: at.turn, bearing: at.bearing }, readings, is_partial: false)
 }
 
 // Says that the antenna should have got this far, and marks the spokes that haven't arrived as
@@ -160,7 +159,10 @@ pub fn Painter.advance(edit self, to: Sweep) -> Area fails Refusal {
 
   claim succeeds == (0 <= to.bearing < (old @format).bearings)
   claim if fails { identical(self, old self) }
-  claim if succeeds and not starts_over { @has_reached(old self, to) and @has_only_aged(old self) }
+  claim if succeeds and not starts_over {
+    @has_reached(old self, to.turn, to.bearing) and @has_only_aged(old self)
+  }
+
   claim if not starts_over { @keeps_echoes_of(old self) }
   claim if succeeds and starts_over { @has_started_over(old self, to) }
   claim if succeeds { @differs_only_in(old self, result) }
@@ -182,6 +184,7 @@ pub fn Painter.advance(edit self, to: Sweep) -> Area fails Refusal {
 pub fn Painter.set_view(edit self, view: View) {
   claim @view == view and @format == old @format and @style == old @style
   claim @spokes == old @spokes and @is_missing == old @is_missing and @next == old @next
+  claim @is_skipped == old @is_skipped
 
   var canvas = Canvas(@format, view)
   fill(edit canvas, @spokes, @is_missing, @next.bearing)
@@ -347,30 +350,59 @@ fn Painter.check_bearing(self, bearing: Int) fails Refusal {
   if not (0 <= bearing < @format.bearings) { fail :no_such_bearing(bearing) }
 }
 
+// Paints a spoke that isn't too late. Its bearing stays stale if it's partial.
+fn Painter.paint_at(edit self, at: Position, readings: [u8], is_partial: Bool) -> Area {
+  spec is_late = at.turn == (old @next).last_pass(at.bearing)
+
+  proved require readings.size == @format.bins and at.bearing < @format.bearings
+  proved require @next.last_pass(at.bearing) <= at.turn < 1 << 32
+  claim @has_reached(old self, at.turn, at.bearing) and @has_taken(old self, at.bearing, readings)
+  claim @is_missing[at.bearing] == is_partial and @differs_only_in(old self, result)
+  claim if is_late and (not is_partial or (old @is_missing)[at.bearing]) {
+    @has_only_gained(old self)
+  }
+
+  claim if is_late or at == old @next { result == @canvas.area(at.bearing) }
+
+  var changed = @canvas.area(at.bearing)
+  if at.turn == @next.last_pass(at.bearing) {
+    @touch_up(at.bearing, readings, is_partial)
+  } else {
+    if at != @next { changed.add(@skip_to(at)) }
+    @sweep(readings, is_partial)
+  }
+
+  changed
+}
+
 // Paints the spoke that's due.
-fn Painter.sweep(edit self, readings: [u8]) {
+fn Painter.sweep(edit self, readings: [u8], is_partial: Bool) {
   proved require readings.size == @format.bins and @next.turn < 1 << 32
   claim @next == (old @next).following(@format)
   claim @has_taken(old self, (old @next).bearing, readings)
+  claim @is_missing[(old @next).bearing] == is_partial
   claim @differs_only_in(old self, @canvas.area((old @next).bearing))
 
   bearing = @next.bearing
   shades.refresh(@style, edit @spokes[bearing], readings)
   @canvas.sweep(bearing, @spokes[bearing])
   @next = @next.following(@format)
-  @set_missing(bearing, false)
+  @is_skipped[bearing] = false
+  @set_missing(bearing, is_partial)
 }
 
 // Paints a late or repeated spoke.
-fn Painter.touch_up(edit self, bearing: Int, readings: [u8]) {
+fn Painter.touch_up(edit self, bearing: Int, readings: [u8], is_partial: Bool) {
   proved require readings.size == @format.bins and 0 <= bearing < @format.bearings
   proved require @next != position.start
   claim @next == old @next and @has_taken(old self, bearing, readings)
-  claim @differs_only_in(old self, @canvas.area(bearing)) and @has_only_gained(old self)
+  claim @is_missing[bearing] == is_partial and @differs_only_in(old self, @canvas.area(bearing))
+  claim if not is_partial or (old @is_missing)[bearing] { @has_only_gained(old self) }
 
   shades.merge(@style, edit @spokes[bearing], readings)
   @canvas.touch_up(bearing, @spokes[bearing], bearing < @next.bearing)
-  @set_missing(bearing, false)
+  @is_skipped[bearing] = false
+  @set_missing(bearing, is_partial)
 }
 
 // Sweeps a whole turn as missing, goes on until this position's bearing is due, and takes its turn.
@@ -393,6 +425,14 @@ fn Painter.start_over(edit self, to: Position) -> Area {
   changed = @skip_to(end)
   @next = to
   changed
+}
+
+// Takes some turns off the count, and leaves the picture alone. Turn 0 could pass for blank.
+fn Painter.count_back(edit self, turns: Size) {
+  claim @looks_like(old self) and @next.bearing == (old @next).bearing
+  claim @next.turn == max((old @next).turn - turns, min((old @next).turn, 1))
+
+  if @next.turn > 0 { @next.turn = max(@next.turn - turns, 1) }
 }
 
 // Sweeps the spokes before this position as missing.
@@ -452,10 +492,24 @@ fn Painter.skip_one(edit self, turns: Int) {
   @canvas.sweep(bearing, @spokes[bearing])
   @next = @next.following(@format)
   @set_missing(bearing, true)
+  @is_skipped[bearing] = true
+}
+
+// Says whether a bearing is partial, between its spokes, and returns the area to redraw.
+fn Painter.set_partial(edit self, bearing: Int, is_partial: Bool) -> Area {
+  proved require 0 <= bearing < @format.bearings and @next != position.start
+  claim @is_missing == (old @is_missing).with_item_at(bearing, @is_skipped[bearing] or is_partial)
+  claim @differs_only_in(old self, result) and @canvas.is_as_bright_as(old @canvas)
+
+  is_missing = @is_skipped[bearing] or is_partial
+  if @is_missing[bearing] == is_missing { return Area.empty() }
+  @set_missing(bearing, is_missing)
+  @canvas.area(bearing)
 }
 
 fn Painter.set_missing(edit self, bearing: Int, is_missing: Bool) {
   proved require 0 <= bearing < @format.bearings and @next != position.start
+  proved require is_missing or not @is_skipped[bearing]
   claim @is_missing == (old @is_missing).with_item_at(bearing, is_missing)
   claim @differs_only_in(old self, @canvas.area(bearing)) and @canvas.is_as_bright_as(old @canvas)
 

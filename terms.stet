@@ -71,11 +71,11 @@ spec fn Painter.steps_to(self, bearing: Int) -> Int {
 }
 
 // The antenna has gone on just far enough to pass this spoke, if it hadn't already.
-spec fn Painter.has_reached(self, earlier: Painter, at: Sweep) -> Bool {
-  if (Int(at.turn), at.bearing) < (earlier.next.turn, earlier.next.bearing) {
+spec fn Painter.has_reached(self, earlier: Painter, turn: Int, bearing: Int) -> Bool {
+  if (turn, bearing) < (earlier.next.turn, earlier.next.bearing) {
     @next == earlier.next
   } else {
-    @is_at(at.turn, at.bearing + 1)
+    @is_at(turn, bearing + 1)
   }
 }
 
@@ -99,6 +99,7 @@ spec fn Painter.has_missed(self, earlier: Painter, bearing: Int, turns: Int) -> 
 
   @has_settings_of(earlier)
     and turns >= 0
+    and @is_skipped[bearing] == (turns > 0 or earlier.is_skipped[bearing])
     and @is_missing[bearing] == (turns > 0 or earlier.is_missing[bearing])
     and every bin in 0..@format.bins {
       @spokes[bearing][bin] == shades.aged(@style, earlier.spokes[bearing][bin], turns)
@@ -118,7 +119,7 @@ spec fn Painter.has_taken(self, earlier: Painter, bearing: Int, readings: [u8]) 
 
   turns = @passes_since(earlier, bearing)
   @has_settings_of(earlier)
-    and not @is_missing[bearing]
+    and not @is_skipped[bearing]
     and (every bin, reading in readings {
       left = shades.aged(@style, earlier.spokes[bearing][bin], turns)
       @spokes[bearing][bin] == shades.with_reading(@style, left, reading)
@@ -179,17 +180,16 @@ spec fn Feed.covers(self, angle: Int, bearing: Int) -> Bool {
     or reckoning.covers(@settings, bearings, step, bearing + bearings)
 }
 
-// A bearing is missing just if it's lost.
-spec fn Painter.marks(self, losses: Losses) -> Bool {
-  losses.is_skipped.size == @format.bearings
-    and every bearing in 0..@format.bearings { @is_missing[bearing] == losses.has(bearing) }
+// A bearing is missing just if it was skipped, or is the nearest to an unseen step.
+spec fn Painter.marks(self, unseen: Unseen) -> Bool {
+  unseen.bearings == @format.bearings and every bearing in 0..@format.bearings {
+    @is_missing[bearing] == (@is_skipped[bearing] or unseen.is_near(bearing))
+  }
 }
 
 // No spoke with a greater number than this has been painted.
-spec fn Painter.has_skipped_after(self, losses: Losses, number: Int) -> Bool {
-  require losses.is_skipped.size == @format.bearings
-
-  every bearing in 0..@format.bearings { losses.is_skipped[bearing] or @latest(bearing) <= number }
+spec fn Painter.has_skipped_after(self, number: Int) -> Bool {
+  every bearing in 0..@format.bearings { @is_skipped[bearing] or @latest(bearing) <= number }
 }
 
 // The number of the last bearing that a spoke covers, in a turn that's counted from the lead's.
