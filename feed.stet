@@ -34,7 +34,7 @@ pub type Feed {
   time: Time = 0,
   silence: ProofOnly<Silence> = proof_only(Silence { ms: 0 }),
 }
-  claim @painter.next.turn <= lead_turn + 4
+  claim @painter.next.turn <= lead_turn + reckoning.max_overdue_turns
   claim @painter.marks(@unseen) and @unseen.steps == @settings.steps
   claim if @lead is some(lead) {
     lead.fits(@settings) and @painter.next != position.start
@@ -42,11 +42,11 @@ pub type Feed {
     @painter.next == position.start and @unseen.is_empty()
   }
   // Nothing has been painted beyond the lead, which is at least as old as the last spoke.
-  claim if @lead is some(lead) { @painter.has_skipped_after(@end_of(0, lead.step)) }
+  claim if @lead is some(lead) { @painter.has_skipped_after(@end_of(lead)) }
   claim if @lead is some(lead) { lead.age >= min(@silence.ms, reckoning.patience(@settings)) }
   // The lead has been painted, unless it's so old that it has been moved on by whole turns.
   claim if @lead is some(lead) and lead.age < reckoning.patience(@settings) {
-    @painter.due() > @end_of(0, lead.step)
+    @painter.next > @end_of(lead)
   }
 
 // Builds a painter, in which everything within range is stale until its spokes arrive.
@@ -115,13 +115,12 @@ pub fn Feed.tick(edit self, time: Time) -> Area {
 
   @set_time(time)
   lead = @lead else return Area.empty()
-  bearings = @painter.format.bearings
-  due = lead_turn * bearings + lead.overdue(@settings, bearings) + 1
+  overdue = lead.overdue(@settings, @painter.format.bearings)
 
   // With a long grace that may be turns behind the painter, where advance would start over.
-  changed = @painter.skip_to(Position { turn: due / bearings, bearing: due % bearings })
+  changed = @painter.skip_to(position.counted_from(@painter.format, lead_turn, overdue + 1))
   prove if lead.age >= reckoning.patience(@settings) {
-    every bearing in 0..bearings { @painter.is_missing[bearing] }
+    every bearing in 0..@painter.format.bearings { @painter.is_missing[bearing] }
   }
 
   changed
@@ -195,19 +194,7 @@ fn Feed.accept(edit self, step: Angle, readings: [u8]) -> Area {
     @lead = Lead { step, age: 0 }
   }
 
-  start = (lead_turn + turn) * @painter.format.bearings
-  changed.add(paint_run(edit @painter, @unseen, start + span.first, start + span.last, readings))
-  prove every bearing in 0..@painter.format.bearings {
-    if span.has_in_some_turn(@painter.format.bearings, bearing) {
-      start + span.first <= @painter.latest(bearing) <= start + span.last
-    }
-  } by {
-    // A spoke across north reaches into the turn before or after.
-    @painter.is_latest(lead_turn + turn - 1, bearing)
-    @painter.is_latest(lead_turn + turn, bearing)
-    @painter.is_latest(lead_turn + turn + 1, bearing)
-  }
-
+  changed.add(paint_span(edit @painter, @unseen, lead_turn + turn, span, readings))
   changed
 }
 
@@ -216,48 +203,60 @@ fn Feed.place(self, lead: Lead, step: Angle) -> (Int, Bool) {
   proved require lead.fits(@settings) and step < @settings.steps
   claim -1 <= result.0 < 1 << 41
   claim if lead.age >= reckoning.patience(@settings) { (result.0, step) > (0, lead.step) }
-  claim (lead_turn + result.0 + 1) * @painter.format.bearings
-      + span_of(@settings, @painter.format.bearings, step).first
-    >= @painter.due()
+  claim @painter.is_in_time(
+    lead_turn + result.0,
+    span_of(@settings, @painter.format.bearings, step),
+  )
 
   nearest = lead.nearest_turn(@settings, step)
   jumps = lead.is_jump(@settings, nearest, step)
 
   // A lone jump is probably a wrong angle. In the turn before, it only adds to what's there.
   likely = if jumps and not @has_jumped { nearest - 1 } else { nearest }
-  bearings = @painter.format.bearings
-  oldest = @painter.due() - bearings - lead_turn * bearings
-  (span_of(@settings, bearings, step).turn_in_time(bearings, likely, oldest), jumps)
+  (@turn_in_time(span_of(@settings, @painter.format.bearings, step), likely), jumps)
 }
 
-// The number of the spoke that's due next. A feed numbers them on from the start of turn 0.
-fn Painter.due(self) -> Int { @next.turn * @format.bearings + @next.bearing }
+// The first turn, from the earliest on, in which none of the span's bearings is too late. Both are
+// counted from the lead's.
+fn Feed.turn_in_time(self, span: Span, earliest: Int) -> Int {
+  proved require span.fits(@painter.format.bearings) and -2 <= earliest <= 604
+  claim result >= earliest and @painter.is_in_time(lead_turn + result, span)
+  claim result == earliest or not @painter.is_in_time(lead_turn + result - 1, span)
+  claim result == earliest or result <= reckoning.max_overdue_turns
 
-// Paints the same readings as the spokes with the numbers first..=last.
-fn paint_run(edit painter: Painter, unseen: Unseen, first: Int, last: Int, readings: [u8]) -> Area {
-  proved require readings.size == painter.format.bins and painter.marks(unseen)
-  proved require 0 <= first <= last < first + painter.format.bearings
-  proved require last < (lead_turn + 4) * painter.format.bearings
-  proved require first + painter.format.bearings >= painter.due()
-  claim painter.due() == max((old painter).due(), last + 1)
+  first = position.counted_from(@painter.format, lead_turn, span.first)
+  max(earliest, @painter.next.last_pass(first.bearing) - first.turn)
+}
+
+// Paints the same readings on each of a span's bearings, which are counted from this turn.
+fn paint_span(
+  edit painter: Painter,
+  unseen: Unseen,
+  turn: Turn,
+  span: Span,
+  readings: [u8],
+) -> Area {
+  spec format = (old painter).format
+  spec last = position.counted_from(format, turn, span.last)
+
+  proved require readings.size == format.bins and painter.marks(unseen)
+  proved require span.fits(format.bearings) and 1 <= turn <= lead_turn
+  proved require painter.is_in_time(turn, span)
+  claim painter.has_reached(old painter, last.turn, last.bearing)
   claim painter.marks(unseen) and painter.differs_only_in(old painter, result)
-  claim every bearing in 0..painter.format.bearings {
-    if first <= painter.latest(bearing) <= last { painter.shows(bearing, readings) }
+  claim every bearing in 0..format.bearings {
+    if span.has_in_some_turn(format.bearings, bearing) { painter.shows(bearing, readings) }
   }
 
-  claim every end: Int {
+  claim every end: Position {
     if (old painter).has_skipped_after(end) and last <= end { painter.has_skipped_after(end) }
   }
 
-  claim if last < (old painter).due() { painter.has_only_gained(old painter) }
+  claim if last < (old painter).next { painter.has_only_gained(old painter) }
 
   var changed = Area.empty()
-  for number in first..last + 1 {
-    at = Position {
-      turn: number / painter.format.bearings,
-      bearing: number % painter.format.bearings,
-    }
-
+  for count in span.first..span.last + 1 {
+    at = position.counted_from(painter.format, turn, count)
     changed.add(painter.paint_at(at, readings, is_partial: unseen.is_near(at.bearing)))
   }
 

@@ -73,12 +73,3 @@ proof fn Painter.looks_as_blank_as(self, other: Painter) {
     prove other.pixel(x, y) is :outside | :stale
   }
 }
-
-// Of the last turn's worth of numbers, each is its bearing's latest.
-proof fn Painter.is_latest(self, turn: Int, bearing: Int) {
-  require 0 <= bearing < @format.bearings
-
-  spec number = turn * @format.bearings + bearing
-
-  claim (@latest(bearing) == number) == (@due() - @format.bearings <= number < @due())
-}

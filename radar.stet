@@ -7,7 +7,7 @@ must only panic explicitly
 import ./core/area { layers, pieces_of }
 import ./core/canvas { Canvas }
 import ./core/geometry
-import ./core/position { Position }
+import ./core/position { Position, Turn }
 import ./core/reckoning { Lead, Span, span_of, step_of, steps_of }
 import ./core/rings
 import ./core/shades
@@ -438,8 +438,7 @@ fn Painter.count_back(edit self, turns: Size) {
 // Sweeps the spokes before this position as missing.
 fn Painter.skip_to(edit self, to: Position) -> Area {
   proved require to.bearing < @format.bearings and (to.turn < 1 << 32 or to.bearing == 0)
-  claim @next
-    == if ((old @next).turn, (old @next).bearing) < (to.turn, to.bearing) { to } else { old @next }
+  claim @next == if old @next < to { to } else { old @next }
   claim @has_only_aged(old self) and @differs_only_in(old self, result)
 
   was_blank = @next == position.start

@@ -148,11 +148,6 @@ spec fn Painter.looks_like(self, earlier: Painter) -> Bool {
   identical(self, Painter { ..earlier, next: Position { ..earlier.next, turn: @next.turn } })
 }
 
-// The number of the last spoke that was due on the bearing.
-spec fn Painter.latest(self, bearing: Int) -> Int {
-  @next.last_pass(bearing) * @format.bearings + bearing
-}
-
 // The bearing has these readings' echoes or stronger ones.
 spec fn Painter.has_echoes(self, bearing: Int, readings: [u8]) -> Bool {
   require 0 <= bearing < @format.bearings, readings.size == @format.bins
@@ -187,15 +182,23 @@ spec fn Painter.marks(self, unseen: Unseen) -> Bool {
   }
 }
 
-// No spoke with a greater number than this has been painted.
-spec fn Painter.has_skipped_after(self, number: Int) -> Bool {
-  every bearing in 0..@format.bearings { @is_skipped[bearing] or @latest(bearing) <= number }
+// No spoke has been painted beyond this position.
+spec fn Painter.has_skipped_after(self, end: Position) -> Bool {
+  every bearing in 0..@format.bearings {
+    @is_skipped[bearing] or (@next.last_pass(bearing), bearing) <= (end.turn, end.bearing)
+  }
 }
 
-// The number of the last bearing that a spoke covers, in a turn that's counted from the lead's.
-spec fn Feed.end_of(self, turn: Int, step: Int) -> Int {
-  bearings = @painter.format.bearings
-  (lead_turn + turn) * bearings + reckoning.last_covered(@settings, bearings, step)
+// In this turn, none of the span's bearings is too late, since the first of them isn't.
+spec fn Painter.is_in_time(self, turn: Int, span: Span) -> Bool {
+  turn + span.first.floor_div(@format.bearings)
+    >= @next.last_pass(span.first.floor_mod(@format.bearings))
+}
+
+// The last bearing that the lead covers.
+spec fn Feed.end_of(self, lead: Lead) -> Position {
+  last = reckoning.last_covered(@settings, @painter.format.bearings, lead.step)
+  position.counted_from(@painter.format, lead_turn, last)
 }
 
 // The clock has gone to this time with no spoke. If it was set back, no time has passed.

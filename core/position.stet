@@ -5,12 +5,27 @@ import ./geometry { Format }
 // One more than a u32 holds, for when the last turn is over.
 pub type Turn = Int where 0 <= it <= 1 << 32
 
-// The spoke that's due next.
+// One bearing of one turn.
 pub data Position { turn: Turn, bearing: Size }
+
+Position is Ordered
 
 pub const start: Position = Position { turn: 0, bearing: 0 }
 
-// The last turn in which the antenna passed the bearing, or -1 if it hasn't yet.
+// Counts bearings from the start of a turn, on into the turns after it or back into those before.
+pub fn counted_from(format: Format, turn: Turn, count: Int) -> Position {
+  proved require 0 <= turn * format.bearings + count <= (1 << 32) * format.bearings
+  claim result.bearing < format.bearings
+  claim (result.turn - turn) * format.bearings + result.bearing == count
+
+  Position {
+    turn: turn + count.floor_div(format.bearings),
+    bearing: count.floor_mod(format.bearings),
+  }
+}
+
+// If this position is due next, the last turn in which the antenna passed the bearing, or -1 if it
+// hasn't yet.
 pub fn Position.last_pass(self, bearing: Int) -> Int {
   if bearing < @bearing { @turn } else { @turn - 1 }
 }

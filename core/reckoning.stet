@@ -53,6 +53,11 @@ pub spec fn last_covered(settings: FeedSettings, bearings: Int, step: Int) -> In
 // The bearings or the steps first..=last.
 pub data Span { first: Int, last: Int }
 
+// It has from one bearing to a whole turn's, and reaches no further than the turn before or after.
+pub spec fn Span.fits(self, bearings: Int) -> Bool {
+  -bearings < @first <= @last < @first + bearings and 0 <= @last < 2 * bearings
+}
+
 // It has this number of turn 0, or the same one of the turn before or after.
 pub spec fn Span.has_in_some_turn(self, per_turn: Int, number: Int) -> Bool {
   @first <= number - per_turn <= @last
@@ -70,8 +75,7 @@ pub fn span_of(settings: FeedSettings, bearings: BearingCount, step: Angle) -> S
   claim result.last == last_covered(settings, bearings, step)
 
   // No spoke falls between two bearings, and none is painted twice on one.
-  claim result.first <= result.last < result.first + bearings
-  claim -bearings < result.first and 0 <= result.last < 2 * bearings
+  claim result.fits(bearings)
 
   width = max(settings.width * bearings, settings.steps)
   Span {
@@ -107,6 +111,10 @@ pub fn patience(settings: FeedSettings) -> Int { 2 * settings.turn_time + settin
 pub fn Lead.fits(self, settings: FeedSettings) -> Bool {
   @step < settings.steps and @age < patience(settings) + settings.turn_time
 }
+
+// What's overdue lies within this many turns from the start of the lead's. The lead's own step is
+// within the first, and a lead that fits is less than three turn times older than the grace.
+pub const max_overdue_turns = 4
 
 // Lets time pass. So that its age stays small, an old lead is moved on by whole turns, and this
 // returns how many. That doesn't move the reckoned place, and the next spoke still gets past it.
@@ -180,7 +188,8 @@ pub fn Lead.steps_before(self, settings: FeedSettings, turn: Int, step: Angle) -
   Span { first: max(lead_last, covered.last - settings.steps) + 1, last: covered.first - 1 }
 }
 
-// The last bearing that the antenna is reckoned to have reached one grace ago.
+// The last bearing that the antenna is reckoned to have reached one grace ago, counted from the
+// start of the lead's turn.
 pub fn Lead.overdue(self, settings: FeedSettings, bearings: BearingCount) -> Int {
   proved require @fits(settings)
 
@@ -189,7 +198,7 @@ pub fn Lead.overdue(self, settings: FeedSettings, bearings: BearingCount) -> Int
   spec pitch = settings.steps * settings.turn_time
 
   claim result * pitch <= reached < (result + 1) * pitch
-  claim result < 4 * bearings
+  claim -601 * bearings < result < max_overdue_turns * bearings
 
   // In the end, it's a whole turn past the lead's last bearing.
   claim if @age >= patience(settings) {
@@ -198,17 +207,6 @@ pub fn Lead.overdue(self, settings: FeedSettings, bearings: BearingCount) -> Int
 
   place = @step * settings.turn_time + (@age - settings.grace) * settings.steps
   (place * bearings).floor_div(settings.steps * settings.turn_time)
-}
-
-// The first turn, from this one on, in which none of the span's bearings is before the oldest one
-// that can still be painted.
-pub fn Span.turn_in_time(self, bearings: BearingCount, nearest: Int, oldest: Int) -> Int {
-  proved require -bearings < @first < 2 * bearings and -(1 << 40) < oldest < 1 << 40
-  claim result >= nearest and result * bearings + @first >= oldest
-  claim result == nearest or (result - 1) * bearings + @first < oldest
-  claim result == nearest or result < 1 << 41
-
-  max(nearest, (oldest - @first).ceil_div(bearings))
 }
 
 // A spoke in some turn ends before or after the lead's, as its angle does.
