@@ -21,6 +21,9 @@ FeedRefusal is Shown {
 // How long it has been since the last spoke, for the proofs.
 spec data Silence { ms: Int }
 
+// The turn that a spoke belongs to, counted from the lead's, and whether it jumps.
+data Placement { turn: Int, is_jump: Bool }
+
 pub type Feed {
   pub readonly painter: Painter,
   pub readonly settings: FeedSettings,
@@ -151,15 +154,11 @@ fn Feed.accept(edit self, step: Angle, readings: [u8]) -> Area {
   proved require step < @settings.steps and readings.size == @painter.format.bins
   proved require @silence.ms == 0
   claim @painter.differs_only_in(old @painter, result) and @has_waited(old self, old @time)
-  claim every bearing in 0..@painter.format.bearings {
-    if span_of(@settings, @painter.format.bearings, step)
-        .has_in_some_turn(@painter.format.bearings, bearing) {
-      @painter.shows(bearing, readings)
-    }
-  }
+  claim @shows(step, readings)
 
   // One that lands behind the lead, as a lone jump may, removes no echo and makes nothing stale.
-  claim if old @lead is some(lead) and ((old self).place(lead, step).0, step) <= (0, lead.step) {
+  claim if old @lead is some(lead)
+      and not lead.is_passed_by((old self).place(lead, step).turn, step) {
     every y in 0..@painter.view.size, x in 0..@painter.view.size {
       @painter.pixel(x, y).is_no_loss_from((old @painter).pixel(x, y))
     }
@@ -171,79 +170,154 @@ fn Feed.accept(edit self, step: Angle, readings: [u8]) -> Area {
       == (not reckoning.covers_step(@settings, step, other)
         and ((old @unseen).has(other)
           or (old @lead is some(lead)
-            and lead.skips(@settings, (old self).place(lead, step).0, step, other))))
+            and lead.skips(@settings, (old self).place(lead, step).turn, step, other))))
   }
 
-  span = span_of(@settings, @painter.format.bearings, step)
-  var turn = 0, changed = Area.empty()
-  if @lead is some(lead) {
-    (turn, @has_jumped) = @place(lead, step)
-    proof reckoning.further_spokes_end_further(
-      @settings, @painter.format.bearings, turn, step, lead.step,
-    )
-    if (turn, step) > (0, lead.step) {
-      missed = lead.steps_before(@settings, turn, step)
-      if missed.first <= missed.last { changed = @set_unseen(missed, true) }
-      @painter.count_back(turn)
-      @lead = Lead { step, age: 0 }
-      turn = 0
-    }
+  var changed = Area.empty()
+  if @lead is not some(lead) {
+    @paint_lead(0, step, readings, edit changed)
+    return changed
+  }
 
-    if not @unseen.is_empty() { changed.add(@set_unseen(steps_of(@settings, step), false)) }
+  Placement { turn, is_jump } = @place(lead, step)
+  @has_jumped = is_jump
+  @update_unseen(lead, turn, step, edit changed)
+  if lead.is_passed_by(turn, step) {
+    @paint_lead(turn, step, readings, edit changed)
   } else {
-    @lead = Lead { step, age: 0 }
+    @paint_behind(lead, turn, step, readings, edit changed)
   }
 
-  changed.add(paint_span(edit @painter, @unseen, lead_turn + turn, span, readings))
   changed
 }
 
-// The turn that a spoke belongs to, counted from the lead's, and whether it jumps.
-fn Feed.place(self, lead: Lead, step: Angle) -> (Int, Bool) {
+fn Feed.place(self, lead: Lead, step: Angle) -> Placement {
   proved require lead.fits(@settings) and step < @settings.steps
-  claim -1 <= result.0 < 1 << 41
-  claim if lead.age >= reckoning.patience(@settings) { (result.0, step) > (0, lead.step) }
-  claim @painter.is_in_time(
-    lead_turn + result.0,
-    span_of(@settings, @painter.format.bearings, step),
-  )
+  claim -1 <= result.turn <= 604
+  claim if lead.age >= reckoning.patience(@settings) { lead.is_passed_by(result.turn, step) }
+  claim @is_in_time(result.turn, step)
 
   nearest = lead.nearest_turn(@settings, step)
-  jumps = lead.is_jump(@settings, nearest, step)
+  is_jump = lead.is_jump(@settings, nearest, step)
 
   // A lone jump is probably a wrong angle. In the turn before, it only adds to what's there.
-  likely = if jumps and not @has_jumped { nearest - 1 } else { nearest }
-  (@turn_in_time(span_of(@settings, @painter.format.bearings, step), likely), jumps)
+  likely = if is_jump and not @has_jumped { nearest - 1 } else { nearest }
+  Placement { turn: @turn_in_time(step, likely), is_jump }
 }
 
-// The first turn, from the earliest on, in which none of the span's bearings is too late. Both are
+// The first turn, from the earliest on, in which none of a spoke's bearings is too late. Both are
 // counted from the lead's.
-fn Feed.turn_in_time(self, span: Span, earliest: Int) -> Int {
-  proved require span.fits(@painter.format.bearings) and -2 <= earliest <= 604
-  claim result >= earliest and @painter.is_in_time(lead_turn + result, span)
-  claim result == earliest or not @painter.is_in_time(lead_turn + result - 1, span)
-  claim result == earliest or result <= reckoning.max_overdue_turns
+fn Feed.turn_in_time(self, step: Angle, earliest: Int) -> Int {
+  proved require step < @settings.steps
+  claim result >= earliest and @is_in_time(result, step)
+  claim result == earliest or not @is_in_time(result - 1, step)
+  claim result == earliest or result <= reckoning.max_overdue_turns + 1
 
+  span = span_of(@settings, @painter.format.bearings, step)
   first = position.counted_from(@painter.format, lead_turn, span.first)
   max(earliest, @painter.next.last_pass(first.bearing) - first.turn)
 }
 
-// Paints the same readings on each of a span's bearings, which are counted from this turn.
+// Makes the steps that a spoke has skipped unseen, and its own seen.
+fn Feed.update_unseen(edit self, lead: Lead, turn: Int, step: Angle, edit changed: Area) {
+  proved require @lead == lead and step < @settings.steps and -1 <= turn <= 604
+
+  if lead.is_passed_by(turn, step) {
+    skipped = lead.steps_before(@settings, turn, step)
+    if skipped.first <= skipped.last { @set_unseen(skipped, true, edit changed) }
+  }
+
+  if not @unseen.is_empty() { @set_unseen(steps_of(@settings, step), false, edit changed) }
+}
+
+// Makes a span of steps unseen or seen, and tells the painter which bearings are partial.
+fn Feed.set_unseen(edit self, span: Span, is_unseen: Bool, edit changed: Area) {
+  spec steps = (old @settings).steps
+
+  proved require @lead is not none
+  proved require -steps <= span.first <= 2 * steps and -steps <= span.last < 2 * steps
+  claim @painter.is_skipped == (old @painter).is_skipped and @painter.next == (old @painter).next
+  claim @painter.has_added_changes(old @painter, old changed, changed)
+  claim is_unseen or @painter.has_only_gained(old @painter)
+  claim every step in 0..steps {
+    @unseen.has(step)
+      == if span.has_in_some_turn(steps, step) { is_unseen } else { (old @unseen).has(step) }
+  }
+
+  bearings = @unseen.set(span, is_unseen)
+  for done, bearing in bearings {
+    invariant @painter.next == (old @painter).next
+    invariant @painter.has_added_changes(old @painter, old changed, changed)
+    invariant every each in 0..@painter.format.bearings {
+      @painter.is_missing[each] == (@painter.is_skipped[each] or @unseen.is_near(each))
+        or any at in done..bearings.size { bearings[at] == each }
+    }
+
+    @painter.set_partial(bearing, @unseen.is_near(bearing), edit changed)
+  }
+}
+
+// Makes a spoke the lead, and paints it. It's this many turns on from the old lead, if there is
+// one.
+fn Feed.paint_lead(edit self, turns: Size, step: Angle, readings: [u8], edit changed: Area) {
+  proved require step < @settings.steps and readings.size == @painter.format.bins
+  proved require @silence.ms == 0 and @is_in_time(turns, step)
+  proved require if @lead is some(lead) { lead.is_passed_by(turns, step) } else { turns == 0 }
+  claim @shows(step, readings) and @painter.has_added_changes(old @painter, old changed, changed)
+
+  span = span_of(@settings, @painter.format.bearings, step)
+  proof if @lead is some(lead) {
+    reckoning.further_spokes_end_further(
+      @settings, @painter.format.bearings, turns, step, lead.step,
+    )
+  }
+
+  @painter.count_back(turns)
+  @lead = Lead { step, age: 0 }
+  paint_span(edit @painter, @unseen, lead_turn, span, readings, edit changed)
+}
+
+// Paints a spoke that hasn't got past the lead, and so only adds to what's there.
+fn Feed.paint_behind(
+  edit self,
+  lead: Lead,
+  turn: Int,
+  step: Angle,
+  readings: [u8],
+  edit changed: Area,
+) {
+  proved require step < @settings.steps and readings.size == @painter.format.bins
+  proved require @lead == lead and lead.age < reckoning.patience(@settings)
+  proved require turn >= -1 and not lead.is_passed_by(turn, step) and @is_in_time(turn, step)
+  claim @shows(step, readings) and @painter.has_added_changes(old @painter, old changed, changed)
+  claim @painter.has_only_gained(old @painter)
+
+  span = span_of(@settings, @painter.format.bearings, step)
+  proof reckoning.further_spokes_end_further(
+    @settings, @painter.format.bearings, turn, step, lead.step,
+  )
+  paint_span(edit @painter, @unseen, lead_turn + turn, span, readings, edit changed)
+}
+
+// Paints the same readings on each of a span's bearings, which are counted from this turn. It isn't
+// a method, since a feed's claims don't hold while its new lead has yet to be painted.
 fn paint_span(
   edit painter: Painter,
   unseen: Unseen,
   turn: Turn,
   span: Span,
   readings: [u8],
-) -> Area {
+  edit changed: Area,
+) {
   spec format = (old painter).format
+  spec first = position.counted_from(format, turn, span.first)
   spec last = position.counted_from(format, turn, span.last)
 
   proved require readings.size == format.bins and painter.marks(unseen)
   proved require span.fits(format.bearings) and 1 <= turn <= lead_turn
-  proved require painter.is_in_time(turn, span)
+  proved require first.turn >= painter.next.last_pass(first.bearing)
   claim painter.has_reached(old painter, last.turn, last.bearing)
-  claim painter.marks(unseen) and painter.differs_only_in(old painter, result)
+  claim painter.marks(unseen) and painter.has_added_changes(old painter, old changed, changed)
   claim every bearing in 0..format.bearings {
     if span.has_in_some_turn(format.bearings, bearing) { painter.shows(bearing, readings) }
   }
@@ -254,41 +328,23 @@ fn paint_span(
 
   claim if last < (old painter).next { painter.has_only_gained(old painter) }
 
-  var changed = Area.empty()
   for count in span.first..span.last + 1 {
+    invariant if count == span.first {
+      painter.next == (old painter).next
+    } else {
+      done = position.counted_from(format, turn, count - 1)
+      painter.has_reached(old painter, done.turn, done.bearing)
+    }
+
+    invariant painter.marks(unseen) and painter.has_added_changes(old painter, old changed, changed)
+    invariant if last < (old painter).next { painter.has_only_gained(old painter) }
+    invariant every bearing in 0..format.bearings {
+      if Span { first: span.first, last: count - 1 }.has_in_some_turn(format.bearings, bearing) {
+        painter.has_echoes(bearing, readings)
+      }
+    }
+
     at = position.counted_from(painter.format, turn, count)
     changed.add(painter.paint_at(at, readings, is_partial: unseen.is_near(at.bearing)))
   }
-
-  changed
-}
-
-// Makes a span of steps unseen or seen, and tells the painter which bearings are partial.
-fn Feed.set_unseen(edit self, span: Span, is_unseen: Bool) -> Area {
-  spec steps = (old @settings).steps
-
-  proved require @lead is not none
-  proved require -steps <= span.first <= 2 * steps and -steps <= span.last < 2 * steps
-  claim @painter.is_skipped == (old @painter).is_skipped and @painter.next == (old @painter).next
-  claim @painter.differs_only_in(old @painter, result)
-  claim is_unseen or @painter.has_only_gained(old @painter)
-  claim every step in 0..steps {
-    @unseen.has(step)
-      == if span.has_in_some_turn(steps, step) { is_unseen } else { (old @unseen).has(step) }
-  }
-
-  var changed = Area.empty()
-  bearings = @unseen.set(span, is_unseen)
-  for done, bearing in bearings {
-    invariant @painter.next == (old @painter).next
-      and @painter.differs_only_in(old @painter, changed)
-    invariant every each in 0..@painter.format.bearings {
-      @painter.is_missing[each] == (@painter.is_skipped[each] or @unseen.is_near(each))
-        or any at in done..bearings.size { bearings[at] == each }
-    }
-
-    changed.add(@painter.set_partial(bearing, @unseen.is_near(bearing)))
-  }
-
-  changed
 }

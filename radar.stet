@@ -494,16 +494,17 @@ fn Painter.skip_one(edit self, turns: Int) {
   @is_skipped[bearing] = true
 }
 
-// Says whether a bearing is partial, between its spokes, and returns the area to redraw.
-fn Painter.set_partial(edit self, bearing: Int, is_partial: Bool) -> Area {
+// Says whether a bearing is partial, between its spokes, and adds what has to be redrawn to an
+// area.
+fn Painter.set_partial(edit self, bearing: Int, is_partial: Bool, edit changed: Area) {
   proved require 0 <= bearing < @format.bearings and @next != position.start
   claim @is_missing == (old @is_missing).with_item_at(bearing, @is_skipped[bearing] or is_partial)
-  claim @differs_only_in(old self, result) and @canvas.is_as_bright_as(old @canvas)
+  claim @has_added_changes(old self, old changed, changed) and @canvas.is_as_bright_as(old @canvas)
 
   is_missing = @is_skipped[bearing] or is_partial
-  if @is_missing[bearing] == is_missing { return Area.empty() }
+  if @is_missing[bearing] == is_missing { return }
   @set_missing(bearing, is_missing)
-  @canvas.area(bearing)
+  changed.add(@canvas.area(bearing))
 }
 
 fn Painter.set_missing(edit self, bearing: Int, is_missing: Bool) {

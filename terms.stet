@@ -36,6 +36,11 @@ spec fn Painter.differs_only_in(self, earlier: Painter, area: Area) -> Bool {
   }
 }
 
+// An area has grown from what it was, to take in every pixel that has changed.
+spec fn Painter.has_added_changes(self, earlier: Painter, was: Area, area: Area) -> Bool {
+  @differs_only_in(earlier, area) and every x: Int, y: Int { area.has(x, y) or not was.has(x, y) }
+}
+
 spec fn Painter.keeps_echoes_of(self, earlier: Painter) -> Bool {
   @format == earlier.format and every bearing in 0..@format.bearings, bin in 0..@format.bins {
     @passes_since(earlier, bearing) > 0 or @spokes[bearing][bin] >= earlier.spokes[bearing][bin]
@@ -189,10 +194,26 @@ spec fn Painter.has_skipped_after(self, end: Position) -> Bool {
   }
 }
 
-// In this turn, none of the span's bearings is too late, since the first of them isn't.
-spec fn Painter.is_in_time(self, turn: Int, span: Span) -> Bool {
-  turn + span.first.floor_div(@format.bearings)
-    >= @next.last_pass(span.first.floor_mod(@format.bearings))
+// Each bearing that a spoke at this step covers shows these readings' echoes, or stronger ones.
+spec fn Feed.shows(self, step: Angle, readings: [u8]) -> Bool {
+  require step < @settings.steps
+
+  bearings = @painter.format.bearings
+  every bearing in 0..bearings {
+    if span_of(@settings, bearings, step).has_in_some_turn(bearings, bearing) {
+      @painter.shows(bearing, readings)
+    }
+  }
+}
+
+// In this turn, which is counted from the lead's, a spoke's first bearing isn't too late, and so
+// none of them is.
+spec fn Feed.is_in_time(self, turn: Int, step: Angle) -> Bool {
+  require step < @settings.steps
+
+  span = span_of(@settings, @painter.format.bearings, step)
+  first = position.counted_from(@painter.format, lead_turn, span.first)
+  first.turn + turn >= @painter.next.last_pass(first.bearing)
 }
 
 // The last bearing that the lead covers.

@@ -17,6 +17,16 @@ pub fn counted_from(format: Format, turn: Turn, count: Int) -> Position {
   proved require 0 <= turn * format.bearings + count <= (1 << 32) * format.bearings
   claim result.bearing < format.bearings
   claim (result.turn - turn) * format.bearings + result.bearing == count
+  claim if -format.bearings <= count < 2 * format.bearings {
+    (Int(result.turn), Int(result.bearing))
+      == if count < 0 {
+        (turn - 1, count + format.bearings)
+      } else if count < format.bearings {
+        (Int(turn), count)
+      } else {
+        (turn + 1, count - format.bearings)
+      }
+  }
 
   Position {
     turn: turn + count.floor_div(format.bearings),

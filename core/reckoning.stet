@@ -105,6 +105,13 @@ pub fn steps_of(settings: FeedSettings, step: Angle) -> Span {
 // from its own.
 pub data Lead { step: Angle, age: Size }
 
+// A spoke at this step of this turn is further round, and so takes over as the lead.
+pub fn Lead.is_passed_by(self, turn: Int, step: Int) -> Bool {
+  claim result == (turn > 0 or (turn == 0 and step > @step))
+
+  (turn, step) > (0, @step)
+}
+
 // How long after the last spoke a tick leaves nothing fresh.
 pub fn patience(settings: FeedSettings) -> Int { 2 * settings.turn_time + settings.grace }
 
