@@ -81,9 +81,7 @@ pub fn Feed.paint(edit self, angle: Int, time: Time, readings: [u8]) -> Area fai
 
   // Its echoes show at once, on each bearing that it covers.
   claim if succeeds {
-    every bearing in 0..@painter.format.bearings {
-      if @covers(angle, bearing) { @painter.shows(bearing, readings) }
-    }
+    @shows((angle - @settings.north).floor_mod(@settings.steps), readings)
   }
 
   // An unseen step stays so just until a spoke covers it.
@@ -119,9 +117,14 @@ pub fn Feed.tick(edit self, time: Time) -> Area {
   @set_time(time)
   lead = @lead else return Area.empty()
   overdue = lead.overdue(@settings, @painter.format.bearings)
+  due = position.counted_from(@painter.format, lead_turn, overdue + 1)
+  prove due.turn <= lead_turn + reckoning.max_overdue_turns
+  prove if lead.age >= reckoning.patience(@settings) {
+    (due.turn - 1, due.bearing) > (@end_of(lead).turn, @end_of(lead).bearing)
+  }
 
   // With a long grace that may be turns behind the painter, where advance would start over.
-  changed = @painter.skip_to(position.counted_from(@painter.format, lead_turn, overdue + 1))
+  changed = @painter.skip_to(due)
   prove if lead.age >= reckoning.patience(@settings) {
     every bearing in 0..@painter.format.bearings { @painter.is_missing[bearing] }
   }
@@ -221,6 +224,8 @@ fn Feed.turn_in_time(self, step: Angle, earliest: Int) -> Int {
 // Makes the steps that a spoke has skipped unseen, and its own seen.
 fn Feed.update_unseen(edit self, lead: Lead, turn: Int, step: Angle, edit changed: Area) {
   proved require @lead == lead and step < @settings.steps and -1 <= turn <= 604
+  claim @painter.has_added_changes(old @painter, old changed, changed)
+  claim lead.is_passed_by(turn, step) or @painter.has_only_gained(old @painter)
 
   if lead.is_passed_by(turn, step) {
     skipped = lead.steps_before(@settings, turn, step)

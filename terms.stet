@@ -171,10 +171,9 @@ spec fn Painter.shows(self, bearing: Int, readings: [u8]) -> Bool {
   }
 }
 
-// A spoke at this angle covers the bearing, in its own turn or across north.
-spec fn Feed.covers(self, angle: Int, bearing: Int) -> Bool {
+// A spoke at this step covers the bearing, in its own turn or across north.
+spec fn Feed.covers(self, step: Int, bearing: Int) -> Bool {
   bearings = @painter.format.bearings
-  step = (angle - @settings.north).floor_mod(@settings.steps)
   reckoning.covers(@settings, bearings, step, bearing - bearings)
     or reckoning.covers(@settings, bearings, step, bearing)
     or reckoning.covers(@settings, bearings, step, bearing + bearings)
@@ -195,14 +194,9 @@ spec fn Painter.has_skipped_after(self, end: Position) -> Bool {
 }
 
 // Each bearing that a spoke at this step covers shows these readings' echoes, or stronger ones.
-spec fn Feed.shows(self, step: Angle, readings: [u8]) -> Bool {
-  require step < @settings.steps
-
-  bearings = @painter.format.bearings
-  every bearing in 0..bearings {
-    if span_of(@settings, bearings, step).has_in_some_turn(bearings, bearing) {
-      @painter.shows(bearing, readings)
-    }
+spec fn Feed.shows(self, step: Int, readings: [u8]) -> Bool {
+  every bearing in 0..@painter.format.bearings {
+    if @covers(step, bearing) { @painter.shows(bearing, readings) }
   }
 }
 
