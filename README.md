@@ -160,7 +160,7 @@ A turn through a feed takes about as long as painting its bearings directly, wit
 core/geometry.stet assigns readings to pixels, core/route.stet packs that into steps of two bytes, and core/cells.stet follows them to paint. core/reckoning.stet has a feed's arithmetic, core/unseen.stet keeps its unseen steps, and core/rings.stet finds the rings.
 
 ## What's proved
-These hold for every radar, view and style, after any sequence of calls that return. The main claims are in radar.stet, feed.stet, laws.stet and palette.stet. terms.stet, core/reckoning.stet, core/unseen.stet and core/rings_proofs.stet define their words.
+These hold for every radar, view and style, after any sequence of calls that return. The main claims are in radar.stet, pixels.stet, feed.stet, laws.stet and palette.stet. painter_proofs.stet, feed_proofs.stet, core/reckoning.stet, core/unseen.stet and core/rings_proofs.stet define their words.
 
 **The proofs stop at the trigonometry.** A pixel's *readings* and *bearings* are those that core/geometry.stet links to it. It's only tested that they're the right ones, and that every reading in view has a pixel.
 

@@ -18,9 +18,6 @@ FeedRefusal is Shown {
   }
 }
 
-// How long it has been since the last spoke, for the proofs.
-spec data Silence { ms: Int }
-
 // The turn that a spoke belongs to, counted from the lead's, and whether it jumps.
 data Placement { turn: Int, is_jump: Bool }
 
@@ -109,9 +106,7 @@ pub fn Feed.tick(edit self, time: Time) -> Area {
 
   // After a long enough silence, no water passes for fresh.
   claim if @silence.ms >= 2 * @settings.turn_time + @settings.grace {
-    every y in 0..@painter.view.size, x in 0..@painter.view.size {
-      @painter.pixel(x, y) is :outside | :stale | :stale_echo(_)
-    }
+    @painter.shows_nothing_fresh()
   }
 
   @set_time(time)

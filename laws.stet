@@ -1,4 +1,4 @@
-// Rules about several calls, or about two painters.
+// The rules that a user relies on, but that no single call's claims can state.
 part of radar
 
 // Whatever the painter held, every pixel within range ends up with this turn's strongest reading.
@@ -47,29 +47,4 @@ pub proof fn unseen_water_is_stale(feed: Feed, step: Int, bearing: Int, x: Int, 
   require 0 <= x < feed.painter.view.size, 0 <= y < feed.painter.view.size
   require geometry.sees(feed.painter.format, feed.painter.view, bearing, x, y)
   claim feed.painter.pixel(x, y) is :stale | :stale_echo(_)
-}
-
-// This is the strongest of the pixel's readings, or 0 if none is above the noise floor.
-spec fn Painter.is_strongest(self, strength: Int, spokes: [List<u8>], x: Int, y: Int) -> Bool {
-  is_its_own = any bearing in 0..spokes.size, bin in 0..spokes[bearing].size {
-    @belongs(bearing, bin, x, y) and strength == @above_noise(spokes[bearing][bin])
-  }
-
-  (strength == 0 or is_its_own)
-    and every bearing in 0..spokes.size, bin in 0..spokes[bearing].size {
-      if @belongs(bearing, bin, x, y) { strength >= @above_noise(spokes[bearing][bin]) }
-    }
-}
-
-spec fn Painter.above_noise(self, reading: u8) -> Int {
-  if reading > @style.noise_floor { reading } else { 0 }
-}
-
-// Until its first spoke, a painter looks the same wherever the antenna is.
-proof fn Painter.looks_as_blank_as(self, other: Painter) {
-  require @has_seen_nothing(), other.has_seen_nothing(), @has_settings_of(other)
-  claim every y in 0..@view.size, x in 0..@view.size { @pixel(x, y) == other.pixel(x, y) } by {
-    prove @pixel(x, y) is :outside | :stale
-    prove other.pixel(x, y) is :outside | :stale
-  }
 }

@@ -1,4 +1,5 @@
-// The terms that the claims use. Those with `earlier` compare a painter with an earlier state.
+// The terms that a painter's claims use, and a lemma about them. Those with `earlier` compare a
+// painter with an earlier state.
 part of radar
 
 // The reading at this bearing and bin is one of the pixel's.
@@ -171,54 +172,34 @@ spec fn Painter.shows(self, bearing: Int, readings: [u8]) -> Bool {
   }
 }
 
-// A spoke at this step covers the bearing, in its own turn or across north.
-spec fn Feed.covers(self, step: Int, bearing: Int) -> Bool {
-  bearings = @painter.format.bearings
-  reckoning.covers(@settings, bearings, step, bearing - bearings)
-    or reckoning.covers(@settings, bearings, step, bearing)
-    or reckoning.covers(@settings, bearings, step, bearing + bearings)
-}
-
-// A bearing is missing just if it was skipped, or is the nearest to an unseen step.
-spec fn Painter.marks(self, unseen: Unseen) -> Bool {
-  unseen.bearings == @format.bearings and every bearing in 0..@format.bearings {
-    @is_missing[bearing] == (@is_skipped[bearing] or unseen.is_near(bearing))
+// Every pixel is stale, or beyond the radar's range.
+spec fn Painter.shows_nothing_fresh(self) -> Bool {
+  every y in 0..@view.size, x in 0..@view.size {
+    @pixel(x, y) is :outside | :stale | :stale_echo(_)
   }
 }
 
-// No spoke has been painted beyond this position.
-spec fn Painter.has_skipped_after(self, end: Position) -> Bool {
-  every bearing in 0..@format.bearings {
-    @is_skipped[bearing] or (@next.last_pass(bearing), bearing) <= (end.turn, end.bearing)
+// This is the strongest of the pixel's readings, or 0 if none is above the noise floor.
+spec fn Painter.is_strongest(self, strength: Int, spokes: [List<u8>], x: Int, y: Int) -> Bool {
+  is_its_own = any bearing in 0..spokes.size, bin in 0..spokes[bearing].size {
+    @belongs(bearing, bin, x, y) and strength == @above_noise(spokes[bearing][bin])
   }
+
+  (strength == 0 or is_its_own)
+    and every bearing in 0..spokes.size, bin in 0..spokes[bearing].size {
+      if @belongs(bearing, bin, x, y) { strength >= @above_noise(spokes[bearing][bin]) }
+    }
 }
 
-// Each bearing that a spoke at this step covers shows these readings' echoes, or stronger ones.
-spec fn Feed.shows(self, step: Int, readings: [u8]) -> Bool {
-  every bearing in 0..@painter.format.bearings {
-    if @covers(step, bearing) { @painter.shows(bearing, readings) }
+spec fn Painter.above_noise(self, reading: u8) -> Int {
+  if reading > @style.noise_floor { reading } else { 0 }
+}
+
+// Until its first spoke, a painter looks the same wherever the antenna is.
+proof fn Painter.looks_as_blank_as(self, other: Painter) {
+  require @has_seen_nothing(), other.has_seen_nothing(), @has_settings_of(other)
+  claim every y in 0..@view.size, x in 0..@view.size { @pixel(x, y) == other.pixel(x, y) } by {
+    prove @pixel(x, y) is :outside | :stale
+    prove other.pixel(x, y) is :outside | :stale
   }
-}
-
-// In this turn, which is counted from the lead's, a spoke's first bearing isn't too late, and so
-// none of them is.
-spec fn Feed.is_in_time(self, turn: Int, step: Angle) -> Bool {
-  require step < @settings.steps
-
-  span = span_of(@settings, @painter.format.bearings, step)
-  first = position.counted_from(@painter.format, lead_turn, span.first)
-  first.turn + turn >= @painter.next.last_pass(first.bearing)
-}
-
-// The last bearing that the lead covers.
-spec fn Feed.end_of(self, lead: Lead) -> Position {
-  last = reckoning.last_covered(@settings, @painter.format.bearings, lead.step)
-  position.counted_from(@painter.format, lead_turn, last)
-}
-
-// The clock has gone to this time with no spoke. If it was set back, no time has passed.
-spec fn Feed.has_waited(self, earlier: Feed, time: Int) -> Bool {
-  @settings == earlier.settings
-    and @time == time
-    and @silence.ms == earlier.silence.ms + max(time - earlier.time, 0)
 }
