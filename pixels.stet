@@ -46,71 +46,14 @@ pub fn Painter.pixel(self, x: Int, y: Int) -> Pixel {
 
 // Calls visit(x, y, pixel) once for each pixel of the picture that's in the area, in no set order.
 pub inline fn Painter.each_pixel(self, area: Area, visit: fn(Int, Int, Pixel)) {
-  claim before show(x, y, pixel, _) {
-    0 <= x < @view.size and 0 <= y < @view.size and area.has(x, y) and pixel == @pixel(x, y)
-  }
-
-  claim every y in 0..@view.size, x in 0..@view.size {
-    show(x, y).calls.size == if area.has(x, y) { 1 } else { 0 }
-  }
+  claim before show(x, y, pixel, _) { @has_pixel_in(area, x, y, pixel) }
+  claim every y in 0..@view.size, x in 0..@view.size { is_shown_once_if(area.has(x, y), x, y) }
 
   pieces = pieces_of(area)
   for index, piece in pieces {
-    invariant every y in 0..@view.size, x in 0..@view.size {
-      show(x, y).calls.size == layers(pieces[..index], x, y)
-    }
+    invariant @has_shown(pieces[..index])
 
     @each_in_rect(piece, visit)
-  }
-}
-
-// Like each_pixel, but it also tells visit whether the pixel is on a range ring.
-internal inline fn Painter.each_pixel_with_rings(
-  self,
-  area: Area,
-  spacing: RingSpacing,
-  visit: fn(Int, Int, Pixel, Bool),
-) {
-  claim before show_ringed(x, y, pixel, is_on_ring, _) {
-    0 <= x < @view.size
-      and 0 <= y < @view.size
-      and area.has(x, y)
-      and pixel == @pixel(x, y)
-      and is_on_ring == rings.is_on_a_ring(@format, @view, spacing, x, y)
-  }
-
-  claim every y in 0..@view.size, x in 0..@view.size {
-    show(x, y).calls.size == if area.has(x, y) { 1 } else { 0 }
-  }
-
-  size = u16(@view.size)
-  var marks = List.filled(size, false)
-  pieces = pieces_of(area)
-  for index, piece in pieces {
-    invariant marks.size == size
-    invariant every y in 0..@view.size, x in 0..@view.size {
-      show(x, y).calls.size == layers(pieces[..index], x, y)
-    }
-
-    box = Rect { ..piece, right: min(piece.right, size), bottom: min(piece.bottom, size) }
-    if box.is_empty() { continue }
-
-    // Most of a spoke's boxes lie between two rings.
-    crossing = rings.crossing(@format, @view, spacing, box)
-    if crossing.is_empty() {
-      @each_in_rect(box, (x, y, pixel) => show_ringed(x, y, pixel, false, visit))
-      continue
-    }
-
-    for top in box.top..box.bottom {
-      invariant every y in 0..@view.size, x in 0..@view.size {
-        show(x, y).calls.size == layers(pieces[..index], x, y) + Int(box.has(x, y) and y < top)
-      }
-
-      row = Rect { ..box, top, bottom: top + 1 }
-      rings.mark(crossing, @view, row, edit marks)
-      @each_in_rect(row, (x, y, pixel) => show_ringed(x, y, pixel, marks[x], visit))
-    }
   }
 }
 
@@ -134,12 +77,64 @@ inline fn Painter.each_in_rect(self, rect: Rect, visit: fn(Int, Int, Pixel)) {
   }
 }
 
-// The pixel has been visited once if it's due, and otherwise never.
-spec fn is_shown_once_if(is_due: Bool, x: Int, y: Int) -> Bool {
-  show(x, y).calls.size == if is_due { 1 } else { 0 }
+// Like each_pixel, but it also tells visit whether the pixel is on a range ring. One loop for both
+// would make drawing slower, with rings or without.
+internal inline fn Painter.each_pixel_with_rings(
+  self,
+  area: Area,
+  spacing: RingSpacing,
+  visit: fn(Int, Int, Pixel, Bool),
+) {
+  claim before show_ringed(x, y, pixel, is_on_ring, _) {
+    @has_pixel_in(area, x, y, pixel)
+      and is_on_ring == rings.is_on_a_ring(@format, @view, spacing, x, y)
+  }
+
+  claim every y in 0..@view.size, x in 0..@view.size { is_shown_once_if(area.has(x, y), x, y) }
+
+  var marks = List.filled(u16(@view.size), false)  // Without the u16, this measures slower.
+  pieces = pieces_of(area)
+  for index, piece in pieces {
+    invariant marks.size == @view.size and @has_shown(pieces[..index])
+
+    @each_in_rect_with_rings(piece, spacing, edit marks, visit)
+  }
 }
 
-// A claim can't name a closure's calls, so it names this function's.
+// marks is scratch space for one row.
+inline fn Painter.each_in_rect_with_rings(
+  self,
+  rect: Rect,
+  spacing: RingSpacing,
+  edit marks: [Bool],
+  visit: fn(Int, Int, Pixel, Bool),
+) {
+  proved require marks.size == @view.size
+  claim every y in 0..@view.size, x in 0..@view.size { is_shown_once_if(rect.has(x, y), x, y) }
+
+  size = u16(@view.size)
+  box = Rect { ..rect, right: min(rect.right, size), bottom: min(rect.bottom, size) }
+  if box.is_empty() { return }
+
+  // Most of a spoke's boxes lie between two rings.
+  crossing = rings.crossing(@format, @view, spacing, box)
+  if crossing.is_empty() {
+    return @each_in_rect(box, (x, y, pixel) => show_ringed(x, y, pixel, false, visit))
+  }
+
+  for top in box.top..box.bottom {
+    invariant every y in 0..@view.size, x in 0..@view.size {
+      is_shown_once_if(box.has(x, y) and y < top, x, y)
+    }
+
+    row = Rect { ..box, top, bottom: top + 1 }
+    rings.mark(crossing, @view, row, edit marks)
+    @each_in_rect(row, (x, y, pixel) => show_ringed(x, y, pixel, marks[x], visit))
+  }
+}
+
+// A claim can't name a closure's calls, so it names these functions'. There's one for each kind of
+// visit, so that the claims are about the very arguments that the caller gets.
 inline fn show(x: Int, y: Int, pixel: Pixel, visit: fn(Int, Int, Pixel)) { visit(x, y, pixel) }
 
 inline fn show_ringed(
@@ -150,4 +145,19 @@ inline fn show_ringed(
   visit: fn(Int, Int, Pixel, Bool),
 ) {
   visit(x, y, pixel, is_on_ring)
+}
+
+// The place is in both the picture and the area, and this is what it shows.
+spec fn Painter.has_pixel_in(self, area: Area, x: Int, y: Int, pixel: Pixel) -> Bool {
+  0 <= x < @view.size and 0 <= y < @view.size and area.has(x, y) and pixel == @pixel(x, y)
+}
+
+// The pixel has been visited once if it's due, and otherwise never.
+spec fn is_shown_once_if(is_due: Bool, x: Int, y: Int) -> Bool {
+  show(x, y).calls.size == if is_due { 1 } else { 0 }
+}
+
+// Each pixel has been visited once for each of these boxes that has it.
+spec fn Painter.has_shown(self, rects: [Rect]) -> Bool {
+  every y in 0..@view.size, x in 0..@view.size { show(x, y).calls.size == layers(rects, x, y) }
 }
