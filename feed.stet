@@ -85,7 +85,8 @@ pub fn Feed.paint(edit self, angle: Int, time: Time, readings: [u8]) -> Area fai
   claim if succeeds {
     every step in 0..@settings.steps {
       if (old @unseen).has(step) {
-        @unseen.has(step) != reckoning.covers_step(@settings, step_of(@settings, angle), step)
+        @unseen.has(step)
+          != reckoning.covers_step(@settings, step_from_north(@settings, angle), step)
       }
     }
   }
@@ -95,7 +96,7 @@ pub fn Feed.paint(edit self, angle: Int, time: Time, readings: [u8]) -> Area fai
 
   @set_time(time)
   @silence = proof_only(Silence { ms: 0 })
-  @accept(step_of(@settings, angle), readings)
+  @accept(step_from_north(@settings, angle), readings)
 }
 
 // Marks the spokes that are overdue by the grace as missing, and returns the area to redraw. Call
@@ -211,7 +212,7 @@ fn Feed.turn_in_time(self, step: Angle, earliest: Int) -> Int {
   claim result == earliest or not @is_in_time(result - 1, step)
   claim result == earliest or result <= reckoning.max_overdue_turns + 1
 
-  span = span_of(@settings, @painter.format.bearings, step)
+  span = bearings_covered(@settings, @painter.format.bearings, step)
   first = position.counted_from(@painter.format, lead_turn, span.first)
   max(earliest, @painter.next.last_pass(first.bearing) - first.turn)
 }
@@ -223,15 +224,17 @@ fn Feed.update_unseen(edit self, lead: Lead, turn: Int, step: Angle, edit change
   claim lead.is_passed_by(turn, step) or @painter.has_only_gained(old @painter)
 
   if lead.is_passed_by(turn, step) {
-    skipped = lead.steps_before(@settings, turn, step)
+    skipped = lead.steps_skipped(@settings, turn, step)
     if skipped.first <= skipped.last { @set_unseen(skipped, true, edit changed) }
   }
 
-  if not @unseen.is_empty() { @set_unseen(steps_of(@settings, step), false, edit changed) }
+  if not @unseen.is_empty() {
+    @set_unseen(steps_covered(@settings, step), false, edit changed)
+  }
 }
 
 // Makes a span of steps unseen or seen, and tells the painter which bearings are partial.
-fn Feed.set_unseen(edit self, span: Span, is_unseen: Bool, edit changed: Area) {
+fn Feed.set_unseen(edit self, span: StepSpan, is_unseen: Bool, edit changed: Area) {
   spec steps = (old @settings).steps
 
   proved require @lead is not none
@@ -240,8 +243,7 @@ fn Feed.set_unseen(edit self, span: Span, is_unseen: Bool, edit changed: Area) {
   claim @painter.has_added_changes(old @painter, old changed, changed)
   claim is_unseen or @painter.has_only_gained(old @painter)
   claim every step in 0..steps {
-    @unseen.has(step)
-      == if span.has_in_some_turn(steps, step) { is_unseen } else { (old @unseen).has(step) }
+    @unseen.has(step) == if span.has(steps, step) { is_unseen } else { (old @unseen).has(step) }
   }
 
   bearings = @unseen.set(span, is_unseen)
@@ -265,7 +267,7 @@ fn Feed.paint_lead(edit self, turns: Size, step: Angle, readings: [u8], edit cha
   proved require if @lead is some(lead) { lead.is_passed_by(turns, step) } else { turns == 0 }
   claim @shows(step, readings) and @painter.has_added_changes(old @painter, old changed, changed)
 
-  span = span_of(@settings, @painter.format.bearings, step)
+  span = bearings_covered(@settings, @painter.format.bearings, step)
   proof if @lead is some(lead) {
     reckoning.further_spokes_end_further(
       @settings, @painter.format.bearings, turns, step, lead.step,
@@ -292,7 +294,7 @@ fn Feed.paint_behind(
   claim @shows(step, readings) and @painter.has_added_changes(old @painter, old changed, changed)
   claim @painter.has_only_gained(old @painter)
 
-  span = span_of(@settings, @painter.format.bearings, step)
+  span = bearings_covered(@settings, @painter.format.bearings, step)
   proof reckoning.further_spokes_end_further(
     @settings, @painter.format.bearings, turn, step, lead.step,
   )
@@ -305,7 +307,7 @@ fn paint_span(
   edit painter: Painter,
   unseen: Unseen,
   turn: Turn,
-  span: Span,
+  span: BearingSpan,
   readings: [u8],
   edit changed: Area,
 ) {
@@ -319,7 +321,7 @@ fn paint_span(
   claim painter.has_reached(old painter, last.turn, last.bearing)
   claim painter.marks(unseen) and painter.has_added_changes(old painter, old changed, changed)
   claim every bearing in 0..format.bearings {
-    if span.has_in_some_turn(format.bearings, bearing) { painter.shows(bearing, readings) }
+    if span.has(format.bearings, bearing) { painter.shows(bearing, readings) }
   }
 
   claim every end: Position {
@@ -339,7 +341,7 @@ fn paint_span(
     invariant painter.marks(unseen) and painter.has_added_changes(old painter, old changed, changed)
     invariant if last < (old painter).next { painter.has_only_gained(old painter) }
     invariant every bearing in 0..format.bearings {
-      if Span { first: span.first, last: count - 1 }.has_in_some_turn(format.bearings, bearing) {
+      if BearingSpan { first: span.first, last: count - 1 }.has(format.bearings, bearing) {
         painter.has_echoes(bearing, readings)
       }
     }

@@ -7,9 +7,9 @@ spec data Silence { ms: Int }
 // A spoke at this step covers the bearing, in its own turn or across north.
 spec fn Feed.covers(self, step: Int, bearing: Int) -> Bool {
   bearings = @painter.format.bearings
-  reckoning.covers(@settings, bearings, step, bearing - bearings)
-    or reckoning.covers(@settings, bearings, step, bearing)
-    or reckoning.covers(@settings, bearings, step, bearing + bearings)
+  reckoning.covers_bearing(@settings, bearings, step, bearing - bearings)
+    or reckoning.covers_bearing(@settings, bearings, step, bearing)
+    or reckoning.covers_bearing(@settings, bearings, step, bearing + bearings)
 }
 
 // A bearing is missing just if it was skipped, or is the nearest to an unseen step.
@@ -38,14 +38,14 @@ spec fn Feed.shows(self, step: Int, readings: [u8]) -> Bool {
 spec fn Feed.is_in_time(self, turn: Int, step: Angle) -> Bool {
   require step < @settings.steps
 
-  span = span_of(@settings, @painter.format.bearings, step)
+  span = bearings_covered(@settings, @painter.format.bearings, step)
   first = position.counted_from(@painter.format, lead_turn, span.first)
   first.turn + turn >= @painter.next.last_pass(first.bearing)
 }
 
 // The last bearing that the lead covers.
 spec fn Feed.end_of(self, lead: Lead) -> Position {
-  last = reckoning.last_covered(@settings, @painter.format.bearings, lead.step)
+  last = reckoning.last_bearing_covered(@settings, @painter.format.bearings, lead.step)
   position.counted_from(@painter.format, lead_turn, last)
 }
 

@@ -66,13 +66,13 @@ spec fn Painter.is_too_late(self, at: Sweep) -> Bool {
 // place has this turn's number.
 spec fn Painter.has_started_over(self, earlier: Painter, at: Sweep) -> Bool {
   @is_at(at.turn, at.bearing + 1) and every bearing in 0..@format.bearings {
-    is_on_the_way = 0 < earlier.steps_to(bearing) <= earlier.steps_to(at.bearing)
+    is_on_the_way = 0 < earlier.bearings_to(bearing) <= earlier.bearings_to(at.bearing)
     @has_missed(earlier, bearing, if is_on_the_way { 2 } else { 1 })
   }
 }
 
 // How far ahead of the antenna the bearing is. That's 0 for the one that it swept last.
-spec fn Painter.steps_to(self, bearing: Int) -> Int {
+spec fn Painter.bearings_to(self, bearing: Int) -> Int {
   (bearing + 1 - @next.bearing).floor_mod(@format.bearings)
 }
 

@@ -8,7 +8,9 @@ import ./core/area { layers, pieces_of }
 import ./core/canvas { Canvas }
 import ./core/geometry
 import ./core/position { Position, Turn }
-import ./core/reckoning { Lead, Span, span_of, step_of, steps_of }
+import ./core/reckoning {
+  BearingSpan, Lead, StepSpan, bearings_covered, step_from_north, steps_covered,
+}
 import ./core/rings
 import ./core/shades
 import ./core/unseen { Unseen }

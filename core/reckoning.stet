@@ -26,7 +26,7 @@ pub data FeedSettings {
   grace: Grace,
 } where north < steps, width <= steps
 
-pub fn step_of(settings: FeedSettings, angle: Angle) -> Angle {
+pub fn step_from_north(settings: FeedSettings, angle: Angle) -> Angle {
   require angle < settings.steps
   claim result < settings.steps and (settings.north + result) % settings.steps == angle
 
@@ -39,46 +39,61 @@ pub fn step_of(settings: FeedSettings, angle: Angle) -> Angle {
 
 // The bearing's center line is within half a spoke's width of the step, or half a bearing if that's
 // more. Of the two edges, only the clockwise one counts.
-pub spec fn covers(settings: FeedSettings, bearings: Int, step: Int, bearing: Int) -> Bool {
+pub spec fn covers_bearing(settings: FeedSettings, bearings: Int, step: Int, bearing: Int) -> Bool {
   // A turn is steps * bearings of these units.
   ahead = bearing * settings.steps - step * bearings
   width = max(settings.width * bearings, settings.steps)
   -width < 2 * ahead <= width
 }
 
-pub spec fn last_covered(settings: FeedSettings, bearings: Int, step: Int) -> Int {
+pub spec fn last_bearing_covered(settings: FeedSettings, bearings: Int, step: Int) -> Int {
   (2 * step * bearings + max(settings.width * bearings, settings.steps)) / (2 * settings.steps)
 }
 
-// The bearings or the steps first..=last.
-pub data Span { first: Int, last: Int }
+// The bearings first..=last.
+pub data BearingSpan { first: Int, last: Int }
+
+// The steps first..=last.
+pub data StepSpan { first: Int, last: Int }
 
 // It has from one bearing to a whole turn's, and reaches no further than the turn before or after.
-pub spec fn Span.fits(self, bearings: Int) -> Bool {
+pub spec fn BearingSpan.fits(self, bearings: Int) -> Bool {
   -bearings < @first <= @last < @first + bearings and 0 <= @last < 2 * bearings
 }
 
-// It has this number of turn 0, or the same one of the turn before or after.
-pub spec fn Span.has_in_some_turn(self, per_turn: Int, number: Int) -> Bool {
-  @first <= number - per_turn <= @last
-    or @first <= number <= @last
-    or @first <= number + per_turn <= @last
+pub spec fn BearingSpan.has(self, bearings: Int, bearing: Int) -> Bool {
+  is_in_some_turn(@first, @last, bearings, bearing)
+}
+
+pub spec fn StepSpan.has(self, steps: Int, step: Int) -> Bool {
+  is_in_some_turn(@first, @last, steps, step)
+}
+
+// first..=last has this number of turn 0, or the same one of the turn before or after.
+spec fn is_in_some_turn(first: Int, last: Int, per_turn: Int, number: Int) -> Bool {
+  first <= number - per_turn <= last
+    or first <= number <= last
+    or first <= number + per_turn <= last
 }
 
 // The bearings that a spoke covers, numbered from the start of its own turn.
-pub fn span_of(settings: FeedSettings, bearings: BearingCount, step: Angle) -> Span {
+pub fn bearings_covered(
+  settings: FeedSettings,
+  bearings: BearingCount,
+  step: Angle,
+) -> BearingSpan {
   require step < settings.steps
   claim every bearing: Int {
-    (result.first <= bearing <= result.last) == covers(settings, bearings, step, bearing)
+    (result.first <= bearing <= result.last) == covers_bearing(settings, bearings, step, bearing)
   }
 
-  claim result.last == last_covered(settings, bearings, step)
+  claim result.last == last_bearing_covered(settings, bearings, step)
 
   // No spoke falls between two bearings, and none is painted twice on one.
   claim result.fits(bearings)
 
   width = max(settings.width * bearings, settings.steps)
-  Span {
+  BearingSpan {
     first: (2 * step * bearings - width).floor_div(2 * settings.steps) + 1,
     last: (2 * step * bearings + width) / (2 * settings.steps),
   }
@@ -93,12 +108,12 @@ pub spec fn covers_step(settings: FeedSettings, step: Int, other: Int) -> Bool {
 }
 
 // The steps that a spoke covers, numbered from the start of its own turn.
-pub fn steps_of(settings: FeedSettings, step: Angle) -> Span {
+pub fn steps_covered(settings: FeedSettings, step: Angle) -> StepSpan {
   claim every other: Int {
-    result.has_in_some_turn(settings.steps, other) == covers_step(settings, step, other)
+    result.has(settings.steps, other) == covers_step(settings, step, other)
   }
 
-  Span { first: step - (settings.width - 1) / 2, last: step + settings.width / 2 }
+  StepSpan { first: step - (settings.width - 1) / 2, last: step + settings.width / 2 }
 }
 
 // The spoke that has got furthest round, and how many milliseconds ago it came. Turns are counted
@@ -182,17 +197,17 @@ pub spec fn Lead.skips(self, settings: FeedSettings, turn: Int, step: Int, other
 
 // The steps between the lead and a spoke that's further round, which neither covers. They're
 // numbered from the start of that spoke's turn, and go back no more than once round.
-pub fn Lead.steps_before(self, settings: FeedSettings, turn: Int, step: Angle) -> Span {
+pub fn Lead.steps_skipped(self, settings: FeedSettings, turn: Int, step: Angle) -> StepSpan {
   proved require @fits(settings) and step < settings.steps and 0 <= turn < 1 << 41
   claim -settings.steps < result.first <= 2 * settings.steps
     and -settings.steps <= result.last < settings.steps
   claim every other in 0..settings.steps {
-    result.has_in_some_turn(settings.steps, other) == @skips(settings, turn, step, other)
+    result.has(settings.steps, other) == @skips(settings, turn, step, other)
   }
 
-  covered = steps_of(settings, step)
-  lead_last = steps_of(settings, @step).last - turn * settings.steps
-  Span { first: max(lead_last, covered.last - settings.steps) + 1, last: covered.first - 1 }
+  covered = steps_covered(settings, step)
+  lead_last = steps_covered(settings, @step).last - turn * settings.steps
+  StepSpan { first: max(lead_last, covered.last - settings.steps) + 1, last: covered.first - 1 }
 }
 
 // The last bearing that the antenna is reckoned to have reached one grace ago, counted from the
@@ -209,7 +224,7 @@ pub fn Lead.overdue(self, settings: FeedSettings, bearings: BearingCount) -> Int
 
   // In the end, it's a whole turn past the lead's last bearing.
   claim if @age >= patience(settings) {
-    result >= last_covered(settings, bearings, @step) + bearings
+    result >= last_bearing_covered(settings, bearings, @step) + bearings
   }
 
   place = @step * settings.turn_time + (@age - settings.grace) * settings.steps
@@ -226,8 +241,8 @@ pub proof fn further_spokes_end_further(
 ) {
   require step < settings.steps, lead < settings.steps
 
-  spec end = turn * bearings + last_covered(settings, bearings, step)
-  spec lead_end = last_covered(settings, bearings, lead)
+  spec end = turn * bearings + last_bearing_covered(settings, bearings, step)
+  spec lead_end = last_bearing_covered(settings, bearings, lead)
 
   claim if (turn, step) <= (0, lead) { end <= lead_end } else { end >= lead_end }
 

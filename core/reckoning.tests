@@ -2,28 +2,29 @@ fn settings_of(steps: StepCount, width: StepCount, north: Angle = 0) -> FeedSett
   FeedSettings { steps, north, width, turn_time: 3600, grace: 200 }
 }
 
-expect step_of(settings_of(360, 1, north: 90), 90) == 0
-expect step_of(settings_of(360, 1, north: 90), 80) == 350
+expect step_from_north(settings_of(360, 1, north: 90), 90) == 0
+expect step_from_north(settings_of(360, 1, north: 90), 80) == 350
 
 test "a spoke covers the line on its clockwise edge, and not the one on the other" {
-  expect span_of(settings_of(360, 90), 8, 0) == Span { first: 0, last: 1 }
-  expect span_of(settings_of(360, 90), 8, 350) == Span { first: 7, last: 8 }
-  expect span_of(settings_of(360, 360), 8, 0) == Span { first: -3, last: 4 }
+  expect bearings_covered(settings_of(360, 90), 8, 0) == BearingSpan { first: 0, last: 1 }
+  expect bearings_covered(settings_of(360, 90), 8, 350) == BearingSpan { first: 7, last: 8 }
+  expect bearings_covered(settings_of(360, 360), 8, 0) == BearingSpan { first: -3, last: 4 }
 }
 
 test "a thin spoke goes to the nearest bearing" {
-  expect span_of(settings_of(360, 1), 8, each(68, 90, 112)) == Span { first: 2, last: 2 }
-  expect span_of(settings_of(16, 1), 8, 1) == Span { first: 1, last: 1 }
+  expect bearings_covered(settings_of(360, 1), 8, each(68, 90, 112))
+    == BearingSpan { first: 2, last: 2 }
+  expect bearings_covered(settings_of(16, 1), 8, 1) == BearingSpan { first: 1, last: 1 }
 }
 
 test "spokes that are a width apart leave no bearing out" {
   (steps, width) = each((1, 1), (360, 45), (1400, 1), (8192, 2), (65_536, 1), (65_536, 65_536))
   bearings = each(1, 7, 2048, 65_536)
   settings = settings_of(steps, width)
-  start = span_of(settings, bearings, 0)
+  start = bearings_covered(settings, bearings, 0)
   var last = start.last
   for step in width..steps by width {
-    span = span_of(settings, bearings, step)
+    span = bearings_covered(settings, bearings, step)
     expect last <= span.first <= last + 1
     last = span.last
   }

@@ -1,11 +1,11 @@
 // Keeps the steps that the antenna has passed with no spoke, by the bearing that's nearest to each.
 
 import ./geometry { BearingCount }
-import ./reckoning { Angle, Span, StepCount }
+import ./reckoning { Angle, StepSpan, StepCount }
 
 // The bearing whose center line is nearest to a step, or the clockwise one on a tie. Just before
 // north, that's bearing 0 of the next turn, whose number is the count of bearings.
-fn nearest_bearing(steps: StepCount, bearings: BearingCount, step: Int) -> Int {
+fn bearing_of_step(steps: StepCount, bearings: BearingCount, step: Int) -> Int {
   proved require 0 <= step < steps
   claim -steps < 2 * (result * steps - step * bearings) <= steps
   claim 0 <= result <= bearings
@@ -14,38 +14,38 @@ fn nearest_bearing(steps: StepCount, bearings: BearingCount, step: Int) -> Int {
 }
 
 // The steps that are nearest to one bearing, from the first one on.
-type Sector { first: Size, is_unseen: List<Bool>, unseen_count: Size }
+type Bucket { first: Size, is_unseen: List<Bool>, unseen_count: Size }
   claim @unseen_count == @is_unseen.count(is_unseen => is_unseen)
 
-spec fn Sector.holds(self, step: Int) -> Bool { @first <= step < @first + @is_unseen.size }
+spec fn Bucket.holds(self, step: Int) -> Bool { @first <= step < @first + @is_unseen.size }
 
-spec fn Sector.has(self, step: Int) -> Bool { @holds(step) and @is_unseen[step - @first] }
+spec fn Bucket.has(self, step: Int) -> Bool { @holds(step) and @is_unseen[step - @first] }
 
 pub type Unseen {
   pub readonly steps: StepCount,
   pub readonly bearings: BearingCount,
   // Bearing 0 has both the first and the last, one for each side of north.
-  sectors: List<Sector>,
+  buckets: List<Bucket>,
   // How many of them have an unseen step.
-  sectors_in_use: Size = 0,
-} where sectors.size == bearings + 1
-  claim @sectors_in_use == @sectors.count(sector => sector.unseen_count > 0)
-  claim every sector in @sectors { sector.first + sector.is_unseen.size <= @steps }
-  claim every bearing, sector in @sectors {
+  buckets_in_use: Size = 0,
+} where buckets.size == bearings + 1
+  claim @buckets_in_use == @buckets.count(bucket => bucket.unseen_count > 0)
+  claim every bucket in @buckets { bucket.first + bucket.is_unseen.size <= @steps }
+  claim every bearing, bucket in @buckets {
     every step in 0..@steps {
-      sector.holds(step) == (nearest_bearing(@steps, @bearings, step) == bearing)
+      bucket.holds(step) == (bearing_of_step(@steps, @bearings, step) == bearing)
     }
   }
 
 // The step is unseen.
 pub spec fn Unseen.has(self, step: Int) -> Bool {
-  0 <= step < @steps and @sectors[nearest_bearing(@steps, @bearings, step)].has(step)
+  0 <= step < @steps and @buckets[bearing_of_step(@steps, @bearings, step)].has(step)
 }
 
 pub spec fn Unseen.is_nearest(self, bearing: Int, step: Int) -> Bool {
   require 0 <= step < @steps
 
-  nearest = nearest_bearing(@steps, @bearings, step)
+  nearest = bearing_of_step(@steps, @bearings, step)
   bearing == if nearest == @bearings { 0 } else { nearest }
 }
 
@@ -53,12 +53,12 @@ pub spec fn Unseen.is_nearest(self, bearing: Int, step: Int) -> Bool {
 pub fn Unseen.new(steps: StepCount, bearings: BearingCount) -> Unseen {
   claim result.steps == steps and result.bearings == bearings and result.is_empty()
 
-  sectors = List.filled_by(bearings + 1, bearing => {
+  buckets = List.filled_by(bearings + 1, bearing => {
     (first, end) = (first_step(steps, bearings, bearing), first_step(steps, bearings, bearing + 1))
-    Sector { first, is_unseen: List.filled(end - first, false), unseen_count: 0 }
+    Bucket { first, is_unseen: List.filled(end - first, false), unseen_count: 0 }
   })
 
-  Unseen { steps, bearings, sectors }
+  Unseen { steps, bearings, buckets }
 }
 
 pub fn Unseen.is_empty(self) -> Bool {
@@ -66,7 +66,7 @@ pub fn Unseen.is_empty(self) -> Bool {
     every step in 0..@steps { not @has(step) }
   }
 
-  @sectors_in_use == 0
+  @buckets_in_use == 0
 }
 
 // Whether this is the nearest bearing to some unseen step.
@@ -76,32 +76,32 @@ pub fn Unseen.is_near(self, bearing: Int) -> Bool {
 
   proof @count_has_its_step(bearing)
   proof @count_has_its_step(@bearings)
-  @sectors[bearing].unseen_count > 0 or (bearing == 0 and @sectors[@bearings].unseen_count > 0)
+  @buckets[bearing].unseen_count > 0 or (bearing == 0 and @buckets[@bearings].unseen_count > 0)
 }
 
 proof fn Unseen.count_has_its_step(self, bearing: Int) {
   require 0 <= bearing <= @bearings
 
-  spec sector = @sectors[bearing]
+  spec bucket = @buckets[bearing]
 
-  claim if sector.unseen_count > 0 {
+  claim if bucket.unseen_count > 0 {
     any step in 0..@steps {
-      @has(step) and nearest_bearing(@steps, @bearings, step) == bearing
+      @has(step) and bearing_of_step(@steps, @bearings, step) == bearing
     }
   }
 
-  if sector.is_unseen.find(true) is some(at) {
-    prove nearest_bearing(@steps, @bearings, sector.first + at) == bearing
-      and @has(sector.first + at)
+  if bucket.is_unseen.find(true) is some(at) {
+    prove bearing_of_step(@steps, @bearings, bucket.first + at) == bearing
+      and @has(bucket.first + at)
   }
 }
 
 // Makes a span of steps unseen or seen. It may reach into the turn before or after. Returns the
 // bearings for which is_near may have changed.
-pub fn Unseen.set(edit self, span: Span, is_unseen: Bool) -> List<Int> {
+pub fn Unseen.set(edit self, span: StepSpan, is_unseen: Bool) -> List<Int> {
   proved require -@steps <= span.first <= 2 * @steps and -@steps <= span.last < 2 * @steps
   claim every step in 0..@steps {
-    @has(step) == if span.has_in_some_turn(@steps, step) { is_unseen } else { (old self).has(step) }
+    @has(step) == if span.has(@steps, step) { is_unseen } else { (old self).has(step) }
   }
 
   claim @differs_only_near(old self, result)
@@ -134,33 +134,33 @@ fn Unseen.set_within_turn(edit self, from: Int, to: Int, is_unseen: Bool, edit c
 
   (first, last) = (max(from, 0), min(to, @steps - 1))
   if first > last { return }
-  start = nearest_bearing(@steps, @bearings, first)
+  start = bearing_of_step(@steps, @bearings, first)
   prove every step in first..=last {
-    start <= nearest_bearing(@steps, @bearings, step) <= nearest_bearing(@steps, @bearings, last)
+    start <= bearing_of_step(@steps, @bearings, step) <= bearing_of_step(@steps, @bearings, last)
   }
 
-  for bearing in start..nearest_bearing(@steps, @bearings, last) + 1 {
+  for bearing in start..bearing_of_step(@steps, @bearings, last) + 1 {
     invariant every step in 0..@steps {
-      @sectors[nearest_bearing(@steps, @bearings, step)].has(step)
-        == if first <= step <= last and nearest_bearing(@steps, @bearings, step) < bearing {
+      @buckets[bearing_of_step(@steps, @bearings, step)].has(step)
+        == if first <= step <= last and bearing_of_step(@steps, @bearings, step) < bearing {
           is_unseen
         } else {
           (old self).has(step)
         }
     }
 
-    edit sector = @sectors[bearing]
-    was_seen = sector.unseen_count == 0
+    edit bucket = @buckets[bearing]
+    was_seen = bucket.unseen_count == 0
     if was_seen and not is_unseen { continue }
-    sector.set(first, last, is_unseen)
-    if was_seen == (sector.unseen_count == 0) { continue }
-    if was_seen { @sectors_in_use += 1 } else { @sectors_in_use -= 1 }
+    bucket.set(first, last, is_unseen)
+    if was_seen == (bucket.unseen_count == 0) { continue }
+    if was_seen { @buckets_in_use += 1 } else { @buckets_in_use -= 1 }
     changed.push(if bearing == @bearings { 0 } else { bearing })
   }
 }
 
 // Sets those of the steps first..=last that are its own.
-fn Sector.set(edit self, first: Angle, last: Angle, is_unseen: Bool) {
+fn Bucket.set(edit self, first: Angle, last: Angle, is_unseen: Bool) {
   claim @first == old @first and @is_unseen.size == (old @is_unseen).size
   claim every at in 0..@is_unseen.size {
     @is_unseen[at] == if first <= @first + at <= last { is_unseen } else { (old @is_unseen)[at] }
@@ -178,7 +178,7 @@ fn first_step(steps: StepCount, bearings: BearingCount, bearing: Int) -> Size {
   proved require 0 <= bearing <= bearings + 1
   claim result <= steps
   claim every step in 0..steps {
-    (result <= step) == (bearing <= nearest_bearing(steps, bearings, step))
+    (result <= step) == (bearing <= bearing_of_step(steps, bearings, step))
   }
 
   ((2 * bearing - 1) * steps).ceil_div(2 * bearings).clamp(0, steps)
