@@ -157,7 +157,7 @@ Four range rings add up to about 15% to the drawing at those sizes, and drawing 
 
 A turn through a feed takes about as long as painting its bearings directly, with up to 0.1 µs more for each spoke. A silence of any length takes no longer to handle than a few turns.
 
-core/geometry.stet assigns readings to pixels, core/route.stet packs that into steps of two bytes, and core/cells.stet follows them to paint. core/reckoning.stet has a feed's arithmetic, core/unseen.stet keeps its unseen steps, and core/rings.stet finds the rings.
+core/geometry.stet assigns readings to pixels, core/route.stet packs that into legs of two bytes, and core/cells.stet follows them to paint. core/reckoning.stet has a feed's arithmetic, core/unseen.stet keeps its unseen steps, and core/rings.stet finds the rings.
 
 ## What's proved
 These hold for every radar, view and style, after any sequence of calls that return. The main claims are in radar.stet, pixels.stet, feed.stet, laws.stet and palette.stet. painter_proofs.stet, feed_proofs.stet, core/reckoning.stet, core/unseen.stet and core/rings_proofs.stet define their words.

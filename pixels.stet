@@ -72,7 +72,7 @@ inline fn Painter.each_in_rect(self, rect: Rect, visit: fn(Int, Int, Pixel)) {
         is_shown_once_if(rect.has(column, line) and (line, column) < (y, x), column, line)
       }
 
-      show(x, y, shades.pixel(@style, row.cells[x].shown, row.missing_steps[x] > 0), visit)
+      show(x, y, shades.pixel(@style, row.cells[x].shown, row.missing_legs[x] > 0), visit)
     }
   }
 }

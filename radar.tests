@@ -266,7 +266,7 @@ test "a spoke along the picture's edge shows its boat, and is stale when it's mi
   expect painter.pixel(1, 9) == :echo(5)
 }
 
-test "the tables' size counts a step for each pixel in range, and isn't much more" {
+test "the tables' size counts a leg for each pixel in range, and isn't much more" {
   painter = Painter(Format { bearings: 64, bins: 128 }, View { size: 256, radius: 128 })
   in_range = painter.pixels().count(pixel => pixel is not :outside)
   expect 2 * in_range <= painter.table_bytes() < 3 * in_range

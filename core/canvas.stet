@@ -4,7 +4,7 @@ import ./area { Area }
 import ./cells { Cell, greatest_given }
 import ./geometry { Format, View, belongs, sees, sees_from }
 import ./peaks { Peaks }
-import ./route { Route, max_steps_in_pixel }
+import ./route { Route, max_legs_in_pixel }
 import ./routes { Routes, is_painted_from }
 import ./shades
 
@@ -24,15 +24,15 @@ pub type Canvas {
   pub readonly view: View,
   routes: Routes,
   cells: List<Cell>,
-  // For each pixel, how many of the steps that paint it belong to missing spokes.
-  missing_steps: List<u32>,
+  // For each pixel, how many of the legs that paint it belong to missing spokes.
+  missing_legs: List<u32>,
   // Scratch space for one spoke.
   peaks: Peaks,
   pub readonly painted: ProofOnly<Painted>,
 }
   where routes.grid.size == view.size,
     cells.size == routes.grid.pixel_count(),
-    missing_steps.size == cells.size
+    missing_legs.size == cells.size
   claim @routes.format == @format and @routes.view == @view
   claim @peaks.bins == @format.bins and @peaks.longest_run == @routes.longest_run
   claim @painted.fits(@format)
@@ -41,8 +41,8 @@ pub type Canvas {
       cell, pixel, @routes.by_bearing, @painted.latest, @painted.earlier, @painted.next_bearing,
     )
   }
-  claim every pixel, count in @missing_steps {
-    count == steps_missing(@routes.by_bearing, @painted.is_missing, pixel, @format.bearings)
+  claim every pixel, count in @missing_legs {
+    count == legs_missing(@routes.by_bearing, @painted.is_missing, pixel, @format.bearings)
   }
 
 pub spec fn Painted.fits(self, format: Format) -> Bool {
@@ -79,7 +79,7 @@ pub fn Canvas.new(format: Format, view: View) -> Canvas {
   routes = Routes(format, view)
   cells =
     List.filled(routes.grid.pixel_count(), Cell { shown: shades.nothing, gathered: shades.nothing })
-  missing_steps = List.filled(cells.size, u32(0))
+  missing_legs = List.filled(cells.size, u32(0))
   peaks = Peaks(format.bins, routes.longest_run)
   spec bearings = range_list(0, format.bearings)
   spec blank = bearings.map(_ => range_list(0, format.bins).map(_ => shades.nothing))
@@ -90,7 +90,7 @@ pub fn Canvas.new(format: Format, view: View) -> Canvas {
     next_bearing: 0,
   }
 
-  Canvas { format, view, routes, cells, missing_steps, peaks, painted: proof_only(painted) }
+  Canvas { format, view, routes, cells, missing_legs, peaks, painted: proof_only(painted) }
 }
 
 // Paints the next spoke. Every bearing has to be swept in its turn, even if its spoke is missing.
@@ -160,14 +160,14 @@ pub fn Canvas.set_missing(edit self, bearing: Int, is_missing: Bool) {
 
   route = @routes.by_bearing[bearing]
   spec marks = was.is_missing.with_item_at(bearing, is_missing)
-  prove every pixel, count in @missing_steps {
-    cells.moved(count, route.steps_in(pixel), is_missing)
-      == steps_missing(@routes.by_bearing, marks, pixel, @format.bearings)
+  prove every pixel, count in @missing_legs {
+    cells.moved(count, route.legs_in(pixel), is_missing)
+      == legs_missing(@routes.by_bearing, marks, pixel, @format.bearings)
   } by {
     one_mark_moves_the_count(@routes.by_bearing, was.is_missing, bearing, pixel, @format.bearings)
   }
 
-  cells.count_steps(route, @routes.moves, is_missing, edit @missing_steps)
+  cells.count_legs(route, @routes.moves, is_missing, edit @missing_legs)
   @painted = proof_only(Painted { ..was, is_missing: marks })
 }
 
@@ -198,21 +198,21 @@ pub fn Canvas.is_stale(self, x: Int, y: Int) -> Bool {
   }
 
   proof @routes.paints_what_it_sees(x, y)
-  @missing_steps[@routes.grid.index(x, y)] > 0
+  @missing_legs[@routes.grid.index(x, y)] > 0
 }
 
 // One row's pixels, for reading many of them quickly.
-pub data Row { cells: [Cell], missing_steps: [u32] }
+pub data Row { cells: [Cell], missing_legs: [u32] }
 
 pub inline fn Canvas.row(self, y: Int, width: Int) -> Row {
   require 0 <= y < @view.size, 0 <= width <= @view.size
-  claim result.cells.size == width and result.missing_steps.size == width
+  claim result.cells.size == width and result.missing_legs.size == width
   claim every x in 0..width {
-    result.cells[x].shown == @shade(x, y) and (result.missing_steps[x] > 0) == @is_stale(x, y)
+    result.cells[x].shown == @shade(x, y) and (result.missing_legs[x] > 0) == @is_stale(x, y)
   }
 
   start = @routes.grid.index(0, y)
-  Row { cells: @cells[start..start + width], missing_steps: @missing_steps[start..start + width] }
+  Row { cells: @cells[start..start + width], missing_legs: @missing_legs[start..start + width] }
 }
 
 // Covers every pixel that the bearing paints.

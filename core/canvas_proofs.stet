@@ -45,19 +45,19 @@ spec fn is_from(shade: Int, pixel: Int, routes: [Route], spokes: [List<u16>], co
   }
 }
 
-// How many steps paint the pixel for those of the first count spokes that are missing.
-spec fn steps_missing(routes: [Route], is_missing: [Bool], pixel: Int, count: Int) -> Int {
+// How many legs paint the pixel for those of the first count spokes that are missing.
+spec fn legs_missing(routes: [Route], is_missing: [Bool], pixel: Int, count: Int) -> Int {
   require 0 <= count <= routes.size, count <= is_missing.size
   claim result >= 0
   claim (result > 0)
     == any bearing in 0..count { is_missing[bearing] and routes[bearing].paints(pixel) }
-  claim if every route in routes { route.steps_in(pixel) <= max_steps_in_pixel } {
-    result <= count * max_steps_in_pixel
+  claim if every route in routes { route.legs_in(pixel) <= max_legs_in_pixel } {
+    result <= count * max_legs_in_pixel
   }
 
   if count == 0 { return 0 }
-  last = if is_missing[count - 1] { routes[count - 1].steps_in(pixel) } else { 0 }
-  steps_missing(routes, is_missing, pixel, count - 1) + last
+  last = if is_missing[count - 1] { routes[count - 1].legs_in(pixel) } else { 0 }
+  legs_missing(routes, is_missing, pixel, count - 1) + last
 }
 
 proof fn sweeping_keeps_it_right(
@@ -123,9 +123,9 @@ proof fn one_mark_moves_the_count(
 ) {
   require 0 <= count <= routes.size, marks.size == routes.size, 0 <= bearing < routes.size
 
-  spec before = steps_missing(routes, marks, pixel, count)
-  spec steps = if bearing < count { routes[bearing].steps_in(pixel) } else { 0 }
+  spec before = legs_missing(routes, marks, pixel, count)
+  spec legs = if bearing < count { routes[bearing].legs_in(pixel) } else { 0 }
 
-  claim steps_missing(routes, marks.with_item_at(bearing, not marks[bearing]), pixel, count)
-    == cells.moved(before, steps, not marks[bearing])
+  claim legs_missing(routes, marks.with_item_at(bearing, not marks[bearing]), pixel, count)
+    == cells.moved(before, legs, not marks[bearing])
 }

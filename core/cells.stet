@@ -61,7 +61,7 @@ pub fn sweep(route: Route, moves: Moves, spoke: [u16], edit peaks: Peaks, edit c
 
   peaks.find(spoke)
   var visit = route.start
-  for done, step in route.steps {
+  for done, leg in route.legs {
     invariant visit == route.visit_before(done)
     invariant every pixel, cell in cells {
       cell.is_swept(
@@ -71,7 +71,7 @@ pub fn sweep(route: Route, moves: Moves, spoke: [u16], edit peaks: Peaks, edit c
       )
     }
 
-    visit = visit.next(step, moves)
+    visit = visit.next(leg, moves)
     prove visit == route.visits[done]
     cells[visit.pixel] = cells[visit.pixel].given(peaks.get(visit.bin, visit.run), visit.closes)
   }
@@ -106,7 +106,7 @@ pub fn touch_up(
 
   peaks.find(spoke)
   var visit = route.start
-  for done, step in route.steps {
+  for done, leg in route.legs {
     invariant visit == route.visit_before(done)
     invariant every pixel, was in old cells {
       cells[pixel].is_raised(
@@ -116,7 +116,7 @@ pub fn touch_up(
       )
     }
 
-    visit = visit.next(step, moves)
+    visit = visit.next(leg, moves)
     prove visit == route.visits[done]
     peak = peaks.get(visit.bin, visit.run)
     edit cell = cells[visit.pixel]
@@ -131,33 +131,33 @@ pub spec fn Cell.is_raised(self, was: Cell, shade: Int, gathers: Bool) -> Bool {
     and @gathered == if gathers { max(Int(was.gathered), shade) } else { was.gathered }
 }
 
-// Adds the steps that paint each pixel to its count, or takes them away again.
-pub fn count_steps(route: Route, moves: Moves, adds: Bool, edit counts: [u32]) {
+// Adds the legs that paint each pixel to its count, or takes them away again.
+pub fn count_legs(route: Route, moves: Moves, adds: Bool, edit counts: [u32]) {
   proved require route.grid == moves.grid and route.grid.pixel_count() == counts.size
   proved require every pixel, count in counts {
-    0 <= moved(count, route.steps_in(pixel), adds) <= 0xffff_ffff
+    0 <= moved(count, route.legs_in(pixel), adds) <= 0xffff_ffff
   }
 
   claim every pixel, count in counts {
-    count == moved((old counts)[pixel], route.steps_in(pixel), adds)
+    count == moved((old counts)[pixel], route.legs_in(pixel), adds)
   }
 
   var visit = route.start
-  for done, step in route.steps {
+  for done, leg in route.legs {
     invariant visit == route.visit_before(done)
     invariant every pixel, count in counts {
       count
         == moved((old counts)[pixel], route.visits[..done].count(each => each.paints(pixel)), adds)
     }
 
-    visit = visit.next(step, moves)
+    visit = visit.next(leg, moves)
     if visit.run == 0 { continue }
     if adds { counts[visit.pixel] += 1 } else { counts[visit.pixel] -= 1 }
   }
 }
 
-pub spec fn moved(count: Int, steps: Int, adds: Bool) -> Int {
-  if adds { count + steps } else { count - steps }
+pub spec fn moved(count: Int, legs: Int, adds: Bool) -> Int {
+  if adds { count + legs } else { count - legs }
 }
 
 fn Cell.given(self, shade: u16, closes: Bool) -> Cell {
@@ -166,7 +166,7 @@ fn Cell.given(self, shade: u16, closes: Bool) -> Cell {
   claim result.shown == if closes { greatest } else { max(@shown, greatest) }
   claim result.gathered == if closes { shades.nothing } else { greatest }
 
-  // Whether a step closes its pixel is too irregular for a branch.
+  // Whether a leg closes its pixel is too irregular for a branch.
   kept = u16(closes) -% 1
   gathered = max(@gathered, shade)
   Cell { shown: max(@shown & kept, gathered), gathered: gathered & kept }

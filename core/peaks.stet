@@ -62,7 +62,7 @@ pub inline fn Peaks.get(self, bin: Int, run: Run) -> u16 {
   @shades[run * @bins + bin]
 }
 
-// With these worked out in vectors, a step takes one lookup however many bins it reads.
+// With these worked out in vectors, a leg takes one lookup however many bins it reads.
 simd fn find_peaks(spoke: [u16], edit peaks: [u16], longest_run: Run) {
   proved require peaks.size == (longest_run + 1) * spoke.size and longest_run <= spoke.size
   proved require has_row(peaks, spoke, 0)

@@ -1,32 +1,32 @@
-// One bearing's way through its pixels. One pixel and its bins are close to the last, so a step
-// only stores the difference, in two bytes.
+// One bearing's way through its pixels, as a list of legs. One pixel and its bins are close to the
+// last, so a leg only stores the difference, in two bytes.
 
 import ./geometry { BinCount, Link }
 import ./grid { Grid }
 
-// The most bins that one step reads. A pixel with more takes several steps.
+// The most bins that one leg reads. A pixel with more takes several legs.
 pub const max_run = 7
-pub const max_steps_in_pixel = 65_536.ceil_div(max_run)
+pub const max_legs_in_pixel = 65_536.ceil_div(max_run)
 
 pub type Run = Int where 0 <= it <= max_run
 
-// A longer way is covered by steps that read nothing.
+// A longer way is covered by legs that read nothing.
 type Hop = Int where -8 <= it <= 7
 
 // From the lowest bit, move has the hops in x and y, in four bits each. action has the hop in bins
-// in four, the run in three, and then whether the step closes its pixel.
-pub type Step { move: u8, action: u8 }
+// in four, the run in three, and then whether the leg closes its pixel.
+pub type Leg { move: u8, action: u8 }
 
 // Where a route is: at a pixel, and at a bin.
 data Cursor { x: Size, y: Size, bin: Size }
 
-// What a step means. It gives the pixel the bins bin..bin + run, and closes the pixel if it's the
-// last step in a turn to give it any.
+// What a leg means. It gives the pixel the bins bin..bin + run, and closes the pixel if it's the
+// last leg in a turn to give it any.
 pub data Visit { pixel: Int, bin: Int, run: Run, closes: Bool }
 
 pub spec fn Visit.paints(self, pixel: Int) -> Bool { @pixel == pixel and @run > 0 }
 
-// What each value of Step.move adds to a pixel's index.
+// What each value of Leg.move adds to a pixel's index.
 pub type Moves { pub readonly grid: Grid, offsets: [Int; 256] }
   claim every move in 0..256 { @offsets[move] == offset_of(move, @grid) }
 
@@ -49,7 +49,7 @@ pub type Route {
   pub readonly longest_run: Run = 0,
   pub readonly start: Visit,
   end: Cursor,
-  pub readonly steps: List<Step>,
+  pub readonly legs: List<Leg>,
   pub readonly visits: ProofOnly<List<Visit>> = proof_only([]),
 }
   // It stays inside the picture and the spoke.
@@ -67,10 +67,10 @@ pub type Route {
   claim every j in 0..@visits.size, i in 0..j {
     not (@visits[i].closes and @visits[j].paints(@visits[i].pixel))
   }
-  // Its steps lead from each visit to the next.
-  claim @steps.size == @visits.size
-  claim every i in 0..@steps.size {
-    @steps[i].leads(place_before(@visits, i, @start), @visits[i], @grid)
+  // Its legs lead from each visit to the next.
+  claim @legs.size == @visits.size
+  claim every i in 0..@legs.size {
+    @legs[i].leads(place_before(@visits, i, @start), @visits[i], @grid)
   }
   claim @end.is_at(place_before(@visits, @visits.size, @start), @grid) and @end.bin < @bins
 
@@ -89,8 +89,8 @@ pub spec fn Route.closes(self, pixel: Int) -> Bool {
   any visit in @visits { visit.pixel == pixel and visit.closes }
 }
 
-// How many steps paint the pixel.
-pub spec fn Route.steps_in(self, pixel: Int) -> Int {
+// How many legs paint the pixel.
+pub spec fn Route.legs_in(self, pixel: Int) -> Int {
   claim result >= 0 and (result > 0) == @paints(pixel)
 
   @visits.count(visit => visit.paints(pixel))
@@ -108,9 +108,9 @@ pub fn Route.new(grid: Grid, bins: BinCount, links: [Link]) -> Route {
   }
 
   start = Visit { pixel: grid.index(end.x, end.y), bin: end.bin, run: 0, closes: false }
-  var steps = List<Step>()
-  steps.reserve(links.size)
-  Route { grid, bins, start, end, steps }
+  var legs = List<Leg>()
+  legs.reserve(links.size)
+  Route { grid, bins, start, end, legs }
 }
 
 // Goes on to a pixel that it hasn't painted yet, and gives it the link's bins.
@@ -134,8 +134,7 @@ pub fn Route.add(edit self, link: Link, closes: Bool) {
   }
 
   claim every pixel: Int {
-    @steps_in(pixel)
-      <= if pixel == target { max_steps_in_pixel } else { (old self).steps_in(pixel) }
+    @legs_in(pixel) <= if pixel == target { max_legs_in_pixel } else { (old self).legs_in(pixel) }
   }
 
   var bin = Int(link.first_bin)
@@ -149,10 +148,9 @@ pub fn Route.add(edit self, link: Link, closes: Bool) {
     invariant every pixel: Int {
       if pixel == target {
         @closes(pixel) == (closes and bin > link.last_bin)
-          and max_run * @steps_in(pixel) == bin - link.first_bin
+          and max_run * @legs_in(pixel) == bin - link.first_bin
       } else {
-        @closes(pixel) == (old self).closes(pixel)
-          and @steps_in(pixel) == (old self).steps_in(pixel)
+        @closes(pixel) == (old self).closes(pixel) and @legs_in(pixel) == (old self).legs_in(pixel)
       }
     }
 
@@ -162,18 +160,18 @@ pub fn Route.add(edit self, link: Link, closes: Bool) {
   }
 }
 
-// To follow a route, begin with its start, and call this for each of its steps.
-pub inline fn Visit.next(self, step: Step, moves: Moves) -> Visit {
+// To follow a route, begin with its start, and call this for each of its legs.
+pub inline fn Visit.next(self, leg: Leg, moves: Moves) -> Visit {
   proved require 0 <= @pixel < moves.grid.pixel_count() and 0 <= @bin <= 0xffff
-  claim step.leads(self, result, moves.grid)
+  claim leg.leads(self, result, moves.grid)
 
-  pixel = @pixel + moves.offsets[step.move]
-  Visit { pixel, bin: @bin + step.bin_hop(), run: step.run(), closes: step.closes() }
+  pixel = @pixel + moves.offsets[leg.move]
+  Visit { pixel, bin: @bin + leg.bin_hop(), run: leg.run(), closes: leg.closes() }
 }
 
 pub spec fn Route.visit_before(self, index: Int) -> Visit { place_before(@visits, index, @start) }
 
-// Adds the steps that lead to a place, and read the run there. Those on the way stay between the
+// Adds the legs that lead to a place, and read the run there. Those on the way stay between the
 // two, and so inside the picture and the spoke.
 fn Route.go_to(edit self, to: Cursor, run: Run, closes: Bool) {
   spec target = to.y * (old @grid).stride + to.x
@@ -193,15 +191,15 @@ fn Route.go_to(edit self, to: Cursor, run: Run, closes: Bool) {
     }
 
     if next == to { break }
-    @step_to(next, 0, false)
+    @add_leg(next, 0, false)
   }
 
-  @step_to(to, run, closes)
+  @add_leg(to, run, closes)
 }
 
 fn toward(from: Size, to: Size) -> Size { from + (to - from).clamp(-8, 7) }
 
-inline fn Route.step_to(edit self, to: Cursor, run: Run, closes: Bool) {
+inline fn Route.add_leg(edit self, to: Cursor, run: Run, closes: Bool) {
   spec target = to.y * (old @grid).stride + to.x
 
   proved require to.x < @grid.size and to.y < @grid.size and to.bin + max(run, 1) <= @bins
@@ -211,10 +209,10 @@ inline fn Route.step_to(edit self, to: Cursor, run: Run, closes: Bool) {
   proved require if run == 0 { not closes } else { not @closes(target) }
   claim @extends(old self, target, to.bin, run, closes)
 
-  step = Step(to.x - @end.x, to.y - @end.y, to.bin - @end.bin, run, closes)
+  leg = Leg(to.x - @end.x, to.y - @end.y, to.bin - @end.bin, run, closes)
   spec visit = Visit { pixel: @grid.index(to.x, to.y), bin: to.bin, run, closes }
-  prove offset_of(step.move, @grid) == (to.y - @end.y) * @grid.stride + to.x - @end.x
-  @steps.push(step)
+  prove offset_of(leg.move, @grid) == (to.y - @end.y) * @grid.stride + to.x - @end.x
+  @legs.push(leg)
   @visits = proof_only(@visits + [visit])
   @longest_run = max(@longest_run, run)
   @end = to
@@ -239,7 +237,7 @@ spec fn Route.extends(
       @closes(pixel) == (earlier.closes(pixel) or (pixel == target and closes))
     })
     and every pixel: Int {
-      @steps_in(pixel) == earlier.steps_in(pixel) + Int(pixel == target and run > 0)
+      @legs_in(pixel) == earlier.legs_in(pixel) + Int(pixel == target and run > 0)
     }
 }
 
@@ -251,23 +249,23 @@ spec fn Cursor.is_at(self, visit: Visit, grid: Grid) -> Bool {
   @x < grid.size and @y < grid.size and visit.pixel == @y * grid.stride + @x and visit.bin == @bin
 }
 
-spec fn Step.leads(self, from: Visit, to: Visit, grid: Grid) -> Bool {
+spec fn Leg.leads(self, from: Visit, to: Visit, grid: Grid) -> Bool {
   to.pixel == from.pixel + offset_of(@move, grid)
     and to.bin == from.bin + @bin_hop()
     and to.run == @run()
     and to.closes == @closes()
 }
 
-fn Step.new(x: Hop, y: Hop, bins: Hop, run: Run, closes: Bool) -> Step {
+fn Leg.new(x: Hop, y: Hop, bins: Hop, run: Run, closes: Bool) -> Leg {
   claim result.move % 16 - 8 == x and result.move / 16 - 8 == y
   claim result.bin_hop() == bins and result.run() == run and result.closes() == closes
 
-  Step { move: u8(x + 8 + 16 * (y + 8)), action: u8(bins + 8 + 16 * run + 128 * Int(closes)) }
+  Leg { move: u8(x + 8 + 16 * (y + 8)), action: u8(bins + 8 + 16 * run + 128 * Int(closes)) }
 }
 
-fn Step.bin_hop(self) -> Hop { Int(@action & 15) - 8 }
-fn Step.run(self) -> Run { Int((@action >> 4) & 7) }
-fn Step.closes(self) -> Bool { @action >= 128 }
+fn Leg.bin_hop(self) -> Hop { Int(@action & 15) - 8 }
+fn Leg.run(self) -> Run { Int((@action >> 4) & 7) }
+fn Leg.closes(self) -> Bool { @action >= 128 }
 
 pub proof fn Route.paints_what_it_gives(self, pixel: Int) {
   claim @paints(pixel) == any bin in 0..@bins { @gives(pixel, bin) }

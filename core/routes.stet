@@ -4,13 +4,13 @@
 import ./area { Area, Rect, band_count }
 import ./geometry { Format, Link, View }
 import ./grid { Grid }
-import ./route { Moves, Route, Run, max_steps_in_pixel }
+import ./route { Moves, Route, Run, max_legs_in_pixel }
 
 pub type Routes {
   pub readonly format: Format,
   pub readonly view: View,
   pub readonly grid: Grid,
-  // The longest run of any step.
+  // The longest run of any leg.
   pub readonly longest_run: Run,
   pub readonly moves: Moves,
   pub readonly by_bearing: List<Route>,
@@ -49,7 +49,7 @@ spec fn closes_last(routes: [Route], bearing: Int) -> Bool {
 spec fn is_sound(route: Route, area: Area, format: Format, grid: Grid) -> Bool {
   route.grid == grid
     and route.bins == format.bins
-    and (every pixel: Int { route.steps_in(pixel) <= max_steps_in_pixel })
+    and (every pixel: Int { route.legs_in(pixel) <= max_legs_in_pixel })
     and every pixel: Int {
       if route.paints(pixel) { area.has(grid.column(pixel), grid.row(pixel)) }
     }
@@ -102,11 +102,11 @@ pub fn Routes.new(format: Format, view: View) -> Routes {
   Routes { format, view, grid, longest_run, moves: Moves(grid), by_bearing, areas }
 }
 
-// The bytes in the steps, and in each route's start and area.
+// The bytes in the legs, and in each route's start and area.
 pub fn Routes.byte_count(self) -> Int {
   var total: Size = 0
   for route in @by_bearing {
-    total = Size.of(total + 2 * route.steps.size + 3 * 8 + band_count * 8)
+    total = Size.of(total + 2 * route.legs.size + 3 * 8 + band_count * 8)
       else panic("the tables fit in memory")
   }
 

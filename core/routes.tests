@@ -2,15 +2,15 @@ import ./route { Visit }
 import ../tests/plain { Small }
 
 // Walks every route, and expects each pixel to get exactly its plain bins and be closed just once,
-// by the last step that gives it any.
+// by the last leg that gives it any.
 fn expect_plain_routes(format: Format, view: View) {
   routes = Routes(format, view)
   var is_closed = Map<(Int, Int), Bool>()
   for bearing in 0..format.bearings {
     var walked = List<(Int, Int, Int)>(), expected = List<(Int, Int, Int)>()
     var visit = routes.by_bearing[bearing].start
-    for step in routes.by_bearing[bearing].steps {
-      visit = visit.next(step, routes.moves)
+    for leg in routes.by_bearing[bearing].legs {
+      visit = visit.next(leg, routes.moves)
       Visit { pixel, bin, run, closes } = visit
       (x, y) = (pixel % routes.grid.stride, pixel / routes.grid.stride)
       expect 0 <= x < view.size and 0 <= y < view.size and 0 <= bin < format.bins
@@ -36,7 +36,7 @@ test "the routes give each pixel its bins" (small: Small) {
   expect_plain_routes(small.format(), small.view())
 }
 
-test "wide sectors and long runs of bins take extra steps" {
+test "wide sectors and long runs of bins take extra legs" {
   format = Format { bearings: each(1, 3, 8), bins: each(1, 700) }
   expect_plain_routes(format, View { size: 40, radius: each(3, 30), offset_x: each(0, -19) })
 }

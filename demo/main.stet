@@ -44,11 +44,11 @@ fn harbor() -> List<Target> {
   ]
 
   // The shore winds along the west and the south.
-  for step in 0..150 {
-    along = 9.0 * F64(step) - 400.0
+  for index in 0..150 {
+    along = 9.0 * F64(index) - 400.0
     bay = 35.0 * (along / 90.0).sin() + 14.0 * (along / 31.0).cos()
-    strength = u8(150 + step * 37 % 80)
-    radius = 11.0 + F64(step * 7 % 12)
+    strength = u8(150 + index * 37 % 80)
+    radius = 11.0 + F64(index * 7 % 12)
     if along > -170.0 {
       targets.push(Target { east: bay - 290.0, north: along, strength, radius })
     }
@@ -59,14 +59,14 @@ fn harbor() -> List<Target> {
   }
 
   // A breakwater runs out from the west, and buoys mark the channel past its end.
-  for step in 0..100 {
-    east = 4.0 * F64(step) - 280.0
+  for index in 0..100 {
+    east = 4.0 * F64(index) - 280.0
     targets.push(Target { east, north: 380.0 - east * east / 1500.0, strength: 220, radius: 4.0 })
   }
 
-  for step in 0..10 {
-    along = 90.0 * F64(step / 2)
-    side = if step % 2 == 0 { 50.0 } else { -50.0 }
+  for index in 0..10 {
+    along = 90.0 * F64(index / 2)
+    side = if index % 2 == 0 { 50.0 } else { -50.0 }
     targets.push(Target {
       east: 270.0 + along + side,
       north: 350.0 + 0.78 * along - side,

@@ -31,12 +31,12 @@ pub fn Model.advance(edit self, named_turn: Int, bearing: Int) {
   if turn >= @last_pass(bearing) { return }
 
   // The count has started over. The antenna goes round once, and then on to the bearing.
-  for _ in 0..@format.bearings { @step() }
-  while @latest.1 != bearing { @step() }
+  for _ in 0..@format.bearings { @pass_one_bearing() }
+  while @latest.1 != bearing { @pass_one_bearing() }
   @turns_ahead = @latest.0 - named_turn
 }
 
-fn Model.step(edit self) {
+fn Model.pass_one_bearing(edit self) {
   (turn, bearing) = @latest
   @latest = if bearing + 1 < @format.bearings { (turn, bearing + 1) } else { (turn + 1, 0) }
 }
