@@ -1,4 +1,5 @@
 // Each test here is a thing that someone watching the screen would notice.
+import ./tests/picture { pixels_of }
 import ./tests/plain { Small }
 
 // Four bins share each pixel along a spoke, and at the rim the spokes are two pixels apart.
@@ -20,14 +21,10 @@ fn Painter.paint_quiet(edit self, turn: Int, from: Int = 0, to: Int = format.bea
   for bearing in from..to { _ = @paint(at(turn, bearing), quiet()) }
 }
 
-fn Painter.pixels(self) -> List<Pixel> {
-  List.filled_by(@view.size * @view.size, index => @pixel(index % @view.size, index / @view.size))
-}
-
 test "nothing is clear before the first spoke" {
   painter = Painter(format, view)
   expect painter.pixel(10, 10) == :stale and painter.pixel(0, 0) == :outside
-  expect painter.pixels().all(pixel => pixel is :stale | :outside)
+  expect pixels_of(painter).all(pixel => pixel is :stale | :outside)
 }
 
 test "a complete turn replaces every pixel within range" (small: Small) {
@@ -37,7 +34,7 @@ test "a complete turn replaces every pixel within range" (small: Small) {
       u32(turn),
       List.filled_by(small.bearings, _ => List.filled(small.bins, strength)),
     )
-    for index, pixel in painter.pixels() {
+    for index, pixel in pixels_of(painter) {
       is_within_range = plain.is_within_range(small.view(), index % small.size, index / small.size)
       expect pixel == :echo(strength) or (pixel == :outside and not is_within_range)
     }
@@ -138,7 +135,7 @@ test "a skipped spoke leaves its sector stale until it's seen again" {
   expect painter.pixel(5, 10) == :clear and painter.pixel(19, 8) == :clear
 
   painter.paint_quiet(2, from: 8, to: 9)
-  expect painter.pixels().all(pixel => pixel is :clear | :outside)
+  expect pixels_of(painter).all(pixel => pixel is :clear | :outside)
 }
 
 test "a stale pixel keeps the echo that another spoke saw" {
@@ -180,7 +177,7 @@ test "a radar that falls silent goes stale, however long the silence" {
   painter.paint_quiet(0)
   expect painter.advance(at(0, 31)).is_empty()
   _ = painter.advance(at(each(1, 2, 5, 0xffff_ffff), 31))
-  expect painter.pixels() == Painter(format, view).pixels()
+  expect pixels_of(painter) == pixels_of(Painter(format, view))
 }
 
 test "the last turn of all takes its spokes, even late" {
@@ -268,7 +265,7 @@ test "a spoke along the picture's edge shows its boat, and is stale when it's mi
 
 test "the tables' size counts a leg for each pixel in range, and isn't much more" {
   painter = Painter(Format { bearings: 64, bins: 128 }, View { size: 256, radius: 128 })
-  in_range = painter.pixels().count(pixel => pixel is not :outside)
+  in_range = pixels_of(painter).count(pixel => pixel is not :outside)
   expect 2 * in_range <= painter.table_bytes() < 3 * in_range
 }
 
@@ -279,7 +276,7 @@ test "a bad spoke is refused" {
   expect painter.advance(at(0, 32)) fails :no_such_bearing(32)
   expect painter.paint(at(0, 0), []) fails :wrong_bin_count(0)
   expect painter.paint(at(0, 0), quiet() + [u8(0)]) fails :wrong_bin_count(41)
-  expect painter.pixels() == Painter(format, view).pixels()
+  expect pixels_of(painter) == pixels_of(Painter(format, view))
 }
 
 // This is here to count the missing bearings, which a user can't do.

@@ -4,7 +4,7 @@ import ../tests/plain { Small }
 // This allows for rounding, where a reading lies on the edge between two pixels.
 const hair = 0.000_001
 
-fn pixels_of(links: [Link], bin: Int) -> List<(Int, Int)> {
+fn pixels_with(links: [Link], bin: Int) -> List<(Int, Int)> {
   links
     .filter(link => link.first_bin <= bin <= link.last_bin)
     .map(link => (Int(link.x), Int(link.y)))
@@ -33,16 +33,16 @@ fn is_in_sector(east: F64, north: F64, bearing: Int, bearings: Int) -> Bool {
 
 test "bearings start at the top and go clockwise" {
   links = links_by_bearing(Format { bearings: 360, bins: 10 }, View { size: 21, radius: 10 })
-  expect pixels_of(links[0], 9).sorted() == [(10, 0), (10, 1)]
-  expect pixels_of(links[90], 9).sorted() == [(19, 10), (20, 10)]
-  expect pixels_of(links[180], 9).sorted() == [(10, 19), (10, 20)]
-  expect pixels_of(links[270], 9).sorted() == [(0, 10), (1, 10)]
+  expect pixels_with(links[0], 9).sorted() == [(10, 0), (10, 1)]
+  expect pixels_with(links[90], 9).sorted() == [(19, 10), (20, 10)]
+  expect pixels_with(links[180], 9).sorted() == [(10, 19), (10, 20)]
+  expect pixels_with(links[270], 9).sorted() == [(0, 10), (1, 10)]
 }
 
 test "an offset moves the antenna right and down" {
   view = View { size: 21, radius: 10, offset_x: 4, offset_y: -7 }
   links = links_by_bearing(Format { bearings: 360, bins: 100 }, view)
-  expect links.all(spoke => pixels_of(spoke, 0) == [(14, 3)])
+  expect links.all(spoke => pixels_with(spoke, 0) == [(14, 3)])
 }
 
 test "the links are those that trying every pixel finds" (small: Small) {
@@ -67,7 +67,7 @@ test "every reading belongs to the pixel under it, and on an edge to both" (smal
     for bin in 0..small.bins {
       (x, y) = plain.position(small.format(), small.view(), bearing, bin)
       for left in cells_at(x, small.size) {
-        for top in cells_at(y, small.size) { expect pixels_of(links, bin).has((left, top)) }
+        for top in cells_at(y, small.size) { expect pixels_with(links, bin).has((left, top)) }
       }
     }
   }
@@ -84,7 +84,7 @@ test "every pixel within range has the reading whose patch of sea covers its cen
       bin = bin_at(small, x, y)
       expect any bearing in 0..small.bearings {
         is_in_sector(east, north, bearing, small.bearings)
-          and pixels_of(links[bearing], bin).has((x, y))
+          and pixels_with(links[bearing], bin).has((x, y))
       }
     }
   }

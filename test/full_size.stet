@@ -1,7 +1,8 @@
 // Checks the main rules at real sizes. With --largest it tries the limits, which takes minutes.
 import math { tau }
-import radar { Format, Painter, Pixel, RingSpacing, Style, Sweep, View }
+import radar { Format, Painter, RingSpacing, Style, Sweep, View }
 import ../palette
+import ../tests/picture { is_stale }
 import ../tests/plain
 import ../tests/trial { Trial }
 
@@ -135,8 +136,6 @@ fn check_mishaps(format: Format, view: View, next_view: View) {
   trial.paint_all(lost, count + lost)
   trial.check("a turn after the restart")
 }
-
-fn is_stale(pixel: Pixel) -> Bool { pixel is :stale | :stale_echo(_) }
 
 fn main() {
   if Env.args().any(arg => arg == "--largest") {

@@ -9,8 +9,8 @@ awk '/^```stet/ { is_inside = 1; next } /^```/ { exit } is_inside' README.md |
   sed 's|harbor/radar/palette|../../palette|; s|harbor/radar|radar|' > "$folder/example.stet"
 
 cat > "$folder/example.tests" <<'END'
-import math { tau }
 import ../../palette { Color, color }
+import ../../tests/real_radar { boat_strength, lost_boats, readings_at, time_of }
 
 type Call = clock | radar | screen
 
@@ -35,11 +35,9 @@ fn Harbor.pass_time(edit self, call: Call, ms: Int) {
 Harbor is Radar {
   fn take_spokes(edit self) -> List<Spoke> {
     var spokes = List<Spoke>()
-    while 25 * @next_spoke / 14 < @ms {
+    while time_of(@next_spoke) < @ms {
       angle = @next_spoke % 1400
-      var readings = List.filled(1024, u8(0))
-      if angle % 40 == 20 { readings[800] = 200 }
-      spokes.push(Spoke { angle, arrived: 25 * @next_spoke / 14, readings })
+      spokes.push(Spoke { angle, arrived: time_of(@next_spoke), readings: readings_at(angle) })
       @next_spoke += 1
     }
 
@@ -81,13 +79,7 @@ fn expect_every_boat_and_nothing_stale(frame: [u8]) {
     for x in 0..1024 { expect color_at(frame, x, y) != color(:stale, x, y) }
   }
 
-  for angle in 20..1400 by 40 {
-    turned = tau * F64(angle) / 1400.0
-    x = (512.0 + 400.25 * turned.sin()).to_int_clamped(1, 1022)
-    y = (512.0 - 400.25 * turned.cos()).to_int_clamped(1, 1022)
-    around = List.filled_by(9, at => color_at(frame, x - 1 + at % 3, y - 1 + at / 3))
-    expect around.has(color(:echo(200), x, y))
-  }
+  expect lost_boats((x, y) => color_at(frame, x, y) == color(:echo(boat_strength), x, y)) == []
 }
 
 // The pauses outlast the grace, half a turn, a turn and several turns.

@@ -1,6 +1,7 @@
 // Checks the feed at real sizes. With --largest it tries the limits, which takes minutes.
 import radar { Feed, FeedSettings, Format, Painter, Pixel, Sweep, View }
 import ../tests/feed_trial { compare }
+import ../tests/real_radar
 
 data Broken { rule: Text }
 
@@ -15,10 +16,9 @@ fn count_pixels(painter: Painter, matches: fn(Pixel) -> Bool) -> Int {
 
 // Three turns of 1,400 spokes come in batches, from an antenna that's a little slow. One is lost.
 fn check_batches() {
-  (format, view) = (Format { bearings: 2048, bins: 1024 }, View { size: 1024, radius: 512 })
-  settings = FeedSettings { steps: 1400, north: 0, width: 1, turn_time: 2500, grace: 100 }
+  (format, view) = (real_radar.format, real_radar.view)
   quiet = List.filled(format.bins, u8(0))
-  var feed = Feed(format, view, settings), tick = 0
+  var feed = Feed(format, view, real_radar.settings), tick = 0
   for number in 0..4200 {
     time = 60 * (number / 32)
     while tick <= time {

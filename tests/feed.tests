@@ -1,96 +1,66 @@
 // What someone at the screen sees when a feed paints a real radar's spokes.
-import math { tau }
-import radar { Feed, FeedSettings, Format, Pixel, Style, Time, View }
-
-const usual = FeedSettings { steps: 360, north: 0, width: 45, turn_time: 3600, grace: 200 }
-const quiet = [u8(0); 8]
-
-fn boat(strength: u8) -> [u8; 8] { [0, 0, 0, 0, 0, strength, 0, 0] }
-
-// A boat due north shows at (8, 3). Clockwise, the others are at (12, 4), (13, 8), (12, 12),
-// (8, 13), (4, 12), (3, 8) and (4, 4).
-fn new_feed(settings: FeedSettings = usual) -> Feed {
-  format = Format { bearings: 8, bins: 8 }
-  Feed(format, View { size: 17, radius: 8 }, settings, Style { trail_turns: 4 })
+import radar { Feed, FeedSettings, Pixel, Style, View }
+import ./little_radar {
+  boat, coarse, feed_after_one_turn, fine, format, new_feed, quiet, send_coarse_turn, send_fine,
+  view,
 }
-
-// Paints a turn from this time on, with a boat of this strength due east.
-fn paint_turn(edit feed: Feed, start: Time, strength: u8) {
-  for index in 0..8 {
-    _ = feed.paint(45 * index, start + 450 * index, if index == 2 { boat(strength) } else { quiet })
-  }
-}
-
-// The last spoke was angle 315, at 3150.
-fn after_one_turn() -> Feed {
-  var feed = new_feed()
-  paint_turn(edit feed, 0, 80)
-  feed
-}
-
-fn pixels_of(feed: Feed) -> List<Pixel> {
-  size = feed.painter.view.size
-  List.filled_by(size * size, index => feed.painter.pixel(index % size, index / size))
-}
-
-fn has_stale(feed: Feed) -> Bool {
-  pixels_of(feed).any(pixel => pixel is :stale | :stale_echo(_))
-}
+import ./picture { has_stale, pixels_of }
+import ./real_radar { boat_strength }
 
 test "a turn of spokes leaves nothing stale, and the next turn leaves a trail" {
-  var feed = after_one_turn()
-  expect not has_stale(feed) and feed.painter.pixel(13, 8) == :echo(80)
+  var feed = feed_after_one_turn()
+  expect not has_stale(feed.painter) and feed.painter.pixel(13, 8) == :echo(80)
   for index in 0..3 { _ = feed.paint(45 * index, 3600 + 450 * index, quiet) }
-  expect not has_stale(feed) and feed.painter.pixel(13, 8) == :trail(255)
+  expect not has_stale(feed.painter) and feed.painter.pixel(13, 8) == :trail(255)
 }
 
 test "a spoke that's a little behind belongs to the same turn" {
-  var feed = after_one_turn()
+  var feed = feed_after_one_turn()
   _ = feed.paint(270, 3160, boat(60))
   expect feed.painter.pixel(3, 8) == :echo(60) and feed.painter.pixel(13, 8) == :echo(80)
-  expect not has_stale(feed)
+  expect not has_stale(feed.painter)
 }
 
 test "the same angle a turn later leaves a stale gap" {
-  var feed = after_one_turn()
+  var feed = feed_after_one_turn()
   _ = feed.paint(270, 6300, boat(60))
   expect feed.painter.pixel(3, 8) == :echo(60) and feed.painter.pixel(13, 8) == :stale
 }
 
 test "a spoke is late up to half a turn, and at just half it's the next turn's" {
   // After one jump, another is believed.
-  var late = after_one_turn()
+  var late = feed_after_one_turn()
   _ = late.paint(90, 3150, quiet)
   var tied = copy late
   _ = late.paint(136, 3150, quiet)
-  expect not has_stale(late)
+  expect not has_stale(late.painter)
   _ = tied.paint(135, 3150, quiet)
   expect tied.painter.pixel(8, 3) == :stale and tied.painter.pixel(13, 8) == :stale
 }
 
 test "a wide spoke covers its clockwise edge, and not the other" {
-  var feed = new_feed(FeedSettings { ..usual, north: 90, width: 90 })
+  var feed = new_feed(FeedSettings { ..coarse, north: 90, width: 90 })
   _ = feed.paint(90, 0, boat(60))
   expect feed.painter.pixel(8, 3) == :echo(60) and feed.painter.pixel(12, 4) == :echo(60)
   expect feed.painter.pixel(4, 4) == :stale
 }
 
 test "the first spoke may lie across north" {
-  var feed = new_feed(FeedSettings { ..usual, north: 90, width: 90 })
+  var feed = new_feed(FeedSettings { ..coarse, north: 90, width: 90 })
   _ = feed.paint(80, 0, boat(60))
   expect feed.painter.pixel(4, 4) == :echo(60) and feed.painter.pixel(8, 3) == :echo(60)
   expect feed.painter.pixel(12, 4) == :stale
 }
 
 test "thin spokes share their nearest bearing, and the strongest wins" {
-  var feed = new_feed(FeedSettings { ..usual, width: 1 })
+  var feed = new_feed(FeedSettings { ..coarse, width: 1 })
   _ = feed.paint(80, 0, boat(90))
   _ = feed.paint(100, 200, boat(60))
   expect feed.painter.pixel(13, 8) == :stale_echo(90) and feed.painter.pixel(12, 4) == :stale
 }
 
 test "a jammed antenna can't keep the picture fresh" {
-  var feed = after_one_turn()
+  var feed = feed_after_one_turn()
   for time in 3250..=4950 by 100 { _ = feed.paint(315, time, quiet) }
   expect feed.painter.pixel(13, 8) == :echo(80)
   _ = feed.paint(315, 5050, quiet)
@@ -99,63 +69,63 @@ test "a jammed antenna can't keep the picture fresh" {
 }
 
 test "a spoke with a wrong angle or length is refused, and changes nothing" {
-  var feed = after_one_turn()
+  var feed = feed_after_one_turn()
   expect feed.paint(360, 99_999, quiet) fails :no_such_angle(360)
   expect feed.paint(-1, 99_999, quiet) fails :no_such_angle(-1)
   expect feed.paint(0, 99_999, quiet[..7]) fails :wrong_bin_count(7)
-  expect pixels_of(feed) == pixels_of(after_one_turn())
+  expect pixels_of(feed.painter) == pixels_of(feed_after_one_turn().painter)
   _ = feed.paint(0, 3600, quiet)
-  expect not has_stale(feed)
+  expect not has_stale(feed.painter)
 }
 
 test "a new view keeps the picture, and the feed carries on" {
-  var feed = after_one_turn()
-  feed.set_view(View { size: 17, radius: 8, offset_x: -2 })
+  var feed = feed_after_one_turn()
+  feed.set_view(View { ..view, offset_x: -2 })
   expect feed.painter.pixel(11, 8) == :echo(80)
-  paint_turn(edit feed, 3600, 0)
-  expect not has_stale(feed) and feed.painter.pixel(11, 8) == :trail(255)
+  send_coarse_turn(edit feed, 3600, quiet)
+  expect not has_stale(feed.painter) and feed.painter.pixel(11, 8) == :trail(255)
 }
 
 test "a tick marks a spoke missing once its grace is over, and a late spoke fills the gap" {
-  var feed = after_one_turn()
+  var feed = feed_after_one_turn()
   expect feed.tick(3799).is_empty()
   expect feed.tick(3800).has(8, 3)
   expect feed.painter.pixel(8, 3) == :stale and feed.painter.pixel(13, 8) == :echo(80)
   _ = feed.paint(0, 3810, quiet)
-  expect not has_stale(feed)
+  expect not has_stale(feed.painter)
 }
 
 test "a silent radar's whole picture goes stale" {
-  var feed = after_one_turn()
+  var feed = feed_after_one_turn()
   _ = feed.tick(6949)
   expect feed.painter.pixel(4, 4) == :clear
   _ = feed.tick(6950)
-  expect pixels_of(feed).all(pixel => pixel is :stale | :outside)
+  expect pixels_of(feed.painter).all(pixel => pixel is :stale | :outside)
 }
 
 test "a tick before the first spoke does nothing" {
-  var feed = new_feed()
+  var feed = new_feed(coarse)
   expect feed.tick(99_999).is_empty()
-  expect pixels_of(feed) == pixels_of(new_feed())
-  paint_turn(edit feed, 100_000, 80)
-  expect pixels_of(feed) == pixels_of(after_one_turn())
+  expect pixels_of(feed.painter) == pixels_of(new_feed(coarse).painter)
+  send_coarse_turn(edit feed, 100_000, boat(80))
+  expect pixels_of(feed.painter) == pixels_of(feed_after_one_turn().painter)
 }
 
 test "a grace of many turns doesn't start the count over" {
-  var feed = new_feed(FeedSettings { ..usual, grace: 60_000 })
-  paint_turn(edit feed, 0, 80)
-  expect feed.tick(3150).is_empty() and feed.tick(63_599).is_empty() and not has_stale(feed)
+  var feed = new_feed(FeedSettings { ..coarse, grace: 60_000 })
+  send_coarse_turn(edit feed, 0, boat(80))
+  expect feed.tick(3150).is_empty() and feed.tick(63_599).is_empty() and not has_stale(feed.painter)
   _ = feed.tick(63_600)
   expect feed.painter.pixel(8, 3) == :stale and feed.painter.pixel(13, 8) == :echo(80)
 }
 
 test "a clock that's set back runs on from there, and a refused spoke doesn't set it" {
-  var feed = after_one_turn()
+  var feed = feed_after_one_turn()
   expect feed.paint(360, 99_999, quiet) fails :no_such_angle(360)
   expect feed.paint(0, 99_999, quiet[..7]) fails :wrong_bin_count(7)
   for time in [0, 649] {
     _ = feed.tick(time)
-    expect pixels_of(feed) == pixels_of(after_one_turn())
+    expect pixels_of(feed.painter) == pixels_of(feed_after_one_turn().painter)
   }
 
   _ = feed.tick(650)
@@ -163,15 +133,15 @@ test "a clock that's set back runs on from there, and a refused spoke doesn't se
 }
 
 test "a silence of more turns than a painter can count leaves no trace" {
-  var feed = after_one_turn()
+  var feed = feed_after_one_turn()
   _ = feed.tick(9_000_000_000_000_000)
-  paint_turn(edit feed, 9_000_000_000_000_000, 0)
-  expect pixels_of(feed).all(pixel => pixel is :clear | :outside)
+  send_coarse_turn(edit feed, 9_000_000_000_000_000, quiet)
+  expect pixels_of(feed.painter).all(pixel => pixel is :clear | :outside)
 }
 
 // The silences add up to more milliseconds than an Int holds.
 test "the feed never runs out of turns or time" {
-  var feed = after_one_turn()
+  var feed = feed_after_one_turn()
   has_spokes = each(false, true)
   for _ in 0..1100 {
     _ = feed.tick(0)
@@ -179,22 +149,21 @@ test "the feed never runs out of turns or time" {
     expect feed.painter.pixel(8, 3) == if has_spokes { :echo(60) } else { :stale }
   }
 
-  paint_turn(edit feed, 0, 80)
-  expect not has_stale(feed) and feed.painter.pixel(13, 8) == :echo(80)
+  send_coarse_turn(edit feed, 0, boat(80))
+  expect not has_stale(feed.painter) and feed.painter.pixel(13, 8) == :echo(80)
 }
 
 test "the longest trail lasts exactly its turns through a silence" {
-  format = Format { bearings: 8, bins: 8 }
   (turns, expected) = each((65_000, Pixel.trail(1)), (65_001, Pixel.clear), (1 << 32, Pixel.clear))
-  var feed = Feed(format, View { size: 17, radius: 8 }, usual, Style { trail_turns: 65_000 })
-  paint_turn(edit feed, 0, 80)
+  var feed = Feed(format, view, coarse, Style { trail_turns: 65_000 })
+  send_coarse_turn(edit feed, 0, boat(80))
   if each(false, true) { _ = feed.tick(3600 * turns) }
-  paint_turn(edit feed, 3600 * turns, 0)
+  send_coarse_turn(edit feed, 3600 * turns, quiet)
   expect feed.painter.pixel(13, 8) == expected
 }
 
 test "a spoke that would be too late goes in the next turn" {
-  var feed = new_feed(FeedSettings { ..usual, width: 180, grace: 0 })
+  var feed = new_feed(FeedSettings { ..coarse, width: 180, grace: 0 })
   _ = feed.paint(0, 0, quiet)
   _ = feed.tick(1800)
   _ = feed.paint(10, 1800, quiet)
@@ -205,17 +174,7 @@ test "a spoke that would be too late goes in the next turn" {
   // Only steps 101 to 110 are unseen.
   expect feed.painter.pixel(13, 8) == :stale
   _ = feed.paint(110, 1800, quiet)
-  expect not has_stale(feed)
-}
-
-// Four steps are nearest to each bearing. Steps 6 to 9 are due east.
-const fine = FeedSettings { steps: 32, north: 0, width: 1, turn_time: 3200, grace: 200 }
-
-// Sends quiet spokes, which are numbered on through the turns and come one step apart.
-fn send_fine(edit feed: Feed, first: Int, last: Int, lost: [Int] = []) {
-  for number in first..=last {
-    if not lost.has(number) { _ = feed.paint(number % 32, 100 * number, quiet) }
-  }
+  expect not has_stale(feed.painter)
 }
 
 test "a lost spoke's bearing is stale until its step is seen, though other spokes cover it" {
@@ -226,7 +185,7 @@ test "a lost spoke's bearing is stale until its step is seen, though other spoke
   send_fine(edit feed, 44, 71)
   expect feed.painter.pixel(13, 8) == :stale
   send_fine(edit feed, 72, 72)
-  expect not has_stale(feed)
+  expect not has_stale(feed.painter)
 }
 
 test "a lost spoke that's halfway between two bearings marks the clockwise one" {
@@ -244,7 +203,7 @@ test "a boat beside lost spokes is a stale echo until all of them have come" {
   _ = feed.paint(7, 4300, quiet)
   expect feed.painter.pixel(13, 8) == :stale_echo(80)
   _ = feed.paint(8, 4300, quiet)
-  expect feed.painter.pixel(13, 8) == :echo(80) and not has_stale(feed)
+  expect feed.painter.pixel(13, 8) == :echo(80) and not has_stale(feed.painter)
 }
 
 test "every other spoke is only enough if they're two steps wide" {
@@ -254,30 +213,30 @@ test "every other spoke is only enough if they're two steps wide" {
     send_fine(edit wide, number, number)
   }
 
-  expect pixels_of(thin).all(pixel => pixel is :stale | :outside)
-  expect not has_stale(wide)
+  expect pixels_of(thin.painter).all(pixel => pixel is :stale | :outside)
+  expect not has_stale(wide.painter)
 }
 
 test "a lone jump shows its echoes, and wipes nothing out" {
-  var feed = after_one_turn()
+  var feed = feed_after_one_turn()
   _ = feed.paint(135, 3150, boat(60))
   expect feed.painter.pixel(12, 12) == :echo(60) and feed.painter.pixel(13, 8) == :echo(80)
-  expect not has_stale(feed)
+  expect not has_stale(feed.painter)
   _ = feed.paint(0, 3600, quiet)
   _ = feed.paint(135, 3600, quiet)
-  expect feed.painter.pixel(13, 8) == :echo(80) and not has_stale(feed)
+  expect feed.painter.pixel(13, 8) == :echo(80) and not has_stale(feed.painter)
 }
 
 test "a spoke jumps only if it's ahead by more than the width and the grace" {
-  var jumped = after_one_turn(), believed = after_one_turn()
+  var jumped = feed_after_one_turn(), believed = feed_after_one_turn()
   _ = jumped.paint(21, 3150, quiet)
-  expect not has_stale(jumped)
+  expect not has_stale(jumped.painter)
   _ = believed.paint(20, 3150, quiet)
   expect believed.painter.pixel(8, 3) == :stale
 }
 
 test "a second jump in a row is believed, whatever ticks and refused spokes come between" {
-  var feed = after_one_turn()
+  var feed = feed_after_one_turn()
   _ = feed.paint(90, 3150, quiet)
   expect feed.painter.pixel(13, 8) == :echo(80)
   if each(false, true) {
@@ -297,23 +256,14 @@ test "a second jump in a row is believed, whatever ticks and refused spokes come
 
 test "one wrong angle among a real radar's spokes loses none of its boats" {
   set_time_limit(120s)
-  (format, view) = (Format { bearings: 2048, bins: 1024 }, View { size: 1024, radius: 512 })
-  settings = FeedSettings { steps: 1400, north: 0, width: 1, turn_time: 2500, grace: 100 }
-  var feed = Feed(format, view, settings, Style { trail_turns: 10 })
-  var readings = List.filled(format.bins, u8(0))
+  var feed =
+    Feed(real_radar.format, real_radar.view, real_radar.settings, Style { trail_turns: 10 })
   for number in 0..2900 {
-    readings[800] = if number % 40 == 20 { 200 } else { 0 }
-    _ = feed.paint(number % 1400, 25 * number / 14, readings)
+    angle = number % 1400
+    _ = feed.paint(angle, real_radar.time_of(number), real_radar.readings_at(angle))
   }
 
-  _ = feed.paint(790, 5178, List.filled(format.bins, u8(0)))
-  expect not has_stale(feed)
-  for angle in 20..1400 by 40 {
-    turned = tau * F64(angle) / 1400.0
-    x = (512.0 + 400.25 * turned.sin()).to_int_clamped(1, 1022)
-    y = (512.0 - 400.25 * turned.cos()).to_int_clamped(1, 1022)
-    expect List
-      .filled_by(9, at => feed.painter.pixel(x - 1 + at % 3, y - 1 + at / 3))
-      .has(:echo(200))
-  }
+  _ = feed.paint(790, 5178, List.filled(real_radar.format.bins, u8(0)))
+  expect not has_stale(feed.painter)
+  expect real_radar.lost_boats((x, y) => feed.painter.pixel(x, y) == :echo(boat_strength)) == []
 }

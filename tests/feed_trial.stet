@@ -1,7 +1,8 @@
 // Gives a feed and its model the same random calls, and compares them after each one.
-import radar { Area, Feed, FeedSettings, Format, Painter, Pixel, Style, View }
+import radar { Area, Feed, FeedSettings, Format, Style, View }
 import random
 import ./feed_model { FeedModel }
+import ./picture { pixels_of }
 
 pub data Mismatch { call: Int, rule: Text }
 
@@ -64,9 +65,4 @@ fn any_move(edit rng: random.Rng, settings: FeedSettings) -> Int {
     3 | 4 => rng.below(settings.steps)
     else => settings.width
   }
-}
-
-fn pixels_of(painter: Painter) -> List<Pixel> {
-  size = painter.view.size
-  List.filled_by(size * size, index => painter.pixel(index % size, index / size))
 }

@@ -1,20 +1,9 @@
 // Compares the painter with the model after every call, on small pictures.
 import radar { Area, Painter, Sweep }
 import random
+import ./picture { ViewLimits, any_view, pixels_of }
 
-fn pixels_of(painter: Painter) -> List<Pixel> {
-  size = painter.view.size
-  List.filled_by(size * size, index => painter.pixel(index % size, index / size))
-}
-
-fn any_view(edit rng: random.Rng) -> View {
-  View {
-    size: 1 + rng.below(9),
-    radius: 1 + rng.below(8),
-    offset_x: rng.below(9) - 4,
-    offset_y: rng.below(9) - 4,
-  }
-}
+const views = ViewLimits { max_size: 9, max_radius: 8, max_offset: 4 }
 
 // How far the next spoke is from the last. Most are in order, so that whole turns get painted.
 fn any_jump(edit rng: random.Rng, bearings: Int) -> Int {
@@ -31,7 +20,7 @@ test "the painter agrees with the model, and reports each pixel that it changes"
   var rng = random.new(seed)
   format = Format { bearings: 1 + rng.below(12), bins: 1 + rng.below(40) }
   style = Style { trail_turns: rng.below(7), noise_floor: u8(rng.below(2) * 100) }
-  var model = Model { format, view: any_view(edit rng), style }
+  var model = Model { format, view: any_view(edit rng, views), style }
   var painter = Painter(format, model.view, style)
   last_of_all = (1 << 32) * format.bearings - 1
   var latest = if rng.below(4) == 0 { last_of_all - rng.below(30) } else { -1 }
@@ -39,7 +28,7 @@ test "the painter agrees with the model, and reports each pixel that it changes"
   var sources = model.sources()
   for _ in 0..60 {
     if rng.below(20) == 0 {
-      model.view = any_view(edit rng)
+      model.view = any_view(edit rng, views)
       model.view_changed = model.latest
       sources = model.sources()
       painter.set_view(model.view)

@@ -1,30 +1,9 @@
 // What someone at the screen sees when the turn count starts over.
-import radar { Format, Painter, Pixel, Style, Sweep, View }
-import ./little_radar
-
-const quiet = [u8(0); 8]
-
-fn at(turn: u32, bearing: Int) -> Sweep { Sweep { turn, bearing } }
-
-fn boat(strength: u8) -> [u8; 8] { [0, 0, 0, 0, 0, strength, 0, 0] }
-
-// One whole turn, with a boat due east at (13, 8). Due west is (3, 8), and due north is (8, 3).
-fn after_turn(turn: u32) -> Painter {
-  format = Format { bearings: 8, bins: 8 }
-  var painter = Painter(format, View { size: 17, radius: 8 }, Style { trail_turns: 4 })
-  for bearing in 0..8 {
-    _ = painter.paint(at(turn, bearing), if bearing == 2 { boat(80) } else { quiet })
-  }
-
-  painter
-}
-
-fn pixels_of(painter: Painter) -> List<Pixel> {
-  List.filled_by(17 * 17, index => painter.pixel(index % 17, index / 17))
-}
+import ./little_radar { at, boat, paint_turn, painter_after_turn, quiet }
+import ./picture { has_stale, pixels_of }
 
 test "a restarted radar's old picture goes stale, and its new spokes are painted" {
-  var painter = after_turn(each(500, 4_294_967_295))
+  var painter = painter_after_turn(each(500, 4_294_967_295))
   expect painter.paint(at(0, 0), quiet) fails :too_late
   expect painter.pixel(13, 8) == :echo(80)
 
@@ -44,11 +23,11 @@ test "a restarted radar's old picture goes stale, and its new spokes are painted
 
   expect painter.paint(at(0, 0), quiet) succeeds
   expect painter.pixel(8, 3) == :clear
-  expect pixels_of(painter).all(pixel => pixel is not (:stale | :stale_echo(_)))
+  expect not has_stale(painter)
 }
 
 test "the count starts over only when the timer is a whole turn behind" {
-  var painter = after_turn(500)
+  var painter = painter_after_turn(500)
   before = pixels_of(painter)
   expect painter.advance(at(500, 0)).is_empty()
   expect painter.pixel(13, 8) == :echo(80)
@@ -63,7 +42,7 @@ test "the count starts over only when the timer is a whole turn behind" {
 }
 
 test "the timer brings the count back after a wild turn number" {
-  var painter = after_turn(500)
+  var painter = painter_after_turn(500)
   expect painter.paint(at(70_000, 5), quiet) succeeds
   expect painter.paint(at(501, 6), boat(60)) fails :too_late
   _ = painter.advance(at(501, 5))
@@ -73,8 +52,8 @@ test "the timer brings the count back after a wild turn number" {
 
 // README.md gives this limit.
 test "a wild turn number erases trails for good" {
-  var painter = after_turn(0)
-  little_radar.paint_turn(edit painter, 1, quiet)
+  var painter = painter_after_turn(0)
+  paint_turn(edit painter, 1, quiet)
   expect painter.pixel(13, 8) == :trail(255)
   is_wild = each(false, true)
   if is_wild {
@@ -82,12 +61,12 @@ test "a wild turn number erases trails for good" {
     _ = painter.advance(at(2, 0))
   }
 
-  little_radar.paint_turn(edit painter, 2, quiet)
+  paint_turn(edit painter, 2, quiet)
   expect painter.pixel(13, 8) == if is_wild { :clear } else { :trail(192) }
 }
 
 test "a trail ages each time that the count starts over" {
-  var painter = after_turn(500)
+  var painter = painter_after_turn(500)
   _ = painter.advance(at(300, 7))
   _ = painter.advance(at(100, 7))
   expect painter.paint(at(100, 2), quiet) succeeds
@@ -95,7 +74,7 @@ test "a trail ages each time that the count starts over" {
 }
 
 test "a paused radar's refused spoke is painted once the timer is set back to it" {
-  var painter = after_turn(500)
+  var painter = painter_after_turn(500)
   _ = painter.advance(at(503, 4))
   expect painter.paint(at(501, 6), boat(60)) fails :too_late
   _ = painter.advance(at(501, 6))
@@ -105,13 +84,13 @@ test "a paused radar's refused spoke is painted once the timer is set back to it
 
 // README.md gives this limit, its signs and this way to recover.
 test "a timer that's ahead by under a turn hides boats with no refusal, until it's set back" {
-  var painter = after_turn(0), shown = 0
+  var painter = painter_after_turn(0), shown = 0
   ahead = each(1..8)
   for number in 8..40 {
     readings = if number % 8 == 2 { boat(80) } else { quiet }
-    expect painter.paint(at(u32(number / 8), number % 8), readings) succeeds
+    expect painter.paint(at(number / 8, number % 8), readings) succeeds
     timer = if number < 32 { number + ahead } else { number }
-    _ = painter.advance(at(u32(timer / 8), timer % 8))
+    _ = painter.advance(at(timer / 8, timer % 8))
     if 16 <= number < 24 and painter.pixel(13, 8) == :echo(80) { shown += 1 }
     if number < 32 { expect pixels_of(painter).has(:stale) }
   }

@@ -1,14 +1,13 @@
 // What someone at the screen sees when the picture is drawn with range rings.
-import radar { Area, Feed, FeedSettings, Format, Painter, Rect, RingSpacing, Style, Sweep, View }
+import radar { Area, Feed, Painter, Rect, RingSpacing, Style, View }
 import random
 import ../palette { Color, color, water }
-import ./little_radar { fine, new_feed, send_fine }
+import ./little_radar as little { at, boat, coarse, fine, new_feed, paint_turn, quiet, send_fine }
+import ./picture { after_a_quiet_turn }
 import ./plain { Few, Small }
+import ./real_radar
 
 const gray = Color { red: 120, green: 120, blue: 120 }
-const little = Format { bearings: 8, bins: 8 }
-const usual = View { size: 17, radius: 8 }
-const quiet: List<u8> = [0, 0, 0, 0, 0, 0, 0, 0]
 
 type Screen { size: Int, frame: List<u8> }
 
@@ -21,8 +20,8 @@ fn drawn(painter: Painter, spacing: RingSpacing?) -> Screen {
 }
 
 fn Screen.at(self, x: Int, y: Int) -> Color {
-  at = 4 * (y * @size + x)
-  Color { red: @frame[at], green: @frame[at + 1], blue: @frame[at + 2] }
+  start = 4 * (y * @size + x)
+  Color { red: @frame[start], green: @frame[start + 1], blue: @frame[start + 2] }
 }
 
 fn Screen.shows(self, expected: Color, pixels: [(Int, Int)]) -> Bool {
@@ -35,19 +34,10 @@ fn Screen.grays_in_row(self, y: Int) -> List<Int> {
 
 fn Screen.gray_count(self) -> Int { List.filled_by(@size, y => @grays_in_row(y).size).sum() }
 
-fn after_a_turn(view: View, format: Format = little, style: Style = Style {}) -> Painter {
-  var painter = Painter(format, view, style)
-  readings = List.filled(format.bins, u8(0))
-  for bearing in 0..format.bearings { _ = painter.paint(Sweep { turn: 0, bearing }, readings) }
-  painter
-}
-
-fn boat_in(bin: Int) -> List<u8> {
-  List.filled_by(8, each => if each == bin { 80 } else { 0 })
-}
+fn clear_water(view: View = little.view) -> Painter { after_a_quiet_turn(little.format, view) }
 
 test "there's a ring at each multiple of the spacing, and the last is within range" {
-  painter = after_a_turn(usual)
+  painter = clear_water()
   screen = drawn(painter, 4)
   expect screen.gray_count() == 68
   expect screen.shows(gray, [(12, 8), (8, 4), (11, 10), (16, 8), (8, 0)])
@@ -57,7 +47,7 @@ test "there's a ring at each multiple of the spacing, and the last is within ran
 }
 
 test "there's no ring beyond the last bin" {
-  painter = after_a_turn(usual)
+  painter = clear_water()
   screen = drawn(painter, 3)
   expect screen.gray_count() == 48
   expect screen.shows(gray, [(11, 8), (14, 8)]) and screen.at(16, 8) == water
@@ -67,13 +57,13 @@ test "there's no ring beyond the last bin" {
 }
 
 test "a ring's radius isn't rounded" {
-  screen = drawn(after_a_turn(View { size: 17, radius: 7 }), 3)
+  screen = drawn(clear_water(View { size: 17, radius: 7 }), 3)
   expect screen.shows(gray, [(10, 8), (13, 8)]) and screen.shows(water, [(11, 8), (14, 8)])
   expect screen.gray_count() == 40
 }
 
 test "rings follow a pan and a zoom" {
-  var painter = after_a_turn(usual)
+  var painter = clear_water()
   painter.set_view(View { size: 17, radius: 16, offset_x: -8 })
   screen = drawn(painter, 4)
   expect screen.gray_count() == 42
@@ -81,16 +71,15 @@ test "rings follow a pan and a zoom" {
 }
 
 test "rings are centered on an antenna that's between pixels" {
-  screen = drawn(after_a_turn(View { size: 16, radius: 8 }), 4)
+  screen = drawn(clear_water(View { size: 16, radius: 8 }), 4)
   expect screen.gray_count() == 72 and screen.grays_in_row(8) == [0, 4, 11, 15]
 }
 
 test "redrawing the returned areas keeps the rings" {
-  var painter = after_a_turn(usual)
+  var painter = clear_water()
   var screen = drawn(painter, 4)
   for bearing in 0..3 {
-    changed =
-      painter.paint(Sweep { turn: 1, bearing }, if bearing == 2 { boat_in(5) } else { quiet })
+    changed = painter.paint(at(1, bearing), if bearing == 2 { boat(80) } else { quiet })
     palette.draw(painter, changed, edit screen.frame, spacing: 4)
   }
 
@@ -100,22 +89,21 @@ test "redrawing the returned areas keeps the rings" {
 
 test "a real radar has four rings" {
   set_time_limit(120s)
-  painter = after_a_turn(View { size: 1024, radius: 512 }, Format { bearings: 2048, bins: 1024 })
+  painter = after_a_quiet_turn(real_radar.format, real_radar.view)
   screen = drawn(painter, 256)
   expect screen.gray_count() == 8064
   expect screen.grays_in_row(512) == [0, 128, 256, 384, 639, 767, 895, 1023]
 }
 
 test "a feed's painter has the same rings" {
-  settings = FeedSettings { steps: 360, north: 0, width: 45, turn_time: 3600, grace: 200 }
-  var feed = Feed(little, usual, settings)
+  var feed = Feed(little.format, little.view, coarse)
   var screen = drawn(feed.painter, 4)
   for index in 0..8 {
     changed = feed.paint(45 * index, 450 * index, quiet)
     palette.draw(feed.painter, changed, edit screen.frame, spacing: 4)
   }
 
-  expect screen == drawn(after_a_turn(usual), 4)
+  expect screen == drawn(clear_water(), 4)
 }
 
 test "a ring has a gap at a feed's lost spoke, until the spoke comes and its area is redrawn" {
@@ -132,35 +120,25 @@ test "a ring has a gap at a feed's lost spoke, until the spoke comes and its are
 }
 
 test "a boat on a ring isn't hidden, and nor is its trail" {
-  var painter = after_a_turn(View { size: 17, radius: 4 }, little, Style { trail_turns: 4 })
-  for turn in [u32(1), 2] {
-    for bearing in 0..8 {
-      readings = if turn == 1 and bearing == 2 { boat_in(3) } else { quiet }
-      _ = painter.paint(Sweep { turn, bearing }, readings)
-    }
-
+  var painter = after_a_quiet_turn(little.format, View { size: 17, radius: 4 }, little.style)
+  for turn in [1, 2] {
+    paint_turn(edit painter, turn, if turn == 1 { boat(80, bin: 3) } else { quiet })
     expect painter.pixel(10, 8) == if turn == 1 { :echo(80) } else { :trail(255) }
     expect drawn(painter, 4).at(10, 8) == color(painter.pixel(10, 8), 10, 8)
   }
 }
 
 test "a ring has a gap at the trail of a boat of one reading" {
-  var painter = Painter(little, usual, Style { trail_turns: 4 })
-  for turn in [u32(0), 1] {
-    for bearing in 0..8 {
-      readings = if turn == 0 and bearing == 2 { boat_in(5) } else { quiet }
-      _ = painter.paint(Sweep { turn, bearing }, readings)
-    }
-  }
-
+  var painter = little.painter_after_turn(0)
+  paint_turn(edit painter, 1, quiet)
   screen = drawn(painter, 5)
   expect screen.at(13, 8) == color(:trail(255), 13, 8) and screen.at(8, 3) == gray
 }
 
 test "rings that fill the picture don't hide a dead radar" {
-  var painter = after_a_turn(usual)
+  var painter = clear_water()
   expect drawn(painter, 1).grays_in_row(8).size == 16
-  _ = painter.advance(Sweep { turn: 1, bearing: 7 })
+  _ = painter.advance(at(1, 7))
   expect drawn(painter, 1) == drawn(painter, none)
 }
 
@@ -170,15 +148,14 @@ test "any area gets the plain rings, and no other pixel is touched" (
   seed: u32,
 ) {
   (format, view) = (small.format(), small.view())
-  var rng = random.new(seed), painter = after_a_turn(view, format, Style { trail_turns: 2 })
+  var rng = random.new(seed), painter = after_a_quiet_turn(format, view, Style { trail_turns: 2 })
 
   // Some spokes go missing and some have echoes, so there's every kind of pixel.
   var area = Area.empty()
   for number in format.bearings..3 * format.bearings {
     if rng.below(6) == 0 { continue }
     readings = List.filled_by(format.bins, _ => if rng.below(9) == 0 { u8(80) } else { 0 })
-    at = Sweep { turn: u32(number / format.bearings), bearing: number % format.bearings }
-    changed = painter.paint(at, readings)
+    changed = painter.paint(at(number / format.bearings, number % format.bearings), readings)
     if rng.below(4) == 0 { area.add(changed) }
   }
 

@@ -1,15 +1,19 @@
+import ./picture { ViewLimits, any_view }
+
+const views = ViewLimits { min_size: 10, max_size: 54, max_radius: 50, max_offset: 20 }
+
 test "the painter agrees with the model on pictures with long runs and wide rows" (seed: u32) {
   set_time_limit(120s)
   var rng = random.new(seed)
   format = Format { bearings: 13 + rng.below(150), bins: 1 + rng.below(120) }
   style = Style { trail_turns: rng.below(5), noise_floor: u8(rng.below(2) * 100) }
-  var trial = Trial(format, any_view(edit rng), style), next = 0
+  var trial = Trial(format, any_view(edit rng, views), style), next = 0
   for _ in 0..8 {
     end = next + 1 + rng.below(format.bearings)
     trial.paint_all(next, end)
     next = end
     match rng.below(7) {
-      0 => trial.set_view(any_view(edit rng))
+      0 => trial.set_view(any_view(edit rng, views))
       1 => {
         next += 1 + rng.below(5 * format.bearings)
         trial.advance(next - 1)
@@ -26,14 +30,5 @@ test "the painter agrees with the model on pictures with long runs and wide rows
     }
 
     expect trial.check("spoke {next - 1}") succeeds
-  }
-}
-
-fn any_view(edit rng: random.Rng) -> View {
-  View {
-    size: 10 + rng.below(45),
-    radius: 1 + rng.below(50),
-    offset_x: rng.below(41) - 20,
-    offset_y: rng.below(41) - 20,
   }
 }
