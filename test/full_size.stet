@@ -13,10 +13,22 @@ fn paint_turn(edit painter: Painter, turn: u32, readings: [u8]) {
   for bearing in 0..painter.format.bearings { _ = painter.paint(Sweep { turn, bearing }, readings) }
 }
 
-fn check(format: Format, view: View) {
+// Takes one painter through each check, since a large one is slow to build. They number their turns
+// in this order.
+fn check_main_rules(format: Format, view: View) {
   var painter = Painter(format, view)
-  antenna_x = F64(view.size) / 2.0 + F64(view.offset_x)
-  antenna_y = F64(view.size) / 2.0 + F64(view.offset_y)
+  check_no_holes(edit painter)
+  check_no_boat_is_lost(edit painter)
+  check_silence(edit painter)
+  paint_turn(edit painter, 4, List.filled(format.bins, u8(0)))
+  for spacing in [1, 5, 150, format.bins / 4] { check_rings(painter, spacing) }
+  check_restart(edit painter)
+}
+
+// A turn of faint echoes replaces one of strong echoes, in every pixel within range.
+fn check_no_holes(edit painter: Painter) {
+  (format, view) = (painter.format, painter.view)
+  (antenna_x, antenna_y) = plain.antenna(view)
   paint_turn(edit painter, 0, List.filled(format.bins, u8(200)))
   paint_turn(edit painter, 1, List.filled(format.bins, u8(1)))
   for y in 0..view.size {
@@ -27,8 +39,12 @@ fn check(format: Format, view: View) {
       }
     }
   }
+}
 
-  // Each spoke has one small boat.
+// Each spoke has one small boat, which shows where it is.
+fn check_no_boat_is_lost(edit painter: Painter) {
+  (format, view) = (painter.format, painter.view)
+  (antenna_x, antenna_y) = plain.antenna(view)
   var readings = List.filled(format.bins, u8(0))
   for bearing in 0..format.bearings {
     readings[boat_bin(format, bearing)] = 9
@@ -43,8 +59,13 @@ fn check(format: Format, view: View) {
     y = (antenna_y - distance * angle.cos()).floor().to_int(0, view.size - 1) else continue
     if painter.pixel(x, y) != :echo(9) { fail Broken { rule: "a boat lost at {x}, {y}" } }
   }
+}
 
-  _ = painter.advance(Sweep { turn: 3, bearing: format.bearings - 1 })
+fn boat_bin(format: Format, bearing: Int) -> Int { bearing * 7919 % format.bins }
+
+// A turn with no spokes leaves nothing fresh.
+fn check_silence(edit painter: Painter) {
+  _ = painter.advance(Sweep { turn: 3, bearing: painter.format.bearings - 1 })
   var fresh = 0
   painter.each_pixel(painter.whole_area(), (_, _, pixel) => {
     if pixel is not (:stale | :outside) { fresh += 1 }
@@ -53,10 +74,6 @@ fn check(format: Format, view: View) {
   if fresh > 0 {
     fail Broken { rule: "{fresh} pixels are fresh after a silent turn" }
   }
-
-  paint_turn(edit painter, 4, readings)
-  for spacing in [1, 5, 150, format.bins / 4] { check_rings(painter, spacing) }
-  check_restart(edit painter)
 }
 
 // On clear water, the gray pixels are those on a ring. Trying every ring on every pixel would take
@@ -90,8 +107,6 @@ fn check_restart(edit painter: Painter) {
     }
   }
 }
-
-fn boat_bin(format: Format, bearing: Int) -> Int { bearing * 7919 % format.bins }
 
 // Compares every pixel with the model's as spokes go missing, come late, leave trails and restart.
 fn check_mishaps(format: Format, view: View, next_view: View) {
@@ -139,16 +154,16 @@ fn check_mishaps(format: Format, view: View, next_view: View) {
 
 fn main() {
   if Env.args().any(arg => arg == "--largest") {
-    check(Format { bearings: 8192, bins: 4096 }, View { size: 16_384, radius: 8192 })
-    check(Format { bearings: 65_536, bins: 65_536 }, View { size: 1025, radius: 512 })
+    check_main_rules(Format { bearings: 8192, bins: 4096 }, View { size: 16_384, radius: 8192 })
+    check_main_rules(Format { bearings: 65_536, bins: 65_536 }, View { size: 1025, radius: 512 })
     return
   }
 
   usual = Format { bearings: 2048, bins: 1024 }
-  check(usual, View { size: 1025, radius: 512 })
-  check(usual, View { size: 1025, radius: 4096, offset_x: -900, offset_y: 300 })
-  check(Format { bearings: 65_536, bins: 64 }, View { size: 65, radius: 32 })
-  check(Format { bearings: 90, bins: 65_536 }, View { size: 513, radius: 300 })
+  check_main_rules(usual, View { size: 1025, radius: 512 })
+  check_main_rules(usual, View { size: 1025, radius: 4096, offset_x: -900, offset_y: 300 })
+  check_main_rules(Format { bearings: 65_536, bins: 64 }, View { size: 65, radius: 32 })
+  check_main_rules(Format { bearings: 90, bins: 65_536 }, View { size: 513, radius: 300 })
 
   zoomed = View { size: 600, radius: 2000, offset_x: -400, offset_y: 100 }
   check_mishaps(usual, View { size: 1024, radius: 512 }, zoomed)
