@@ -148,7 +148,8 @@ fn Feed.set_time(edit self, time: Time) {
   if edit @lead is some(lead) { @painter.count_back(lead.wait(@settings, elapsed)) }
 }
 
-// Paints a well-formed spoke that has just come.
+// Paints a well-formed spoke that has just come. Each of its helpers adds what has to be redrawn to
+// one area, since merging several would cost a good part of a small spoke's time.
 fn Feed.accept(edit self, step: Angle, readings: [u8]) -> Area {
   proved require step < @settings.steps and readings.size == @painter.format.bins
   proved require @silence.ms == 0
@@ -190,9 +191,10 @@ fn Feed.accept(edit self, step: Angle, readings: [u8]) -> Area {
   changed
 }
 
+// Chooses the turn for a spoke that has just come.
 fn Feed.place(self, lead: Lead, step: Angle) -> Placement {
   proved require lead.fits(@settings) and step < @settings.steps
-  claim -1 <= result.turn <= 604
+  claim -1 <= result.turn <= reckoning.max_spoke_turn
   claim if lead.age >= reckoning.patience(@settings) { lead.is_passed_by(result.turn, step) }
   claim @is_in_time(result.turn, step)
 
@@ -219,7 +221,7 @@ fn Feed.turn_in_time(self, step: Angle, earliest: Int) -> Int {
 
 // Makes the steps that a spoke has skipped unseen, and its own seen.
 fn Feed.update_unseen(edit self, lead: Lead, turn: Int, step: Angle, edit changed: Area) {
-  proved require @lead == lead and step < @settings.steps and -1 <= turn <= 604
+  proved require @lead == lead and step < @settings.steps and -1 <= turn <= reckoning.max_spoke_turn
   claim @painter.has_added_changes(old @painter, old changed, changed)
   claim lead.is_passed_by(turn, step) or @painter.has_only_gained(old @painter)
 
@@ -259,8 +261,7 @@ fn Feed.set_unseen(edit self, span: StepSpan, is_unseen: Bool, edit changed: Are
   }
 }
 
-// Makes a spoke the lead, and paints it. It's this many turns on from the old lead, if there is
-// one.
+// Makes a spoke the lead, and paints it. It's this many turns on from any old lead.
 fn Feed.paint_lead(edit self, turns: Size, step: Angle, readings: [u8], edit changed: Area) {
   proved require step < @settings.steps and readings.size == @painter.format.bins
   proved require @silence.ms == 0 and @is_in_time(turns, step)

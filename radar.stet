@@ -335,8 +335,7 @@ fn Painter.skip_one(edit self, turns: Int) {
   @is_skipped[bearing] = true
 }
 
-// Says whether a bearing is partial, between its spokes, and adds what has to be redrawn to an
-// area.
+// Makes a bearing partial or whole without a spoke, and adds what has to be redrawn to an area.
 fn Painter.set_partial(edit self, bearing: Int, is_partial: Bool, edit changed: Area) {
   proved require 0 <= bearing < @format.bearings and @next != position.start
   claim @is_missing == (old @is_missing).with_item_at(bearing, @is_skipped[bearing] or is_partial)

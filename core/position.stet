@@ -17,6 +17,8 @@ pub fn counted_from(format: Format, turn: Turn, count: Int) -> Position {
   proved require 0 <= turn * format.bearings + count <= (1 << 32) * format.bearings
   claim result.bearing < format.bearings
   claim (result.turn - turn) * format.bearings + result.bearing == count
+
+  // This spares the proofs about a spoke, which is never further off, from having to divide.
   claim if -format.bearings <= count < 2 * format.bearings {
     (Int(result.turn), Int(result.bearing))
       == if count < 0 {

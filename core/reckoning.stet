@@ -138,6 +138,11 @@ pub fn Lead.fits(self, settings: FeedSettings) -> Bool {
 // within the first, and a lead that fits is less than three turn times older than the grace.
 pub const max_overdue_turns = 4
 
+// The longest grace lasts this many of the shortest turns. So a spoke's nearest turn is at most
+// that much further on than what's overdue.
+const max_grace_turns = 600
+pub const max_spoke_turn = max_overdue_turns + max_grace_turns
+
 // Lets time pass. So that its age stays small, an old lead is moved on by whole turns, and this
 // returns how many. That doesn't move the reckoned place, and the next spoke still gets past it.
 pub fn Lead.wait(edit self, settings: FeedSettings, elapsed: Time) -> Size {
@@ -169,7 +174,7 @@ pub fn Lead.nearest_turn(self, settings: FeedSettings, step: Angle) -> Int {
   claim -settings.steps * settings.turn_time
     < 2 * @gap_to(settings, result, step)
     <= settings.steps * settings.turn_time
-  claim -1 <= result <= 604
+  claim -1 <= result <= max_spoke_turn
 
   whole_turn = settings.steps * settings.turn_time
   behind = (@step - step) * settings.turn_time + @age * settings.steps
@@ -179,7 +184,7 @@ pub fn Lead.nearest_turn(self, settings: FeedSettings, step: Angle) -> Int {
 // Whether a step, in its nearest turn, is ahead of the reckoned place by more than the width and
 // what the antenna turns in one grace.
 pub fn Lead.is_jump(self, settings: FeedSettings, nearest: Int, step: Angle) -> Bool {
-  proved require @fits(settings) and -1 <= nearest <= 604
+  proved require @fits(settings) and -1 <= nearest <= max_spoke_turn
   claim result
     == (@gap_to(settings, nearest, step)
       > settings.width * settings.turn_time + settings.grace * settings.steps)
@@ -220,7 +225,7 @@ pub fn Lead.overdue(self, settings: FeedSettings, bearings: BearingCount) -> Int
   spec pitch = settings.steps * settings.turn_time
 
   claim result * pitch <= reached < (result + 1) * pitch
-  claim -601 * bearings < result < max_overdue_turns * bearings
+  claim -max_grace_turns * bearings <= result < max_overdue_turns * bearings
 
   // In the end, it's a whole turn past the lead's last bearing.
   claim if @age >= patience(settings) {
