@@ -16,7 +16,7 @@
 ### The picture
 - A pixel gets every bin of every spoke whose center line crosses it or runs along its edge. If its center is within range, it also gets the nearest spoke's bins within half a pixel of its distance. So a reading on the edge between two pixels shows in both.
 - A pixel is within range if its center is, or if a spoke reaches into it.
-- An old echo goes when the next turn's last spoke through its pixel is painted or missed. `set_view` keeps only the latest spoke on each bearing.
+- `set_view` keeps only the latest spoke on each bearing, so an old echo that was waiting for its pixel's last bearing goes at once.
 - A late spoke's trail is timed from when it was due, as its echo is. So a late spoke's echo may show only briefly. A repeated spoke can only raise readings.
 - A missing spoke marks the pixels that its line touches or whose center is in its sector. So a clear pixel on the sector's border can be nearly half unseen.
 - An echo of any strength leaves the same trail.
@@ -28,7 +28,7 @@
 - A spoke covers each bearing whose center line is within half the width of its angle, and each step that's within that. Both include the clockwise edge and not the other. For bearings, a width of less than one bearing counts as one. They're painted clockwise, so a spoke across north lies in two turns.
 - The *lead* is the spoke whose angle has got furthest round, counting turns, or the first of equals. The antenna is reckoned to have gone on from its angle and time at one turn per turn time, without rounding.
 - The first spoke may be anywhere, and never jumps. A later one belongs to the turn that puts it nearest to the reckoned place, or the later turn on a tie, and whether it jumps is judged in that turn, without rounding. If any of its bearings would be too late in its turn, it belongs to the first later turn in which none is.
-- A jump is believed only if the last accepted spoke jumped too, whether or not that one was believed. Ticks and refused spokes between them don't matter. A jump that isn't believed ends a stale mark, as any spoke does.
+- A jump is believed only if the last accepted spoke jumped too, whether or not that one was believed. Ticks and refused spokes between them don't matter.
 - When a spoke takes over as the lead, each step between the old lead and it, counting turns, that neither covers becomes unseen. So the old lead's own steps do if the antenna has passed them again. A spoke of any turn makes its steps seen. None is unseen in a new feed, and a tick makes none.
 - An unseen step that's halfway between two bearings marks the clockwise one. A bearing is also missing from when a spoke skips it or a tick passes it, until a spoke covers it.
 - A tick marks missing spokes up to and including the last bearing that was reckoned to be reached one grace ago. It never starts the count over, and does nothing before the first spoke.

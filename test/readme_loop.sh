@@ -1,11 +1,12 @@
 #!/bin/sh
-# Runs README.md's first example, just as it's written there, with fake drivers and a fake clock.
+# Runs README.md's loop for a real radar, just as it's written, with fake drivers and a fake clock.
 set -e
 mkdir -p tmp
 folder=$(mktemp -d tmp/readme_loop.XXXXXX)
 trap 'rm -r "$folder"' EXIT
 
-awk '/^```stet/ { is_inside = 1; next } /^```/ { exit } is_inside' README.md |
+sed -n "/^## Painting a real radar's spokes/,\$p" README.md |
+  awk '/^```stet/ { is_inside = 1; next } /^```/ { exit } is_inside' |
   sed 's|harbor/radar/palette|../../palette|; s|harbor/radar|radar|' > "$folder/example.stet"
 
 cat > "$folder/example.tests" <<'END'
