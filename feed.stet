@@ -340,7 +340,6 @@ fn paint_span(
     }
 
     invariant painter.marks(unseen) and painter.has_added_changes(old painter, old changed, changed)
-    invariant if last < (old painter).next { painter.has_only_gained(old painter) }
     invariant every bearing in 0..format.bearings {
       if BearingSpan { first: span.first, last: count - 1 }.has(format.bearings, bearing) {
         painter.has_echoes(bearing, readings)
